@@ -1,0 +1,3 @@
+# Trunk group route selector
+
+A signaling server that tells call controllers which trunk group to try for a call.

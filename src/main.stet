@@ -1,0 +1,31 @@
+// selector --listen HOST:PORT --table FILE
+//
+// Tells call controllers which trunk group to try. README.md has the protocol.
+import cli
+import net
+import tasks
+import server/listener
+import ./table_file
+import ./talk
+
+data Options {
+  listen: net.Address,  // where controllers and staff connect
+  table: cli.File,      // the routing table
+}
+
+Options is cli.Cli { table as "--table" }
+
+// The exit code is 2 for a bad option or table, and 1 for any other failure.
+fn main() {
+  options = cli.read<Options>("selector")
+  routes = table_file.load(options.table.path())
+  has_listened = listener.serve(
+    options.listen.host,
+    options.listen.port,
+    talk.options,
+    port => Console.line("listening on {options.listen.line_with_port(port)}"),
+    connection => talk.handle_connection(edit connection, routes),
+    talk.send_goodbye,
+  )
+  if not has_listened { tasks.quit(1) }
+}
