@@ -1,6 +1,8 @@
 // The routing table, and the choice of an entry for a call.
 must not panic
 
+import ./time_rule { LocalTime, TimeRule }
+
 pub const max_digits = 64
 
 // A dialed number, or the start of one. The empty prefix matches every number.
@@ -16,6 +18,7 @@ pub fn parse_digits(text: Str) -> Digits? {
 
 pub data Entry {
   prefix: Digits,
+  rule: TimeRule,
   groups: List<Text>,  // in order of preference
   line: Int,           // where it is in the table's file
 }
@@ -24,19 +27,47 @@ pub fn Entry.prefix_text(self) -> Str {
   if @prefix.is_empty() { "default" } else { @prefix }
 }
 
+pub fn Entry.applies(self, digits: Digits, at: LocalTime) -> Bool {
+  digits.starts_with(@prefix) and @rule.covers(at)
+}
+
 // Each prefix has its entries in the order that they were added.
 pub type Table { by_prefix: Map<Text, List<Entry>> = Map() }
+  claim every prefix, entries in @by_prefix {
+    every entry in entries { entry.prefix == prefix }
+  }
+
+pub spec fn Table.has(self, entry: Entry) -> Bool {
+  @by_prefix.get(entry.prefix) is some(entries) and entries.has(entry)
+}
 
 pub fn Table.new() -> Table { Table {} }
 
 pub fn Table.add(edit self, take entry: Entry) {
+  claim every other: Entry { @has(other) == (other == entry or (old self).has(other)) }
+
   @by_prefix.get_or_insert(entry.prefix, []).push(entry)
 }
 
-pub fn Table.choose(self, digits: Digits) -> Entry? {
+// If several entries with the longest prefix apply, it returns the first that was added.
+pub fn Table.choose(self, digits: Digits, at: LocalTime) -> Entry? {
+  claim if result is some(chosen) { @has(chosen) and chosen.applies(digits, at) }
+
+  // **Longest prefix.** If any entry applies, one is chosen, and none that applies is longer.
+  claim every entry: Entry {
+    if @has(entry) and entry.applies(digits, at) {
+      result is some(chosen) and chosen.prefix.size >= entry.prefix.size
+    }
+  }
+
   for size in reverse 0..digits.size + 1 {
-    entries = @by_prefix.get(digits.first_bytes(size)) else continue
-    if entries.first() is some(entry) { return entry }
+    invariant every entry: Entry {
+      if @has(entry) and entry.applies(digits, at) { entry.prefix.size < size }
+    }
+
+    prefix = digits.slice(0, size) else continue
+    entries = @by_prefix.get(prefix) else continue
+    if entries.first_where(entry => entry.rule.covers(at)) is some(entry) { return entry }
   }
 
   none

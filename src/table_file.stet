@@ -2,12 +2,14 @@
 import io
 import settings
 import ./routing { Entry, Table }
+import ./time_rule { TimeRule }
 
 const max_file_size = 256 << 20
 
 table Problem  | explanation: Literal {
-  unknown_line | "expected `route PREFIX GROUP...`"
+  unknown_line | "expected `route PREFIX DAYS@START-END GROUP...`"
   bad_prefix   | "a prefix is `default`, or up to 64 of 0-9 * # with an optional + first"
+  bad_rule     | "a time rule is like `mon-fri,sun@22:00-06:00`, and its two times differ"
 }
 
 data BadLine { number: Int, problem: Problem }
@@ -33,8 +35,13 @@ pub fn parse(text: Str) -> Table {
 }
 
 fn parse_entry(words: [Str], line: Int) -> Entry {
-  ["route", prefix, _, ..] = words else fail Problem.unknown_line
-  Entry { prefix: parse_prefix(prefix), groups: words[2..].map(name => Text(name)), line }
+  ["route", prefix, rule, _, ..] = words else fail Problem.unknown_line
+  Entry {
+    prefix: parse_prefix(prefix),
+    rule: TimeRule.parse(rule) else fail Problem.bad_rule,
+    groups: words[3..].map(name => Text(name)),
+    line,
+  }
 }
 
 fn parse_prefix(word: Str) -> routing.Digits {

@@ -2,6 +2,7 @@
 import net
 import server/listener
 import ./routing { Table }
+import ./time_rule { LocalTime }
 
 const max_line_size = 1024
 
@@ -18,15 +19,17 @@ pub fn handle_connection(edit connection: listener.Connection, routes: Table) {
     line = connection.read_line(max_line_size).utf8_lossy()
 
     // A bad line closes the connection, since the client may be speaking some other protocol.
-    ["LOOKUP", dialed] = line.words().list() else return connection.send("ERR bad_request\n")
-    connection.send("{look_up(routes, dialed)}\n")
+    ["LOOKUP", dialed, time] = line.words().list() else return connection.send("ERR bad_request\n")
+    connection.send("{look_up(routes, dialed, time)}\n")
   }
 }
 
-fn look_up(routes: Table, dialed: Str) -> Text {
+fn look_up(routes: Table, dialed: Str, time: Str) -> Text {
   digits = routing.parse_digits(dialed) else return "ERR bad_digits"
-  entry = routes.choose(digits) else return "OK no_route"
-  "OK line={entry.line} prefix={entry.prefix_text()} groups={entry.groups.join(",")}"
+  at = LocalTime.parse(time) else return "ERR bad_time"
+  entry = routes.choose(digits, at) else return "OK no_route"
+  groups = entry.groups.join(",")
+  "OK line={entry.line} prefix={entry.prefix_text()} rule={entry.rule.text()} groups={groups}"
 }
 
 // The listener calls this whenever a connection ends, unless handle_connection returned normally.
