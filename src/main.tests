@@ -2,6 +2,9 @@
 import server/scenarios { checkpoint, run_command, send_sigterm, write_bytes }
 
 const sample_table = """
+  group direct 2 per 10s
+  group cheap 3 per 10s
+  group backup 1 per 10s
   route 4420 daily@06:00-22:00 direct cheap backup
   route 44 daily@00:00-24:00 cheap backup
   """
@@ -26,9 +29,9 @@ fn ask(connection: Str, request: Str) -> Text {
 test "a lookup shows the entry with the longest prefix that covers the time" with scenarios {
   with_server(() => {
     expect ask("ann", "LOOKUP 442079460000 {noon}")
-      == "OK line=1 prefix=4420 rule=daily@06:00-22:00 groups=direct,cheap,backup"
+      == "OK line=4 prefix=4420 rule=daily@06:00-22:00 groups=direct,cheap,backup"
     expect ask("ann", "LOOKUP 442079460000 {night}")
-      == "OK line=2 prefix=44 rule=daily@00:00-24:00 groups=cheap,backup"
+      == "OK line=5 prefix=44 rule=daily@00:00-24:00 groups=cheap,backup"
     expect ask("ann", "LOOKUP 4 {noon}") == "OK no_route"
     expect ask("ann", "LOOKUP 44x {noon}") == "ERR bad_digits"
     expect ask("ann", "LOOKUP 44 noon") == "ERR bad_time"

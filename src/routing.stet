@@ -1,6 +1,7 @@
 // The routing table, and the choice of an entry for a call.
 must not panic
 
+import rate_limit { WindowLimit }
 import ./time_rule { LocalTime, TimeRule }
 
 pub const max_digits = 64
@@ -16,11 +17,19 @@ pub fn parse_digits(text: Str) -> Digits? {
   Digits.of(text)
 }
 
+pub type GroupList = List<Text> where has_no_repeats(it)
+
+pub fn has_no_repeats(names: [Text]) -> Bool {
+  every later in 0..names.size {
+    every earlier in 0..later { names[earlier] != names[later] }
+  }
+}
+
 pub data Entry {
   prefix: Digits,
   rule: TimeRule,
-  groups: List<Text>,  // in order of preference
-  line: Int,           // where it is in the table's file
+  groups: GroupList,  // in order of preference
+  line: Int,          // where it is in the table's file
 }
 
 pub fn Entry.prefix_text(self) -> Str {
@@ -31,8 +40,10 @@ pub fn Entry.applies(self, digits: Digits, at: LocalTime) -> Bool {
   digits.starts_with(@prefix) and @rule.covers(at)
 }
 
-// Each prefix has its entries in the order that they were added.
-pub type Table { by_prefix: Map<Text, List<Entry>> = Map() }
+pub type Table {
+  pub readonly limits: Map<Text, WindowLimit> = Map(),  // by the name of the group
+  by_prefix: Map<Text, List<Entry>> = Map(),            // each list in the order of the file
+}
   claim every prefix, entries in @by_prefix {
     every entry in entries { entry.prefix == prefix }
   }
@@ -43,7 +54,9 @@ pub spec fn Table.has(self, entry: Entry) -> Bool {
 
 pub fn Table.new() -> Table { Table {} }
 
-pub fn Table.add(edit self, take entry: Entry) {
+pub fn Table.add_group(edit self, name: Str, limit: WindowLimit) { @limits[name] = limit }
+
+pub fn Table.add_entry(edit self, take entry: Entry) {
   claim every other: Entry { @has(other) == (other == entry or (old self).has(other)) }
 
   @by_prefix.get_or_insert(entry.prefix, []).push(entry)

@@ -27,7 +27,7 @@ test "a table's file chooses as a scan of every line does" (
 ) {
   is_weekend = each(false, true)
   rows = drawn.filter(row => row.start != row.end)
-  var text = "", best_line: Int? = none, best_size = -1
+  var text = "group direct 1 per 1s\n", best_line: Int? = none, best_size = -1
   for index, row in rows {
     prefix = if row.prefix.is_empty() { "default" } else { dialed(row.prefix) }
     days = if row.is_weekend { "sat,sun" } else { "mon-fri" }
@@ -35,7 +35,7 @@ test "a table's file chooses as a scan of every line does" (
 
     is_match = number.first_items(row.prefix.size) == row.prefix[..]
     if is_match and model_covers(row, is_weekend, hour) and row.prefix.size > best_size {
-      best_line = index + 1
+      best_line = index + 2
       best_size = row.prefix.size
     }
   }

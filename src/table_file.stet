@@ -1,15 +1,33 @@
 // Reads the file in which staff write the routing table. README.md gives its format.
 import io
+import rate_limit { WindowLimit }
 import settings
-import ./routing { Entry, Table }
+import time
+import ./routing { Entry, GroupList, Table }
 import ./time_rule { TimeRule }
 
 const max_file_size = 256 << 20
+const max_name_size = 32
+const max_groups_per_entry = 64
+const max_attempts = 1_000_000_000
+const max_period = 24h
 
-table Problem  | explanation: Literal {
-  unknown_line | "expected `route PREFIX DAYS@START-END GROUP...`"
-  bad_prefix   | "a prefix is `default`, or up to 64 of 0-9 * # with an optional + first"
-  bad_rule     | "a time rule is like `mon-fri,sun@22:00-06:00`, and its two times differ"
+// The most attempts that a window can time one by one. Past that, it errs toward refusing.
+const exact_attempts = 4096
+
+const name_bytes = ascii_set_where(c => c is 'a'..='z' | 'A'..='Z' | '0'..='9' | '-' | '_' | '.')
+
+table Problem      | explanation: Literal {
+  unknown_line     | "expected `group NAME ATTEMPTS per PERIOD` or `route PREFIX DAYS@START-END GROUP...`"
+  bad_name         | "a group's name is up to 32 letters, digits, dashes, underscores and dots"
+  bad_attempts     | "a group's attempts are a whole number from 0 to a billion"
+  bad_period       | "a period is from 1ms to 24h, as in `10s`"
+  declared_twice   | "this group is already declared"
+  bad_prefix       | "a prefix is `default`, or up to 64 of 0-9 * # with an optional + first"
+  bad_rule         | "a time rule is like `mon-fri,sun@22:00-06:00`, and its two times differ"
+  undeclared_group | "a group has to be declared above the routes that list it"
+  listed_twice     | "a route can't list a group twice"
+  too_many_groups  | "a route can list up to 64 groups"
 }
 
 data BadLine { number: Int, problem: Problem }
@@ -26,25 +44,53 @@ pub fn parse(text: Str) -> Table {
   for index, line in text.lines() {
     number = index + 1
     if line.is_blank() or line.trim_start().starts_with("#") { continue }
-    routes.add(parse_entry(line.words().list(), number) catch problem {
+    add_line(edit routes, line.words().list(), number) catch problem {
       fail BadLine { number, problem }
-    })
+    }
   }
 
   routes
 }
 
-fn parse_entry(words: [Str], line: Int) -> Entry {
-  ["route", prefix, rule, _, ..] = words else fail Problem.unknown_line
-  Entry {
-    prefix: parse_prefix(prefix),
-    rule: TimeRule.parse(rule) else fail Problem.bad_rule,
-    groups: words[3..].map(name => Text(name)),
-    line,
+fn add_line(edit routes: Table, words: [Str], line: Int) {
+  match words {
+    ["group", name, attempts, "per", period] => {
+      if name.size > max_name_size or not name.bytes.all(byte => name_bytes.has(byte)) {
+        fail Problem.bad_name
+      }
+
+      if routes.limits.has(name) { fail Problem.declared_twice }
+      routes.add_group(name, parse_limit(attempts, period))
+    }
+    ["route", prefix, rule, _, ..] => {
+      entry = Entry {
+        prefix: parse_prefix(prefix),
+        rule: TimeRule.parse(rule) else fail Problem.bad_rule,
+        groups: parse_groups(routes, words[3..]),
+        line,
+      }
+
+      routes.add_entry(entry)
+    }
+    else => fail Problem.unknown_line
   }
+}
+
+fn parse_limit(attempts: Str, period: Str) -> WindowLimit {
+  n = attempts.to_int() else fail Problem.bad_attempts
+  if not 0 <= n <= max_attempts { fail Problem.bad_attempts }
+  per = time.parse_duration(period) else fail Problem.bad_period
+  if not 1ms <= per <= max_period { fail Problem.bad_period }
+  WindowLimit { n, per, exact: exact_attempts }
 }
 
 fn parse_prefix(word: Str) -> routing.Digits {
   if word == "default" { return "" }
   routing.parse_digits(word) else fail Problem.bad_prefix
+}
+
+fn parse_groups(routes: Table, names: [Str]) -> GroupList {
+  if names.size > max_groups_per_entry { fail Problem.too_many_groups }
+  if not names.all(name => routes.limits.has(name)) { fail Problem.undeclared_group }
+  GroupList.of(names.map(name => Text(name))) else fail Problem.listed_twice
 }

@@ -1,0 +1,31 @@
+// Counts each trunk group's call attempts against its limit.
+must only panic explicitly
+
+import rate_limit { Window, WindowLimit }
+
+// What a group says to one call. Every case but `offered` is a reason to overflow.
+pub type Verdict =
+  | offered
+  | window_spent
+  | closed  // Its limit is 0.
+
+type Group { limit: WindowLimit, window: Window = Window.new() }
+
+// A group is never removed. Calls in progress may still need one that a new table leaves out, and
+// its attempts have to count if a later table brings it back.
+pub type Groups { by_name: Map<Text, Group> = Map() }
+
+pub fn Groups.new() -> Groups { Groups {} }
+
+// Adds a group, or changes its limit and keeps its count.
+pub fn Groups.set_limit(edit self, name: Str, limit: WindowLimit) {
+  edit group = @by_name.get_or_insert(name, Group { limit })
+  group.limit = limit
+}
+
+// Counts an attempt if the verdict is `offered`.
+pub fn Groups.admit(edit self, name: Str, now: MonotonicTime) -> Verdict {
+  edit group = @by_name.get(name) else panic("a table gives each of its groups a limit")
+  if group.limit.n == 0 { return :closed }
+  if group.window.try_take(group.limit, now) is :allowed { :offered } else { :window_spent }
+}

@@ -1,0 +1,32 @@
+fn problem_with(line: Str) -> Problem? {
+  _ = parse("# Leased lines\r\n\r\ngroup direct 30 per 1s\r\n{line}") catch e {
+    expect e.number == 4
+    return e.problem
+  }
+
+  none
+}
+
+expect problem_with("  route\t+44  sat,sun@00:00-24:00  direct ") is none
+expect problem_with(each("group cheap 0 per 1ms", "group cheap 1000000000 per 24h")) is none
+
+expect problem_with(each("hello", "group cheap 5", "route 44 daily@00:00-24:00")) == :unknown_line
+expect problem_with("group {each("a,b", "é", "a".repeat(33))} 1 per 1s") == :bad_name
+expect problem_with("group cheap {each("-1", "1.5", "1000000001")} per 1s") == :bad_attempts
+expect problem_with("group cheap 1 per {each("0s", "-1s", "25h", "10")}") == :bad_period
+expect problem_with("group direct 1 per 1s") == :declared_twice
+expect problem_with("route 4x daily@00:00-24:00 direct") == :bad_prefix
+expect problem_with("route 44 daily@08:00-08:00 direct") == :bad_rule
+expect problem_with("route 44 daily@00:00-24:00 direct cheap") == :undeclared_group
+expect problem_with("route 44 daily@00:00-24:00 direct direct") == :listed_twice
+expect problem_with("route 44 daily@00:00-24:00{" direct".repeat(65)}") == :too_many_groups
+
+test "a group's limit is read" {
+  routes = parse("group direct 30 per 1m30s")
+  expect routes.limits.get("direct") is some(WindowLimit { n: 30, per, .. }) and per == 90s
+}
+
+test "no line makes the reader panic" (first: Text, second: Text, third: Text) {
+  _ = parse("group {first} {second} per {third}") catch _ { Table.new() }
+  _ = parse("group direct 1 per 1s\nroute {first} {second} {third}") catch _ { Table.new() }
+}
