@@ -42,14 +42,14 @@ pub fn Entry.applies(self, digits: Digits, at: LocalTime) -> Bool {
 
 pub type Table {
   pub readonly limits: Map<Text, WindowLimit> = Map(),  // by the name of the group
-  by_prefix: Map<Text, List<Entry>> = Map(),            // each list in the order of the file
+  by_prefix: Map<Text, List<Frozen<Entry>>> = Map(),    // each list in the order of the file
 }
   claim every prefix, entries in @by_prefix {
     every entry in entries { entry.prefix == prefix }
   }
 
 pub spec fn Table.has(self, entry: Entry) -> Bool {
-  @by_prefix.get(entry.prefix) is some(entries) and entries.has(entry)
+  @by_prefix.get(entry.prefix) is some(entries) and entries.any(each => each.value == entry)
 }
 
 pub fn Table.new() -> Table { Table {} }
@@ -59,12 +59,12 @@ pub fn Table.add_group(edit self, name: Str, limit: WindowLimit) { @limits[name]
 pub fn Table.add_entry(edit self, take entry: Entry) {
   claim every other: Entry { @has(other) == (other == entry or (old self).has(other)) }
 
-  @by_prefix.get_or_insert(entry.prefix, []).push(entry)
+  @by_prefix.get_or_insert(entry.prefix, []).push(Frozen.of(entry))
 }
 
 // If several entries with the longest prefix apply, it returns the first that was added.
-pub fn Table.choose(self, digits: Digits, at: LocalTime) -> Entry? {
-  claim if result is some(chosen) { @has(chosen) and chosen.applies(digits, at) }
+pub fn Table.choose(self, digits: Digits, at: LocalTime) -> Frozen<Entry>? {
+  claim if result is some(chosen) { @has(chosen.value) and chosen.applies(digits, at) }
 
   // **Longest prefix.** If any entry applies, one is chosen, and none that applies is longer.
   claim every entry: Entry {

@@ -1,0 +1,60 @@
+// One call's way down its list of trunk groups.
+must only panic explicitly
+
+import ./groups { Groups, Verdict }
+import ./routing { Entry }
+
+pub type Call {
+  // The call keeps the entry that it began with, whatever tables are loaded later.
+  pub readonly entry: Frozen<Entry>,
+
+  // One for each of the entry's groups that the call has reached, in the same order.
+  pub readonly verdicts: List<Verdict> = [],
+}
+  claim @verdicts.size <= @entry.groups.size
+
+pub fn Call.new(take entry: Frozen<Entry>) -> Call { Call { entry } }
+
+pub spec fn Call.was_offered(self, group: Str) -> Bool {
+  any at in 0..min(@verdicts.size, @entry.groups.size) {
+    @entry.groups[at] == group and @verdicts[at] is :offered
+  }
+}
+
+// Returns the next group that takes an attempt, or none once the list is exhausted.
+pub fn Call.next_group(edit self, edit groups: Groups, now: MonotonicTime) -> Text? {
+  // **No second offer.** The group is new to this call, and the call never forgets an offer.
+  claim if result is some(group) { not (old self).was_offered(group) and @was_offered(group) }
+  claim every group: Text {
+    if (old self).was_offered(group) { @was_offered(group) }
+  }
+
+  // **In order.** It asks the groups that the call hasn't reached, one after another. It stops at
+  // the first that takes the attempt, and gives up only when all have refused.
+  spec reached = old @verdicts.size
+
+  claim @entry == old @entry
+  claim before Groups.admit(_, group, _) {
+    group == (old @entry).groups[reached + Groups.admit.calls.size]
+  }
+
+  claim @verdicts.size == reached + Groups.admit.calls.size
+  claim every Groups.admit(_, group, _) returned verdict {
+    (verdict is :offered) == (result == group)
+  }
+
+  claim if result is some(group) { last Groups.admit(name: group) returned :offered }
+  claim if result is none { @verdicts.size == @entry.groups.size }
+
+  while @entry.groups.get(@verdicts.size) is some(group) {
+    invariant every Groups.admit(_, asked, _) returned said {
+      said is not :offered and @entry.groups[..@verdicts.size].has(asked)
+    }
+
+    verdict = groups.admit(group, now)
+    @verdicts.push(verdict)
+    if verdict is :offered { return group }
+  }
+
+  none
+}

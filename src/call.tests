@@ -1,0 +1,33 @@
+import rate_limit { WindowLimit }
+import ./time_rule { TimeRule }
+
+fn new_call() -> Call {
+  rule = TimeRule { days: [:mon], start: 0, end: 60 }
+  Call.new(Frozen.of(Entry { prefix: "44", rule, groups: ["direct", "cheap", "backup"], line: 1 }))
+}
+
+fn groups_of_one_attempt() -> Groups {
+  var all = Groups.new()
+  for name in ["direct", "cheap", "backup"] { all.set_limit(name, WindowLimit { n: 1, per: 1s }) }
+  all
+}
+
+test "a call is offered each group once, even after its window has refilled" {
+  now = Clock.monotonic()
+  var all = groups_of_one_attempt(), call = new_call()
+  expect call.next_group(edit all, now) == "direct"
+  expect call.next_group(edit all, now + 1m) == "cheap"
+  expect call.next_group(edit all, now + 2m) == "backup"
+  expect call.next_group(edit all, now + 3m) is none
+  expect call.next_group(edit all, now + 4m) is none
+}
+
+test "a call overflows past a spent group, and doesn't go back to it" {
+  now = Clock.monotonic()
+  var all = groups_of_one_attempt(), first = new_call(), second = new_call()
+  expect first.next_group(edit all, now) == "direct"
+  expect second.next_group(edit all, now) == "cheap"
+  expect second.next_group(edit all, now + 1m) == "backup"
+  expect second.next_group(edit all, now + 1m) is none
+  expect second.verdicts == [:window_spent, :offered, :offered]
+}
