@@ -5,6 +5,7 @@ import cli
 import net
 import tasks
 import server/listener
+import ./selector { Selector, Shared }
 import ./table_file
 import ./talk
 
@@ -19,13 +20,15 @@ Options is cli.Cli { table as "--table" }
 fn main() {
   options = cli.read<Options>("selector")
   routes = table_file.load(options.table.path())
-  has_listened = listener.serve(
-    options.listen.host,
-    options.listen.port,
-    talk.options,
-    port => Console.line("listening on {options.listen.line_with_port(port)}"),
-    connection => talk.handle_connection(edit connection, routes),
-    talk.send_goodbye,
-  )
-  if not has_listened { tasks.quit(1) }
+  with Shared = Selector.new(Frozen.of(routes)) {
+    has_listened = listener.serve(
+      options.listen.host,
+      options.listen.port,
+      talk.options,
+      port => Console.line("listening on {options.listen.line_with_port(port)}"),
+      connection => talk.handle_connection(edit connection),
+      talk.send_goodbye,
+    )
+    if not has_listened { tasks.quit(1) }
+  }
 }

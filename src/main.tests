@@ -1,5 +1,6 @@
 // These tests run the real main on a simulated network and clock.
-import server/scenarios { checkpoint, run_command, send_sigterm, write_bytes }
+import tasks
+import server/scenarios { checkpoint, close, run_command, send_sigterm, wait, write_bytes }
 
 const sample_table = """
   group direct 2 per 10s
@@ -24,6 +25,67 @@ fn with_server(scenario: fn()) {
 // Sends a request on the named connection, which stays open, and returns the reply.
 fn ask(connection: Str, request: Str) -> Text {
   write_bytes(connection, "{request}\n", 1s).bytes().utf8_lossy().trim_suffix("\n")
+}
+
+fn route(connection: Str, id: Str, digits: Str = "442079460000", time: Str = noon) -> Text {
+  ask(connection, "ROUTE {id} {digits} {time}")
+}
+
+test "a call is offered each group once, and then rejected" with scenarios {
+  with_server(() => {
+    expect route("east", "c1") == "TRY direct"
+    expect route("east", "c1") == "ERR duplicate_call"
+    expect ask("east", "NEXT c1") == "TRY cheap"
+    close("east")  // A call outlives its connection.
+    expect ask("east", "NEXT c1") == "TRY backup"
+    expect ask("east", "NEXT c1") == "REJECT 34 exhausted"
+    expect ask("east", "NEXT c1") == "REJECT 34 exhausted"
+    expect route("east", "c1") == "ERR duplicate_call"
+
+    expect ask("east", "END c1") == "OK"
+    expect ask("east", "NEXT c1") == "ERR unknown_call"
+    expect route("east", "c1", time: night) == "TRY cheap"
+  })
+}
+
+test "a call that can't be routed is told why, and the connection carries on" with scenarios {
+  with_server(() => {
+    expect route("east", "c1", "33142685300") == "REJECT 3 no_route"
+    expect route("east", "c".repeat(257)) == "ERR bad_call_id"
+    expect ask("east", "ROUTE c2 44x {noon}\nROUTE c2 44 {noon}") == "ERR bad_digits\nTRY cheap"
+  })
+}
+
+test "a spent group overflows until its window has moved on" with scenarios {
+  with_server(() => {
+    expect route("east", "c1") == "TRY direct"
+    wait(5s)
+    expect route("east", "c2") == "TRY direct"
+
+    // The window runs on the server's clock, whatever time the call gives.
+    expect route("east", "c3", time: "2031-01-08T12:00:00Z") == "TRY cheap"
+    wait(5s)
+    expect route("east", "c4") == "TRY direct"
+    expect route("east", "c5") == "TRY cheap"
+  })
+}
+
+test "controllers that call at once share each group's allowance" with scenarios {
+  with_server(() => {
+    replies = simulate(only: [], () => tasks.map_index(7, i => route("east-{i}", "c{i}")))
+    expect replies.count(reply => reply == "TRY direct") == 2
+    expect replies.count(reply => reply == "TRY cheap") == 3
+    expect replies.count(reply => reply == "TRY backup") == 1
+    expect replies.count(reply => reply == "REJECT 34 exhausted") == 1
+  })
+}
+
+test "connections that ask about one call at once get different groups" with scenarios {
+  with_server(() => {
+    expect route("east", "c1") == "TRY direct"
+    replies = simulate(only: [], () => tasks.map_index(3, i => ask("east-{i}", "NEXT c1")))
+    expect replies.sorted() == ["REJECT 34 exhausted", "TRY backup", "TRY cheap"]
+  })
 }
 
 test "a lookup shows the entry with the longest prefix that covers the time" with scenarios {

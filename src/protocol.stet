@@ -1,0 +1,43 @@
+// The requests, and how they're written. README.md describes them.
+must not panic
+
+import ./routing { Digits }
+import ./time_rule { LocalTime }
+
+pub const max_line_size = 1024
+
+// It has room for what SIP allows in a Call-ID.
+pub type CallId = Text where 1 <= it.size <= 256 and it.bytes.all(byte => byte is '!'..='~')
+
+pub type Request =
+  | route(CallId, Digits, LocalTime)
+  | next(CallId)
+  | end(CallId)
+  | look_up(Digits, LocalTime)
+
+// The reply is ERR and this word.
+pub type Mistake = bad_request | bad_call_id | bad_digits | bad_time
+
+pub fn parse(line: Str) -> Request {
+  match line.words().list() {
+    ["ROUTE", id, digits, time] => :route(parse_id(id), parse_digits(digits), parse_time(time))
+    ["NEXT", id] => :next(parse_id(id))
+    ["END", id] => :end(parse_id(id))
+    ["LOOKUP", digits, time] => :look_up(parse_digits(digits), parse_time(time))
+    else => fail Mistake.bad_request
+  }
+}
+
+fn parse_id(word: Str) -> CallId { CallId.of(word) else fail Mistake.bad_call_id }
+
+fn parse_digits(word: Str) -> Digits { routing.parse_digits(word) else fail Mistake.bad_digits }
+
+fn parse_time(word: Str) -> LocalTime { LocalTime.parse(word) else fail Mistake.bad_time }
+
+// Why a call is rejected, with the cause value that ITU-T Q.850 gives it.
+pub table Cause | code: Int {
+  no_route      | 3
+  exhausted     | 34
+}
+
+pub fn reject(cause: Cause) -> Text { "REJECT {cause.code} {cause.name}" }
