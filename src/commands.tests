@@ -1,0 +1,67 @@
+// Call storms, as the far networks see them.
+import sim
+import tasks
+import ./selector { Selector }
+import ./table_file
+
+const storm_table = """
+  group direct 3 per 1s
+  group cheap 5 per 2500ms
+  group backup 1 per 300ms
+  route 44 daily@00:00-24:00 direct cheap backup
+  route 33 daily@00:00-24:00 backup direct
+  """
+
+data Attempt { group: Text, call: Text, at: MonotonicTime }
+type Attempts { received: List<Attempt> = [] }
+
+fn Attempts.receive(edit self, take attempt: Attempt) { @received.push(attempt) }
+fn Attempts.all(self) -> List<Attempt> { @received }
+
+// The most attempts that the group has received in any period of this length.
+fn Attempts.busiest(self, group: Str, period: Duration) -> Int {
+  times = @received.filter(attempt => attempt.group == group).map(attempt => attempt.at)
+  times.map(start => times.count(at => start <= at < start + period)).max() else 0
+}
+
+shared port FarNetworks = Attempts { receive, all, busiest }
+
+with Shared = Selector.new(Frozen.of(table_file.parse(storm_table))), FarNetworks = Attempts {}
+
+fn no_group_is_flooded() -> Bool {
+  FarNetworks.busiest("direct", 1s) <= 3
+    and FarNetworks.busiest("cheap", 2500ms) <= 5
+    and FarNetworks.busiest("backup", 300ms) <= 1
+}
+
+// Every group fails the call, so it goes on until it's rejected.
+fn place_call(id: Str) {
+  var reply = run(protocol.parse("ROUTE {id} {sim.one_of(["44", "33"])}1 2027-01-08T12:00:00Z"))
+  while reply.strip_prefix("TRY ") is some(group) {
+    FarNetworks.receive(Attempt { group, call: id, at: Clock.monotonic() })
+    _ = tasks.sleep(50ms * Sim.below(8))
+    reply = run(protocol.parse("NEXT {id}"))
+  }
+
+  expect reply == "REJECT 34 exhausted"
+}
+
+fn storm() {
+  _ = tasks.map_index(6, controller => {
+    for number in 0..6 {
+      place_call("c{controller}-{number}")
+      _ = tasks.sleep(100ms * Sim.below(8))
+    }
+  })
+}
+
+test "in a call storm, no group is flooded, and no call reaches a group twice" {
+  always(no_group_is_flooded, () => simulate(only: [], storm))
+
+  attempts = FarNetworks.all()
+  expect Set.of(attempts.map(attempt => (attempt.call, attempt.group))).size == attempts.size
+
+  // The storm did reach the limits.
+  expect FarNetworks.busiest("direct", 1s) == 3
+  expect FarNetworks.busiest("backup", 300ms) == 1
+}
