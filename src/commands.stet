@@ -1,13 +1,16 @@
 // Carries out a request, and words its reply.
+import ./access { Caller }
 import ./protocol { Request, reject }
-import ./selector { Decision, Shared }
+import ./selector { CallKey, Decision, Shared }
 
-pub fn run(request: Request) -> Text {
+pub fn run(caller: Caller, request: Request) -> Text {
+  if caller.role != request.role() { return "ERR denied" }
   match request {
-    :route(id, digits, at) => reply_to(Shared.begin_call(id, digits, at, Clock.monotonic()))
-    :next(id) => reply_to(Shared.continue_call(id, Clock.monotonic()))
+    :route(id, digits, at) =>
+      reply_to(Shared.begin_call(own_call(caller, id), digits, at, Clock.monotonic()))
+    :next(id) => reply_to(Shared.continue_call(own_call(caller, id), Clock.monotonic()))
     :end(id) => {
-      Shared.end_call(id)
+      Shared.end_call(own_call(caller, id))
       "OK"
     }
     :look_up(digits, at) => {
@@ -17,6 +20,8 @@ pub fn run(request: Request) -> Text {
     }
   }
 }
+
+fn own_call(caller: Caller, id: Str) -> CallKey { CallKey { controller: caller.name, id } }
 
 fn reply_to(decision: Decision) -> Text {
   match decision {

@@ -34,13 +34,17 @@ fn no_group_is_flooded() -> Bool {
     and FarNetworks.busiest("backup", 300ms) <= 1
 }
 
+fn ask(line: Str) -> Text {
+  run(Caller { role: :controller, name: "east" }, protocol.parse(line))
+}
+
 // Every group fails the call, so it goes on until it's rejected.
 fn place_call(id: Str) {
-  var reply = run(protocol.parse("ROUTE {id} {sim.one_of(["44", "33"])}1 2027-01-08T12:00:00Z"))
+  var reply = ask("ROUTE {id} {sim.one_of(["44", "33"])}1 2027-01-08T12:00:00Z")
   while reply.strip_prefix("TRY ") is some(group) {
     FarNetworks.receive(Attempt { group, call: id, at: Clock.monotonic() })
     _ = tasks.sleep(50ms * Sim.below(8))
-    reply = run(protocol.parse("NEXT {id}"))
+    reply = ask("NEXT {id}")
   }
 
   expect reply == "REJECT 34 exhausted"

@@ -1,10 +1,12 @@
 // selector --listen HOST:PORT --table FILE
 //
-// Tells call controllers which trunk group to try. README.md has the protocol.
+// Tells call controllers which trunk group to try. README.md has the protocol, and the
+// tokens that go in CONTROLLER_TOKENS and STAFF_TOKENS.
 import cli
 import net
 import tasks
 import server/listener
+import ./access { Tokens }
 import ./selector { Selector, Shared }
 import ./table_file
 import ./talk
@@ -19,6 +21,7 @@ Options is cli.Cli { table as "--table" }
 // The exit code is 2 for a bad option or table, and 1 for any other failure.
 fn main() {
   options = cli.read<Options>("selector")
+  tokens = Tokens.from_env()
   routes = table_file.load(options.table.path())
   with Shared = Selector.new(Frozen.of(routes)) {
     has_listened = listener.serve(
@@ -26,7 +29,7 @@ fn main() {
       options.listen.port,
       talk.options,
       port => Console.line("listening on {options.listen.line_with_port(port)}"),
-      connection => talk.handle_connection(edit connection),
+      connection => talk.handle_connection(edit connection, tokens),
       talk.send_goodbye,
     )
     if not has_listened { tasks.quit(1) }

@@ -10,21 +10,40 @@ const sample_table = """
   route 44 daily@00:00-24:00 cheap backup
   """
 
+const controller_tokens = "CONTROLLER_TOKENS=east:secret-token-of-east,west:secret-token-of-west"
+const staff_tokens = "STAFF_TOKENS=ann:secret-token-of-ann"
 const noon = "2027-01-08T12:00:00+01:00"
 const night = "2027-01-08T22:30:00+01:00"
 
+// Starts the server, with the controllers east and west and the staff member ann signed in.
 fn with_server(scenario: fn()) {
   scenarios.run(
     main,
-    settings: ["--listen", "127.0.0.1:8090", "--table", "routes.txt"],
+    settings: [
+      "--listen",
+      "127.0.0.1:8090",
+      "--table",
+      "routes.txt",
+      controller_tokens,
+      staff_tokens,
+    ],
     files: [("routes.txt", sample_table)],
-    scenario,
+    () => {
+      sign_in("east", "controller", "east")
+      sign_in("west", "controller", "west")
+      sign_in("ann", "staff", "ann")
+      scenario()
+    },
   )
 }
 
 // Sends a request on the named connection, which stays open, and returns the reply.
 fn ask(connection: Str, request: Str) -> Text {
   write_bytes(connection, "{request}\n", 1s).bytes().utf8_lossy().trim_suffix("\n")
+}
+
+fn sign_in(connection: Str, role: Str, name: Str) {
+  expect ask(connection, "HELLO {role} secret-token-of-{name}") == "OK"
 }
 
 fn route(connection: Str, id: Str, digits: Str = "442079460000", time: Str = noon) -> Text {
@@ -37,6 +56,7 @@ test "a call is offered each group once, and then rejected" with scenarios {
     expect route("east", "c1") == "ERR duplicate_call"
     expect ask("east", "NEXT c1") == "TRY cheap"
     close("east")  // A call outlives its connection.
+    sign_in("east", "controller", "east")
     expect ask("east", "NEXT c1") == "TRY backup"
     expect ask("east", "NEXT c1") == "REJECT 34 exhausted"
     expect ask("east", "NEXT c1") == "REJECT 34 exhausted"
@@ -72,6 +92,7 @@ test "a spent group overflows until its window has moved on" with scenarios {
 
 test "controllers that call at once share each group's allowance" with scenarios {
   with_server(() => {
+    for i in 0..7 { sign_in("east-{i}", "controller", "east") }
     replies = simulate(only: [], () => tasks.map_index(7, i => route("east-{i}", "c{i}")))
     expect replies.count(reply => reply == "TRY direct") == 2
     expect replies.count(reply => reply == "TRY cheap") == 3
@@ -83,6 +104,7 @@ test "controllers that call at once share each group's allowance" with scenarios
 test "connections that ask about one call at once get different groups" with scenarios {
   with_server(() => {
     expect route("east", "c1") == "TRY direct"
+    for i in 0..3 { sign_in("east-{i}", "controller", "east") }
     replies = simulate(only: [], () => tasks.map_index(3, i => ask("east-{i}", "NEXT c1")))
     expect replies.sorted() == ["REJECT 34 exhausted", "TRY backup", "TRY cheap"]
   })
@@ -108,10 +130,46 @@ test "a line that isn't a request closes the connection" with scenarios {
   })
 }
 
+test "nothing is answered without the right token for the role" with scenarios {
+  with_server(() => {
+    greeting = each(
+      "HELLO controller guess",
+      "HELLO staff secret-token-of-east",
+      "HELLO controller secret-token-of-ann",
+      "NEXT c1",
+    )
+    reply = write_bytes("stranger", "{greeting}\nROUTE c1 44 {noon}\n", 1s)
+    expect reply.bytes() == "ERR denied\n"
+    expect reply.is_closed()
+  })
+}
+
+test "each role has its own requests, and each controller its own calls" with scenarios {
+  with_server(() => {
+    expect route("ann", "c1") == "ERR denied"
+    expect ask("east", "LOOKUP 44 {noon}") == "ERR denied"
+
+    expect route("east", "c1") == "TRY direct"
+    expect ask("west", "NEXT c1") == "ERR unknown_call"
+    expect route("west", "c1") == "TRY direct"
+    expect ask("west", "END c1") == "OK"
+    expect ask("east", "NEXT c1") == "TRY cheap"
+  })
+}
+
+test "a silent stranger is dropped, but a silent controller isn't" with scenarios {
+  with_server(() => {
+    expect write_bytes("stranger", "", 1m).is_closed()
+    wait(2h, jumps: 4)
+    expect route("east", "c1") == "TRY direct"
+  })
+}
+
 test "the server doesn't start with a bad table" with scenarios {
   scenarios.run(
     main,
     autostart: false,
+    settings: [controller_tokens],
     files: [("routes.txt", "\nroute 4x daily@00:00-24:00 direct")],
     () => {
       result = run_command("--listen 127.0.0.1:8090 --table routes.txt")

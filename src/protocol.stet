@@ -1,6 +1,7 @@
 // The requests, and how they're written. README.md describes them.
 must not panic
 
+import ./access { Role }
 import ./routing { Digits }
 import ./time_rule { LocalTime }
 
@@ -14,6 +15,13 @@ pub type Request =
   | next(CallId)
   | end(CallId)
   | look_up(Digits, LocalTime)
+
+pub fn Request.role(self) -> Role {
+  match self {
+    :route(_, _, _) | :next(_) | :end(_) => :controller
+    :look_up(_, _) => :staff
+  }
+}
 
 // The reply is ERR and this word.
 pub type Mistake = bad_request | bad_call_id | bad_digits | bad_time

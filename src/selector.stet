@@ -9,7 +9,10 @@ import ./time_rule { LocalTime }
 
 pub shared port Shared = Selector { look_up, begin_call, continue_call, end_call }
 
-pub type Selector { routes: Frozen<Table>, groups: Groups, calls: Map<Text, Call> = Map() }
+// Each controller chooses its own ids.
+pub data CallKey { controller: Text, id: Text }
+
+pub type Selector { routes: Frozen<Table>, groups: Groups, calls: Map<CallKey, Call> = Map() }
 
 pub type Decision = offer(group: Text) | exhausted | no_route | duplicate_call | unknown_call
 
@@ -25,23 +28,23 @@ pub fn Selector.look_up(self, digits: Digits, at: LocalTime) -> Frozen<Entry>? {
 
 pub fn Selector.begin_call(
   edit self,
-  id: Str,
+  key: CallKey,
   digits: Digits,
   at: LocalTime,
   now: MonotonicTime,
 ) -> Decision {
   // A repeated request can't take a call back to the top of its list.
-  claim if (old @calls).has(id) { result is :duplicate_call and identical(self, old self) }
+  claim if (old @calls).has(key) { result is :duplicate_call and identical(self, old self) }
 
-  if @calls.has(id) { return :duplicate_call }
+  if @calls.has(key) { return :duplicate_call }
   entry = @routes.choose(digits, at) else return :no_route
-  @calls[id] = Call.new(entry)
-  @continue_call(id, now)
+  @calls[key] = Call.new(entry)
+  @continue_call(key, now)
 }
 
-pub fn Selector.continue_call(edit self, id: Str, now: MonotonicTime) -> Decision {
-  edit call = @calls.get(id) else return :unknown_call
+pub fn Selector.continue_call(edit self, key: CallKey, now: MonotonicTime) -> Decision {
+  edit call = @calls.get(key) else return :unknown_call
   :offer(call.next_group(edit @groups, now) else return :exhausted)
 }
 
-pub fn Selector.end_call(edit self, id: Str) { @calls.swap_remove(id) }
+pub fn Selector.end_call(edit self, key: CallKey) { @calls.swap_remove(key) }

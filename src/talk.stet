@@ -1,20 +1,30 @@
 // Handles one connection: it reads each line, and sends the reply.
 import net
 import server/listener
+import ./access { Tokens }
 import ./commands
 import ./protocol
 
+// A controller keeps its connection through a quiet night.
+const signed_in_idle_timeout = 24h
+
 pub const options: listener.Options = listener.Options {
   files_per_connection: 0,
-  idle_timeout: 1h,  // A controller keeps its connection through a quiet night.
+  idle_timeout: 30s,
   read_timeout: 30s,
   shutdown_timeout: 4s,
 }
 
-pub fn handle_connection(edit connection: listener.Connection) {
+pub fn handle_connection(edit connection: listener.Connection, tokens: Tokens) {
+  greeting = read_request(edit connection)
+  caller = tokens.sign_in(connection.socket, greeting) catch refusal {
+    return connection.send("ERR {refusal.name}\n")
+  }
+
+  connection.idle_timeout = signed_in_idle_timeout
+  connection.send("OK\n")
   loop {
-    connection.mark_idle()  // A shutdown doesn't wait for a connection that is between requests.
-    line = connection.read_line(protocol.max_line_size).utf8_lossy()
+    line = read_request(edit connection)
     request = protocol.parse(line) catch mistake {
       connection.send("ERR {mistake.name}\n")
 
@@ -23,8 +33,13 @@ pub fn handle_connection(edit connection: listener.Connection) {
       continue
     }
 
-    connection.send("{commands.run(request)}\n")
+    connection.send("{commands.run(caller, request)}\n")
   }
+}
+
+fn read_request(edit connection: listener.Connection) -> Text {
+  connection.mark_idle()  // A shutdown doesn't wait for a connection that is between requests.
+  connection.read_line(protocol.max_line_size).utf8_lossy()
 }
 
 // The listener calls this whenever a connection ends, unless handle_connection returned normally.
