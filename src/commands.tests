@@ -26,7 +26,8 @@ fn Attempts.busiest(self, group: Str, period: Duration) -> Int {
 
 shared port FarNetworks = Attempts { receive, all, busiest }
 
-with Shared = Selector.new(Frozen.of(table_file.parse(storm_table))), FarNetworks = Attempts {}
+with Shared = Selector.new(Frozen.of(table_file.parse(storm_table)), max_calls: 100),
+  FarNetworks = Attempts {}
 
 fn no_group_is_flooded() -> Bool {
   FarNetworks.busiest("direct", 1s) <= 3

@@ -1,4 +1,4 @@
-// selector --listen HOST:PORT --table FILE
+// selector --listen HOST:PORT --table FILE [--max-calls N]
 //
 // Tells call controllers which trunk group to try. README.md has the protocol, and the
 // tokens that go in CONTROLLER_TOKENS and STAFF_TOKENS.
@@ -12,8 +12,9 @@ import ./table_file
 import ./talk
 
 data Options {
-  listen: net.Address,  // where controllers and staff connect
-  table: cli.File,      // the routing table
+  listen: net.Address,          // where controllers and staff connect
+  table: cli.File,              // the routing table
+  max_calls: Size = 1_000_000,  // how many calls one controller may have open
 }
 
 Options is cli.Cli { table as "--table" }
@@ -23,7 +24,7 @@ fn main() {
   options = cli.read<Options>("selector")
   tokens = Tokens.from_env()
   routes = table_file.load(options.table.path())
-  with Shared = Selector.new(Frozen.of(routes)) {
+  with Shared = Selector.new(Frozen.of(routes), options.max_calls) {
     has_listened = listener.serve(
       options.listen.host,
       options.listen.port,
@@ -31,7 +32,12 @@ fn main() {
       port => Console.line("listening on {options.listen.line_with_port(port)}"),
       connection => talk.handle_connection(edit connection, tokens),
       talk.send_goodbye,
+      background: forget_idle_calls,
     )
     if not has_listened { tasks.quit(1) }
   }
+}
+
+fn forget_idle_calls() {
+  while tasks.sleep(30s) is :woke { Shared.forget_idle_calls(Clock.monotonic()) }
 }

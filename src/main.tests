@@ -10,23 +10,17 @@ const sample_table = """
   route 44 daily@00:00-24:00 cheap backup
   """
 
+const arguments: List<Str> = ["--listen", "127.0.0.1:8090", "--table", "routes.txt"]
 const controller_tokens = "CONTROLLER_TOKENS=east:secret-token-of-east,west:secret-token-of-west"
 const staff_tokens = "STAFF_TOKENS=ann:secret-token-of-ann"
 const noon = "2027-01-08T12:00:00+01:00"
 const night = "2027-01-08T22:30:00+01:00"
 
 // Starts the server, with the controllers east and west and the staff member ann signed in.
-fn with_server(scenario: fn()) {
+fn with_server(flags: [Str] = [], scenario: fn()) {
   scenarios.run(
     main,
-    settings: [
-      "--listen",
-      "127.0.0.1:8090",
-      "--table",
-      "routes.txt",
-      controller_tokens,
-      staff_tokens,
-    ],
+    settings: arguments + flags + [controller_tokens, staff_tokens],
     files: [("routes.txt", sample_table)],
     () => {
       sign_in("east", "controller", "east")
@@ -107,6 +101,29 @@ test "connections that ask about one call at once get different groups" with sce
     for i in 0..3 { sign_in("east-{i}", "controller", "east") }
     replies = simulate(only: [], () => tasks.map_index(3, i => ask("east-{i}", "NEXT c1")))
     expect replies.sorted() == ["REJECT 34 exhausted", "TRY backup", "TRY cheap"]
+  })
+}
+
+test "a call is forgotten ten minutes after its last request" with scenarios {
+  with_server(() => {
+    expect route("east", "c1") == "TRY direct"
+    wait(9m + 55s)
+    expect ask("east", "NEXT c1") == "TRY cheap"
+    wait(9m + 55s)
+    expect ask("east", "NEXT c1") == "TRY backup"
+    wait(10m + 30s)
+    expect ask("east", "NEXT c1") == "ERR unknown_call"
+  })
+}
+
+test "a controller with too many open calls only loses its own new ones" with scenarios {
+  with_server(["--max-calls", "1"], () => {
+    expect route("east", "c1") == "TRY direct"
+    expect route("east", "c2") == "REJECT 42 congestion"
+    expect route("west", "c1") == "TRY direct"
+    expect ask("east", "NEXT c1") == "TRY cheap"
+    expect ask("east", "END c1") == "OK"
+    expect route("east", "c2") == "TRY cheap"
   })
 }
 

@@ -46,6 +46,7 @@ fn parse_time(word: Str) -> LocalTime { LocalTime.parse(word) else fail Mistake.
 pub table Cause | code: Int {
   no_route      | 3
   exhausted     | 34
+  congestion    | 42
 }
 
 pub fn reject(cause: Cause) -> Text { "REJECT {cause.code} {cause.name}" }

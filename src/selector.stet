@@ -7,23 +7,50 @@ import ./groups { Groups }
 import ./routing { Digits, Entry, Table }
 import ./time_rule { LocalTime }
 
-pub shared port Shared = Selector { look_up, begin_call, continue_call, end_call }
+// It's well over the three minutes that a group may ring before it fails.
+const call_lifetime = 10m
+
+pub shared port Shared = Selector {
+  look_up,
+  begin_call,
+  continue_call,
+  end_call,
+  forget_idle_calls,
+}
 
 // Each controller chooses its own ids.
 pub data CallKey { controller: Text, id: Text }
 
-pub type Selector { routes: Frozen<Table>, groups: Groups, calls: Map<CallKey, Call> = Map() }
+type OpenCall { call: Call, last_asked: MonotonicTime }
 
-pub type Decision = offer(group: Text) | exhausted | no_route | duplicate_call | unknown_call
+pub type Selector {
+  routes: Frozen<Table>,
+  groups: Groups,
+  max_calls: Size,                                // for each controller
+  calls: Map<Text, Map<Text, OpenCall>> = Map(),  // by controller, and then by id
+}
 
-pub fn Selector.new(take routes: Frozen<Table>) -> Selector {
+pub type Decision =
+  | offer(group: Text)
+  | exhausted
+  | no_route
+  | too_many_calls
+  | duplicate_call
+  | unknown_call
+
+pub fn Selector.new(take routes: Frozen<Table>, max_calls: Size) -> Selector {
   var groups = Groups.new()
   for name, limit in routes.limits { groups.set_limit(name, limit) }
-  Selector { routes, groups }
+  Selector { routes, groups, max_calls }
 }
 
 pub fn Selector.look_up(self, digits: Digits, at: LocalTime) -> Frozen<Entry>? {
   @routes.choose(digits, at)
+}
+
+fn Selector.find_call(self, key: CallKey) -> read Call? {
+  calls = try @calls.get(key.controller)
+  (try calls.get(key.id)).call
 }
 
 pub fn Selector.begin_call(
@@ -34,17 +61,32 @@ pub fn Selector.begin_call(
   now: MonotonicTime,
 ) -> Decision {
   // A repeated request can't take a call back to the top of its list.
-  claim if (old @calls).has(key) { result is :duplicate_call and identical(self, old self) }
+  claim if (old self).find_call(key) is not none {
+    result is :duplicate_call and identical(self, old self)
+  }
 
-  if @calls.has(key) { return :duplicate_call }
+  if @find_call(key) is not none { return :duplicate_call }
   entry = @routes.choose(digits, at) else return :no_route
-  @calls[key] = Call.new(entry)
+  edit calls = @calls.get_or_insert(key.controller, Map())
+  if calls.size >= @max_calls { return :too_many_calls }
+  calls[key.id] = OpenCall { call: Call.new(entry), last_asked: now }
   @continue_call(key, now)
 }
 
 pub fn Selector.continue_call(edit self, key: CallKey, now: MonotonicTime) -> Decision {
-  edit call = @calls.get(key) else return :unknown_call
-  :offer(call.next_group(edit @groups, now) else return :exhausted)
+  edit calls = @calls.get(key.controller) else return :unknown_call
+  edit open = calls.get(key.id) else return :unknown_call
+  open.last_asked = now
+  :offer(open.call.next_group(edit @groups, now) else return :exhausted)
 }
 
-pub fn Selector.end_call(edit self, key: CallKey) { @calls.swap_remove(key) }
+pub fn Selector.end_call(edit self, key: CallKey) {
+  if edit @calls.get(key.controller) is some(calls) { calls.swap_remove(key.id) }
+}
+
+// Forgets the calls that a controller has left without an END.
+pub fn Selector.forget_idle_calls(edit self, now: MonotonicTime) {
+  for _, edit calls in @calls {
+    calls.retain((_, open) => now - open.last_asked < call_lifetime)
+  }
+}
