@@ -51,7 +51,16 @@ fn place_call(id: Str) {
   expect reply == "REJECT 34 exhausted"
 }
 
-fn storm() {
+// Staff swap the two lists, and swap them back.
+fn load_tables() {
+  swapped = storm_table.replace("44", "x").replace("33", "44").replace("x", "33")
+  for text in [swapped, storm_table, swapped] {
+    _ = tasks.sleep(250ms * Sim.below(8))
+    Shared.load(Frozen.of(table_file.parse(text)))
+  }
+}
+
+fn place_calls() {
   _ = tasks.map_index(6, controller => {
     for number in 0..6 {
       place_call("c{controller}-{number}")
@@ -61,7 +70,10 @@ fn storm() {
 }
 
 test "in a call storm, no group is flooded, and no call reaches a group twice" {
-  always(no_group_is_flooded, () => simulate(only: [], storm))
+  _ = always(
+    no_group_is_flooded,
+    () => simulate(only: [], () => tasks.all(place_calls, load_tables)),
+  )
 
   attempts = FarNetworks.all()
   expect Set.of(attempts.map(attempt => (attempt.call, attempt.group))).size == attempts.size

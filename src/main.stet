@@ -4,6 +4,7 @@
 // tokens that go in CONTROLLER_TOKENS and STAFF_TOKENS.
 import cli
 import net
+import settings
 import tasks
 import server/listener
 import ./access { Tokens }
@@ -13,7 +14,7 @@ import ./talk
 
 data Options {
   listen: net.Address,          // where controllers and staff connect
-  table: cli.File,              // the routing table
+  table: cli.File,              // the routing table, which is read again at SIGHUP
   max_calls: Size = 1_000_000,  // how many calls one controller may have open
 }
 
@@ -23,8 +24,8 @@ Options is cli.Cli { table as "--table" }
 fn main() {
   options = cli.read<Options>("selector")
   tokens = Tokens.from_env()
-  routes = table_file.load(options.table.path())
-  with Shared = Selector.new(Frozen.of(routes), options.max_calls) {
+  table_path = options.table.path()
+  with Shared = Selector.new(table_file.load(table_path), options.max_calls) {
     has_listened = listener.serve(
       options.listen.host,
       options.listen.port,
@@ -32,7 +33,7 @@ fn main() {
       port => Console.line("listening on {options.listen.line_with_port(port)}"),
       connection => talk.handle_connection(edit connection, tokens),
       talk.send_goodbye,
-      background: forget_idle_calls,
+      background: () => tasks.all(forget_idle_calls, () => reload_on_sighup(table_path)),
     )
     if not has_listened { tasks.quit(1) }
   }
@@ -40,4 +41,9 @@ fn main() {
 
 fn forget_idle_calls() {
   while tasks.sleep(30s) is :woke { Shared.forget_idle_calls(Clock.monotonic()) }
+}
+
+// It doesn't watch the file, since a half-edited table could be a valid one.
+fn reload_on_sighup(path: Path) {
+  settings.on_reload([path], forever, _ => table_file.load(path), routes => Shared.load(routes))
 }

@@ -1,6 +1,8 @@
 // These tests run the real main on a simulated network and clock.
 import tasks
-import server/scenarios { checkpoint, close, run_command, send_sigterm, wait, write_bytes }
+import server/scenarios {
+  checkpoint, close, reload_config, run_command, send_sigterm, wait, write_bytes,
+}
 
 const sample_table = """
   group direct 2 per 10s
@@ -124,6 +126,56 @@ test "a controller with too many open calls only loses its own new ones" with sc
     expect ask("east", "NEXT c1") == "TRY cheap"
     expect ask("east", "END c1") == "OK"
     expect route("east", "c2") == "TRY cheap"
+  })
+}
+
+fn load_table(lines: [Str]) {
+  reload_config([("routes.txt", lines.join("\n").bytes)])
+  wait(100ms)
+}
+
+test "a call in progress finishes its own list after a new table is loaded" with scenarios {
+  with_server(() => {
+    expect route("east", "before") == "TRY direct"
+    load_table([
+      "group fiber 9 per 1s",
+      "group direct 9 per 1s",
+      "route 4 daily@00:00-24:00 fiber direct",
+    ])
+    expect route("east", "after") == "TRY fiber"
+    expect ask("east", "NEXT before") == "TRY cheap"
+    expect ask("east", "NEXT before") == "TRY backup"
+    expect ask("east", "NEXT before") == "REJECT 34 exhausted"
+    expect ask("east", "NEXT after") == "TRY direct"
+  })
+}
+
+test "a limit of 0 closes a group at once, even to calls in progress" with scenarios {
+  with_server(() => {
+    expect route("east", "c1") == "TRY direct"
+    load_table(["group cheap 0 per 10s"])
+    expect ask("east", "NEXT c1") == "TRY backup"
+  })
+}
+
+test "loading a table doesn't refill a group, even one that was left out in between"
+    with scenarios {
+  with_server(() => {
+    expect route("east", "c1") == "TRY direct"
+    expect route("east", "c2") == "TRY direct"
+    load_table(["# no routes"])
+    expect route("east", "c3") == "REJECT 3 no_route"
+    load_table([sample_table])
+    expect route("east", "c4") == "TRY cheap"
+  })
+}
+
+test "a bad table is logged, and changes nothing" with scenarios {
+  with_server(() => {
+    since = checkpoint()
+    load_table(["group direct 0 per 10s", "route 44 daily@00:00-24:00 nowhere"])
+    expect since.was_logged("line 2: a group has to be declared")
+    expect route("east", "c1") == "TRY direct"
   })
 }
 

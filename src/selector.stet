@@ -11,6 +11,7 @@ import ./time_rule { LocalTime }
 const call_lifetime = 10m
 
 pub shared port Shared = Selector {
+  load,
   look_up,
   begin_call,
   continue_call,
@@ -39,9 +40,18 @@ pub type Decision =
   | unknown_call
 
 pub fn Selector.new(take routes: Frozen<Table>, max_calls: Size) -> Selector {
-  var groups = Groups.new()
-  for name, limit in routes.limits { groups.set_limit(name, limit) }
-  Selector { routes, groups, max_calls }
+  var selector = Selector { routes, groups: Groups.new(), max_calls }
+  selector.load(routes)
+  selector
+}
+
+// New calls use the new entries. The new limits apply to every call.
+pub fn Selector.load(edit self, take routes: Frozen<Table>) {
+  // **Loading.** No call in progress is dropped or changed.
+  claim identical(@calls, old @calls)
+
+  for name, limit in routes.limits { @groups.set_limit(name, limit) }
+  @routes = routes
 }
 
 pub fn Selector.look_up(self, digits: Digits, at: LocalTime) -> Frozen<Entry>? {

@@ -1,4 +1,6 @@
 // Reads the file in which staff write the routing table. README.md gives its format.
+import cores
+import error
 import io
 import rate_limit { WindowLimit }
 import settings
@@ -32,11 +34,14 @@ table Problem      | explanation: Literal {
 
 data BadLine { number: Int, problem: Problem }
 
-pub fn load(path: Path) -> Table {
+// A large table is parsed on another thread, so that calls are routed meanwhile.
+pub fn load(path: Path) -> Frozen<Table> {
   text = io.read_text(path, max_file_size)
-  parse(text) catch e {
+  routes = cores.compute(() => Frozen.of(parse(text))) catch e {
     fail settings.invalid("--table", "line {e.number}: {e.problem.explanation}")
   }
+
+  routes else fail error.other("the table's load was canceled")
 }
 
 pub fn parse(text: Str) -> Table {
