@@ -3,17 +3,19 @@ must only panic explicitly
 
 import ./groups { Groups, Verdict }
 import ./routing { Entry }
+import ./time_rule { LocalTime }
 
 pub type Call {
   // The call keeps the entry that it began with, whatever tables are loaded later.
   pub readonly entry: Frozen<Entry>,
+  pub readonly time: LocalTime,
 
   // One for each of the entry's groups that the call has reached, in the same order.
   pub readonly verdicts: List<Verdict> = [],
 }
   claim @verdicts.size <= @entry.groups.size
 
-pub fn Call.new(take entry: Frozen<Entry>) -> Call { Call { entry } }
+pub fn Call.new(take entry: Frozen<Entry>, time: LocalTime) -> Call { Call { entry, time } }
 
 pub spec fn Call.was_offered(self, group: Str) -> Bool {
   any at in 0..min(@verdicts.size, @entry.groups.size) {

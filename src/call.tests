@@ -3,7 +3,8 @@ import ./time_rule { TimeRule }
 
 fn new_call() -> Call {
   rule = TimeRule { days: [:mon], start: 0, end: 60 }
-  Call.new(Frozen.of(Entry { prefix: "44", rule, groups: ["direct", "cheap", "backup"], line: 1 }))
+  entry = Entry { prefix: "44", rule, groups: ["direct", "cheap", "backup"], table_id: 0, line: 1 }
+  Call.new(Frozen.of(entry), LocalTime { day: :mon, minute: 0 })
 }
 
 fn groups_of_one_attempt() -> Groups {

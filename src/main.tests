@@ -12,6 +12,7 @@ const sample_table = """
   route 44 daily@00:00-24:00 cheap backup
   """
 
+const sample_id = "bb719b54"  // as sha256sum prints it
 const arguments: List<Str> = ["--listen", "127.0.0.1:8090", "--table", "routes.txt"]
 const controller_tokens = "CONTROLLER_TOKENS=east:secret-token-of-east,west:secret-token-of-west"
 const staff_tokens = "STAFF_TOKENS=ann:secret-token-of-ann"
@@ -179,12 +180,46 @@ test "a bad table is logged, and changes nothing" with scenarios {
   })
 }
 
+test "staff can read what chose a call's groups, even after that table is replaced" with scenarios {
+  with_server(() => {
+    expect route("east", "c1") == "TRY direct"
+    load_table(["group cheap 0 per 10s"])
+    expect ask("east", "NEXT c1") == "TRY backup"
+    expect ask("ann", "WHY east c1")
+      == "OK table={sample_id} line=4 prefix=4420 rule=daily@06:00-22:00 groups=direct,cheap,backup "
+        + "local_time=fri@12:00 steps=direct:offered,cheap:closed,backup:offered"
+    expect ask("ann", "WHY west c1") == "ERR unknown_call"
+    expect ask("west", "WHY east c1") == "ERR denied"
+  })
+}
+
+test "each decision is logged with its prefix, rule and overflow reason" with scenarios {
+  with_server(() => {
+    for id in ["a", "b", "c"] { expect route("west", id, time: night) == "TRY cheap" }
+
+    since = checkpoint()
+    expect route("east", "c1", time: night) == "TRY backup"
+    expect ask("east", "NEXT c1") == "REJECT 34 exhausted"
+    expect route("east", "c2", "33") == "REJECT 3 no_route"
+
+    fields = `controller="east" call="c1" local_time="fri@22:30" `
+      + "table=\"{sample_id}\" "
+      + `line=5 prefix="44" rule="daily@00:00-24:00"`
+    expect since.log_lines() == [
+      `info: overflow group="cheap" reason="window_spent" ` + fields,
+      `info: offer group="backup" ` + fields,
+      `info: reject cause="exhausted" ` + fields,
+      `info: reject cause="no_route" controller="east" call="c2"`,
+    ]
+  })
+}
+
 test "a lookup shows the entry with the longest prefix that covers the time" with scenarios {
   with_server(() => {
     expect ask("ann", "LOOKUP 442079460000 {noon}")
-      == "OK line=4 prefix=4420 rule=daily@06:00-22:00 groups=direct,cheap,backup"
+      == "OK table={sample_id} line=4 prefix=4420 rule=daily@06:00-22:00 groups=direct,cheap,backup"
     expect ask("ann", "LOOKUP 442079460000 {night}")
-      == "OK line=5 prefix=44 rule=daily@00:00-24:00 groups=cheap,backup"
+      == "OK table={sample_id} line=5 prefix=44 rule=daily@00:00-24:00 groups=cheap,backup"
     expect ask("ann", "LOOKUP 4 {noon}") == "OK no_route"
     expect ask("ann", "LOOKUP 44x {noon}") == "ERR bad_digits"
     expect ask("ann", "LOOKUP 44 noon") == "ERR bad_time"

@@ -15,11 +15,12 @@ pub type Request =
   | next(CallId)
   | end(CallId)
   | look_up(Digits, LocalTime)
+  | why(controller: Text, id: CallId)
 
 pub fn Request.role(self) -> Role {
   match self {
     :route(_, _, _) | :next(_) | :end(_) => :controller
-    :look_up(_, _) => :staff
+    :look_up(_, _) | :why(_, _) => :staff
   }
 }
 
@@ -32,6 +33,7 @@ pub fn parse(line: Str) -> Request {
     ["NEXT", id] => :next(parse_id(id))
     ["END", id] => :end(parse_id(id))
     ["LOOKUP", digits, time] => :look_up(parse_digits(digits), parse_time(time))
+    ["WHY", controller, id] => :why(controller, parse_id(id))
     else => fail Mistake.bad_request
   }
 }

@@ -29,7 +29,8 @@ pub data Entry {
   prefix: Digits,
   rule: TimeRule,
   groups: GroupList,  // in order of preference
-  line: Int,          // where it is in the table's file
+  table_id: u32,      // the start of the SHA-256 hash of the file that it came from
+  line: Int,          // where it is in that file
 }
 
 pub fn Entry.prefix_text(self) -> Str {

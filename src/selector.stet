@@ -13,6 +13,7 @@ const call_lifetime = 10m
 pub shared port Shared = Selector {
   load,
   look_up,
+  find_call,
   begin_call,
   continue_call,
   end_call,
@@ -31,13 +32,14 @@ pub type Selector {
   calls: Map<Text, Map<Text, OpenCall>> = Map(),  // by controller, and then by id
 }
 
-pub type Decision =
-  | offer(group: Text)
-  | exhausted
-  | no_route
-  | too_many_calls
-  | duplicate_call
-  | unknown_call
+// What one request did to a call.
+pub data Progress {
+  group: Text?,  // the group to try, or none if the list is exhausted
+  call: Call,
+  first_step: Size,  // where this request's verdicts begin
+}
+
+pub type Decision = advanced(Progress) | no_route | too_many_calls | duplicate_call | unknown_call
 
 pub fn Selector.new(take routes: Frozen<Table>, max_calls: Size) -> Selector {
   var selector = Selector { routes, groups: Groups.new(), max_calls }
@@ -58,7 +60,7 @@ pub fn Selector.look_up(self, digits: Digits, at: LocalTime) -> Frozen<Entry>? {
   @routes.choose(digits, at)
 }
 
-fn Selector.find_call(self, key: CallKey) -> read Call? {
+pub fn Selector.find_call(self, key: CallKey) -> Call? {
   calls = try @calls.get(key.controller)
   (try calls.get(key.id)).call
 }
@@ -79,7 +81,7 @@ pub fn Selector.begin_call(
   entry = @routes.choose(digits, at) else return :no_route
   edit calls = @calls.get_or_insert(key.controller, Map())
   if calls.size >= @max_calls { return :too_many_calls }
-  calls[key.id] = OpenCall { call: Call.new(entry), last_asked: now }
+  calls[key.id] = OpenCall { call: Call.new(entry, at), last_asked: now }
   @continue_call(key, now)
 }
 
@@ -87,7 +89,9 @@ pub fn Selector.continue_call(edit self, key: CallKey, now: MonotonicTime) -> De
   edit calls = @calls.get(key.controller) else return :unknown_call
   edit open = calls.get(key.id) else return :unknown_call
   open.last_asked = now
-  :offer(open.call.next_group(edit @groups, now) else return :exhausted)
+  first_step = open.call.verdicts.size
+  group = open.call.next_group(edit @groups, now)
+  :advanced(Progress { group, call: open.call, first_step })
 }
 
 pub fn Selector.end_call(edit self, key: CallKey) {

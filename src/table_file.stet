@@ -4,6 +4,7 @@ import error
 import io
 import rate_limit { WindowLimit }
 import settings
+import sha256
 import time
 import ./routing { Entry, GroupList, Table }
 import ./time_rule { TimeRule }
@@ -45,11 +46,12 @@ pub fn load(path: Path) -> Frozen<Table> {
 }
 
 pub fn parse(text: Str) -> Table {
+  table_id = sha256.sha256(text).be32(0) else panic("a hash has 32 bytes")
   var routes = Table.new()
   for index, line in text.lines() {
     number = index + 1
     if line.is_blank() or line.trim_start().starts_with("#") { continue }
-    add_line(edit routes, line.words().list(), number) catch problem {
+    add_line(edit routes, line.words().list(), table_id, number) catch problem {
       fail BadLine { number, problem }
     }
   }
@@ -57,7 +59,7 @@ pub fn parse(text: Str) -> Table {
   routes
 }
 
-fn add_line(edit routes: Table, words: [Str], line: Int) {
+fn add_line(edit routes: Table, words: [Str], table_id: u32, line: Int) {
   match words {
     ["group", name, attempts, "per", period] => {
       if name.size > max_name_size or not name.bytes.all(byte => name_bytes.has(byte)) {
@@ -72,6 +74,7 @@ fn add_line(edit routes: Table, words: [Str], line: Int) {
         prefix: parse_prefix(prefix),
         rule: TimeRule.parse(rule) else fail Problem.bad_rule,
         groups: parse_groups(routes, words[3..]),
+        table_id,
         line,
       }
 

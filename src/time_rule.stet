@@ -25,7 +25,7 @@ pub fn LocalTime.parse(text: Str) -> LocalTime? {
   LocalTime { day: Weekday.all[date.weekday() - 1], minute }
 }
 
-pub fn LocalTime.text(self) -> Text { "{@day.name} {clock_text(@minute)}" }
+pub fn LocalTime.text(self) -> Text { "{@day.name}@{clock_text(@minute)}" }
 
 // It spans midnight if `end` is before `start`.
 pub data TimeRule { days: List<Weekday>, start: Minute, end: EndMinute } where start != end

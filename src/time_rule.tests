@@ -21,11 +21,11 @@ test "a rule may end at midnight, written either way" {
   expect not covers(evening, "2027-01-08T00:00:00Z")
 }
 
-expect LocalTime.parse("2027-01-08T00:30:00+14:00")?.text() == "fri 00:30"
-expect LocalTime.parse("2027-01-08T23:30:00.999-11:30")?.text() == "fri 23:30"
-expect LocalTime.parse("1969-12-31T23:59:59Z")?.text() == "wed 23:59"
-expect LocalTime.parse("9999-12-31T23:59:59Z")?.text() == "fri 23:59"
-expect LocalTime.parse("2016-12-31T23:59:60Z")?.text() == "sat 23:59"
+expect LocalTime.parse("2027-01-08T00:30:00+14:00")?.text() == "fri@00:30"
+expect LocalTime.parse("2027-01-08T23:30:00.999-11:30")?.text() == "fri@23:30"
+expect LocalTime.parse("1969-12-31T23:59:59Z")?.text() == "wed@23:59"
+expect LocalTime.parse("9999-12-31T23:59:59Z")?.text() == "fri@23:59"
+expect LocalTime.parse("2016-12-31T23:59:60Z")?.text() == "sat@23:59"
 expect LocalTime.parse(each("", "2027-02-30T12:00:00Z", "2027-01-08T12:00:00", "12:00")) is none
 
 test "local time is the day and clock as written" (date: time.Date, minute: Minute) {

@@ -1,0 +1,56 @@
+// Tells staff which prefix and rule chose each group, in the log and in replies.
+import logging
+import ./call { Call }
+import ./protocol { Cause }
+import ./routing { Entry }
+import ./selector { CallKey, Progress }
+
+pub fn describe_entry(entry: Entry) -> Text {
+  "table={entry.table_id.hex(8)} line={entry.line} prefix={entry.prefix_text()} "
+    + "rule={entry.rule.text()} groups={entry.groups.join(",")}"
+}
+
+pub fn describe_call(call: Call) -> Text {
+  steps =
+    List.filled_by(call.verdicts.size, at => "{call.entry.groups[at]}:{call.verdicts[at].name}")
+  "{describe_entry(call.entry.value)} local_time={call.time.text()} steps={steps.join(",")}"
+}
+
+// Logs each group that this request overflowed from, and then its offer or its rejection.
+pub fn log_progress(key: CallKey, progress: Progress) {
+  call = progress.call
+  with Log = logging.ExtraFields { fields: key_fields(key) + call_fields(call) } {
+    for at in progress.first_step..call.verdicts.size {
+      group = call.entry.groups[at]
+      verdict = call.verdicts[at]
+      if verdict is :offered {
+        logging.info("offer", [("group", "{group}")])
+      } else {
+        logging.info("overflow", [("group", "{group}"), ("reason", "{verdict.name}")])
+      }
+    }
+
+    if progress.group is none { logging.info("reject", [cause_field(:exhausted)]) }
+  }
+}
+
+// For a call that's rejected before it has an entry.
+pub fn log_rejection(key: CallKey, cause: Cause) {
+  logging.info("reject", [cause_field(cause)] + key_fields(key))
+}
+
+fn cause_field(cause: Cause) -> (LogLine, LogLine) { ("cause", "{cause.name}") }
+
+fn key_fields(key: CallKey) -> List<(LogLine, LogLine)> {
+  [("controller", "{key.controller}"), ("call", "{key.id}")]
+}
+
+fn call_fields(call: Call) -> List<(LogLine, LogLine)> {
+  [
+    ("local_time", "{call.time.text()}"),
+    ("table", "{call.entry.table_id.hex(8)}"),
+    ("line", "{call.entry.line}"),
+    ("prefix", "{call.entry.prefix_text()}"),
+    ("rule", "{call.entry.rule.text()}"),
+  ]
+}
