@@ -8,7 +8,7 @@ fn new_call() -> Call {
 }
 
 fn groups_of_one_attempt() -> Groups {
-  var all = Groups.new()
+  var all = Groups.new(MonotonicTime.distant_past())
   for name in ["direct", "cheap", "backup"] { all.set_limit(name, WindowLimit { n: 1, per: 1s }) }
   all
 }

@@ -26,7 +26,11 @@ fn Attempts.busiest(self, group: Str, period: Duration) -> Int {
 
 shared port FarNetworks = Attempts { receive, all, busiest }
 
-with Shared = Selector.new(Frozen.of(table_file.parse(storm_table)), max_calls: 100),
+with Shared = Selector.new(
+  Frozen.of(table_file.parse(storm_table)),
+  max_calls: 100,
+  counted_since: MonotonicTime.distant_past(),
+),
   FarNetworks = Attempts {}
 
 fn no_group_is_flooded() -> Bool {

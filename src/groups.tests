@@ -3,7 +3,7 @@ type Seconds = Int where 1 <= it <= 4
 type Step = attempt | pass(quarter_seconds: Small) | set_limit(attempts: Small, per: Seconds)
 
 fn direct_with(limit: WindowLimit) -> Groups {
-  var groups = Groups.new()
+  var groups = Groups.new(MonotonicTime.distant_past())
   groups.set_limit("direct", limit)
   groups
 }
@@ -45,4 +45,15 @@ test "groups are counted apart, and say why they refuse" {
   expect groups.admit("cheap", now + 999ms) == :offered
   expect groups.admit("direct", now + 1s) == :offered
   expect groups.admit("backup", now + 1s) == :closed
+}
+
+test "a group opens one period after the count began, and stays open" {
+  start = Clock.monotonic()
+  var groups = Groups.new(start)
+  groups.set_limit("direct", WindowLimit { n: 9, per: 1m })
+  expect groups.admit("direct", start + 59s) == :starting
+  groups.set_limit("direct", WindowLimit { n: 9, per: 10s })
+  expect groups.admit("direct", start + 59s) == :offered
+  groups.set_limit("direct", WindowLimit { n: 9, per: 1h })
+  expect groups.admit("direct", start + 1m) == :offered
 }

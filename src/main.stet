@@ -1,4 +1,4 @@
-// selector --listen HOST:PORT --table FILE [--max-calls N]
+// selector --listen HOST:PORT --table FILE [--max-calls N] [--groups-idle]
 //
 // Tells call controllers which trunk group to try. README.md has the protocol, and the
 // tokens that go in CONTROLLER_TOKENS and STAFF_TOKENS.
@@ -16,6 +16,7 @@ data Options {
   listen: net.Address,          // where controllers and staff connect
   table: cli.File,              // the routing table, which is read again at SIGHUP
   max_calls: Size = 1_000_000,  // how many calls one controller may have open
+  groups_idle: Bool,            // no group has had an attempt in its last period
 }
 
 Options is cli.Cli { table as "--table" }
@@ -25,7 +26,9 @@ fn main() {
   options = cli.read<Options>("selector")
   tokens = Tokens.from_env()
   table_path = options.table.path()
-  with Shared = Selector.new(table_file.load(table_path), options.max_calls) {
+  routes = table_file.load(table_path)
+  counted_since = if options.groups_idle { MonotonicTime.distant_past() } else { Clock.monotonic() }
+  with Shared = Selector.new(routes, options.max_calls, counted_since) {
     has_listened = listener.serve(
       options.listen.host,
       options.listen.port,

@@ -1,7 +1,7 @@
 // These tests run the real main on a simulated network and clock.
 import tasks
 import server/scenarios {
-  checkpoint, close, reload_config, run_command, send_sigterm, wait, write_bytes,
+  checkpoint, close, kill, start, reload_config, run_command, send_sigterm, wait, write_bytes,
 }
 
 const sample_table = """
@@ -20,7 +20,7 @@ const noon = "2027-01-08T12:00:00+01:00"
 const night = "2027-01-08T22:30:00+01:00"
 
 // Starts the server, with the controllers east and west and the staff member ann signed in.
-fn with_server(flags: [Str] = [], scenario: fn()) {
+fn with_server(flags: [Str] = ["--groups-idle"], scenario: fn()) {
   scenarios.run(
     main,
     settings: arguments + flags + [controller_tokens, staff_tokens],
@@ -120,7 +120,7 @@ test "a call is forgotten ten minutes after its last request" with scenarios {
 }
 
 test "a controller with too many open calls only loses its own new ones" with scenarios {
-  with_server(["--max-calls", "1"], () => {
+  with_server(["--groups-idle", "--max-calls", "1"], () => {
     expect route("east", "c1") == "TRY direct"
     expect route("east", "c2") == "REJECT 42 congestion"
     expect route("west", "c1") == "TRY direct"
@@ -211,6 +211,25 @@ test "each decision is logged with its prefix, rule and overflow reason" with sc
       `info: reject cause="exhausted" ` + fields,
       `info: reject cause="no_route" controller="east" call="c2"`,
     ]
+  })
+}
+
+test "a restart doesn't refill a group, and doesn't begin a call again" with scenarios {
+  with_server([], () => {
+    wait(10s)
+    expect route("east", "c1") == "TRY direct"
+    expect route("east", "c2") == "TRY direct"
+    if each(true, false) { kill() } else { send_sigterm() }
+    start([])
+
+    sign_in("east-again", "controller", "east")
+    expect ask("east-again", "NEXT c1") == "ERR unknown_call"
+    wait(9s)
+    since = checkpoint()
+    expect route("east-again", "c3") == "REJECT 34 exhausted"
+    expect since.was_logged(`group="direct" reason="starting"`)
+    wait(1s)
+    expect route("east-again", "c4") == "TRY direct"
   })
 }
 

@@ -41,8 +41,12 @@ pub data Progress {
 
 pub type Decision = advanced(Progress) | no_route | too_many_calls | duplicate_call | unknown_call
 
-pub fn Selector.new(take routes: Frozen<Table>, max_calls: Size) -> Selector {
-  var selector = Selector { routes, groups: Groups.new(), max_calls }
+pub fn Selector.new(
+  take routes: Frozen<Table>,
+  max_calls: Size,
+  counted_since: MonotonicTime,
+) -> Selector {
+  var selector = Selector { routes, groups: Groups.new(counted_since), max_calls }
   selector.load(routes)
   selector
 }
