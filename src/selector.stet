@@ -81,6 +81,14 @@ pub fn Selector.begin_call(
     result is :duplicate_call and identical(self, old self)
   }
 
+  // A new call starts at the top of the entry that the table chooses.
+  spec chosen = (old @routes).choose(digits, at)
+
+  claim (result is :no_route) == ((old self).find_call(key) is none and chosen is none)
+  claim if result is :advanced(progress) {
+    chosen == progress.call.entry and progress.first_step == 0
+  }
+
   if @find_call(key) is not none { return :duplicate_call }
   entry = @routes.choose(digits, at) else return :no_route
   edit calls = @calls.get_or_insert(key.controller, Map())
@@ -90,6 +98,24 @@ pub fn Selector.begin_call(
 }
 
 pub fn Selector.continue_call(edit self, key: CallKey, now: MonotonicTime) -> Decision {
+  // An open call always gets a group or a rejection. The group is new to it, and is remembered.
+  claim if (old self).find_call(key) is some(earlier) {
+    result is :advanced(progress)
+      and @find_call(key) == progress.call
+      and progress.call.entry == earlier.entry
+      and progress.first_step == earlier.verdicts.size
+      and if progress.group is some(group) {
+        not earlier.was_offered(group) and progress.call.was_offered(group)
+      }
+  } else {
+    result is :unknown_call
+  }
+
+  // No other call is changed.
+  claim every other: CallKey {
+    other == key or @find_call(other) == (old self).find_call(other)
+  }
+
   edit calls = @calls.get(key.controller) else return :unknown_call
   edit open = calls.get(key.id) else return :unknown_call
   open.last_asked = now
