@@ -1,5 +1,5 @@
 // One call's way down its list of trunk groups.
-must only panic explicitly
+must not panic
 
 import ./groups { Groups, Verdict }
 import ./routing { Entry }
@@ -25,6 +25,9 @@ pub spec fn Call.was_offered(self, group: Str) -> Bool {
 
 // Returns the next group that takes an attempt, or none once the list is exhausted.
 pub fn Call.next_group(edit self, edit groups: Groups, now: MonotonicTime) -> Text? {
+  proved require every name in @entry.groups { groups.has(name) }
+  claim every name: Text { groups.has(name) == (old groups).has(name) }
+
   // **No second offer.** The group is new to this call, and the call never forgets an offer.
   claim if result is some(group) { not (old self).was_offered(group) and @was_offered(group) }
   claim every group: Text {

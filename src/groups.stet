@@ -1,5 +1,5 @@
 // Counts each trunk group's call attempts against its limit.
-must only panic explicitly
+must not panic
 
 import rate_limit { Window, WindowLimit }
 
@@ -20,8 +20,12 @@ pub type Groups { counted_since: MonotonicTime, by_name: Map<Text, Group> = Map(
 // it.
 pub fn Groups.new(counted_since: MonotonicTime) -> Groups { Groups { counted_since } }
 
+pub fn Groups.has(self, name: Str) -> Bool { @by_name.has(name) }
+
 // Adds a group, or changes its limit and keeps its count.
 pub fn Groups.set_limit(edit self, name: Str, limit: WindowLimit) {
+  claim every other: Text { @has(other) == (other == name or (old self).has(other)) }
+
   opens_at = @counted_since + limit.per
   edit group = @by_name.get_or_insert(name, Group { limit, opens_at })
   group.limit = limit
@@ -30,9 +34,18 @@ pub fn Groups.set_limit(edit self, name: Str, limit: WindowLimit) {
   if opens_at < group.opens_at { group.opens_at = opens_at }
 }
 
+pub fn Groups.set_limits(edit self, limits: Map<Text, WindowLimit>) {
+  claim every name: Text { @has(name) == (limits.has(name) or (old self).has(name)) }
+
+  for name, limit in limits { @set_limit(name, limit) }
+}
+
 // Counts an attempt if the verdict is `offered`.
 pub fn Groups.admit(edit self, name: Str, now: MonotonicTime) -> Verdict {
-  edit group = @by_name.get(name) else panic("a table gives each of its groups a limit")
+  proved require @has(name)
+  claim every other: Text { @has(other) == (old self).has(other) }
+
+  edit group = @by_name[name]
   if group.limit.n == 0 { return :closed }
   if now < group.opens_at { return :starting }
   if group.window.try_take(group.limit, now) is :allowed { :offered } else { :window_spent }

@@ -48,6 +48,11 @@ pub type Table {
   claim every prefix, entries in @by_prefix {
     every entry in entries { entry.prefix == prefix }
   }
+  claim every _, entries in @by_prefix {
+    every entry in entries {
+      every name in entry.groups { @limits.has(name) }
+    }
+  }
 
 pub spec fn Table.has(self, entry: Entry) -> Bool {
   @by_prefix.get(entry.prefix) is some(entries) and entries.any(each => each.value == entry)
@@ -58,6 +63,7 @@ pub fn Table.new() -> Table { Table {} }
 pub fn Table.add_group(edit self, name: Str, limit: WindowLimit) { @limits[name] = limit }
 
 pub fn Table.add_entry(edit self, take entry: Entry) {
+  require entry.groups.all(name => @limits.has(name))
   claim every other: Entry { @has(other) == (other == entry or (old self).has(other)) }
 
   @by_prefix.get_or_insert(entry.prefix, []).push(Frozen.of(entry))

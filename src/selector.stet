@@ -1,6 +1,6 @@
 // The state that all connections share: the table, the groups' counts and the calls in progress.
 // Each request is one method, so no other request comes between a check and its change.
-must only panic explicitly
+must not panic
 
 import ./call { Call }
 import ./groups { Groups }
@@ -31,6 +31,13 @@ pub type Selector {
   max_calls: Size,                                // for each controller
   calls: Map<Text, Map<Text, OpenCall>> = Map(),  // by controller, and then by id
 }
+  // Every group that a call can reach has a limit, even if a later table has left it out.
+  claim every name, _ in @routes.limits { @groups.has(name) }
+  claim every _, calls in @calls {
+    every _, open in calls {
+      every name in open.call.entry.groups { @groups.has(name) }
+    }
+  }
 
 // What one request did to a call.
 pub data Progress {
@@ -46,9 +53,9 @@ pub fn Selector.new(
   max_calls: Size,
   counted_since: MonotonicTime,
 ) -> Selector {
-  var selector = Selector { routes, groups: Groups.new(counted_since), max_calls }
-  selector.load(routes)
-  selector
+  var groups = Groups.new(counted_since)
+  groups.set_limits(routes.limits)
+  Selector { routes, groups, max_calls }
 }
 
 // New calls use the new entries. The new limits apply to every call.
@@ -56,7 +63,7 @@ pub fn Selector.load(edit self, take routes: Frozen<Table>) {
   // **Loading.** No call in progress is dropped or changed.
   claim identical(@calls, old @calls)
 
-  for name, limit in routes.limits { @groups.set_limit(name, limit) }
+  @groups.set_limits(routes.limits)
   @routes = routes
 }
 

@@ -1,4 +1,6 @@
 // Reads the file in which staff write the routing table. README.md gives its format.
+must only panic explicitly
+
 import cores
 import error
 import io
