@@ -7,6 +7,7 @@ import io
 import rate_limit { WindowLimit }
 import settings
 import sha256
+import tasks
 import time
 import ./routing { Entry, GroupList, Table }
 import ./time_rule { TimeRule }
@@ -37,8 +38,15 @@ table Problem      | explanation: Literal {
 
 data BadLine { number: Int, problem: Problem }
 
-// A large table is parsed on another thread, so that calls are routed meanwhile.
+// The load is isolated, so that a table that doesn't fit in memory can't end the server.
 pub fn load(path: Path) -> Frozen<Table> {
+  tasks.isolated(() => read_and_parse(path)) catch tasks.StopReport(stop) {
+    fail settings.invalid("--table", "its load was stopped: {stop}")
+  }
+}
+
+// A large table is parsed on another thread, so that calls are routed meanwhile.
+fn read_and_parse(path: Path) -> Frozen<Table> {
   text = io.read_text(path, max_file_size)
   routes = cores.compute(() => Frozen.of(parse(text))) catch e {
     fail settings.invalid("--table", "line {e.number}: {e.problem.explanation}")

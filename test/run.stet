@@ -1,0 +1,124 @@
+// Tries the built server with what a simulation can't show: real sockets, signals, size and memory.
+//
+// It starts in an empty folder, with the program's path in PROGRAM and a free port in PORT.
+import exec
+import io
+import net
+import settings
+import tasks
+import server/listener
+
+const noon = "2027-01-08T12:00:00Z"
+
+const groups = """
+  group direct 5000 per 24h
+  group cheap 20000 per 24h
+  group backup 1000000000 per 1s
+  group fiber 1000000000 per 1s
+
+  """
+
+fn main() {
+  route_through_a_large_table()
+  survive_a_shortage_of_memory()
+}
+
+// A hundred connections open 200,000 calls on a million prefixes, and then the table is replaced.
+fn route_through_a_large_table() {
+  save_table(1_000_000, "direct cheap backup")
+  server = start_server("4G")
+  parts = tasks.map_index(100, client => {
+    requests =
+      List.filled_by(2000, call => "ROUTE {client}-{call} {10_000_000 + call * 499}5 {noon}")
+    ask_all(requests)
+  })
+
+  replies = parts.flat_map(part => part)
+  for (group, expected) in [("direct", 5000), ("cheap", 20_000), ("backup", 175_000)] {
+    if replies.count(reply => reply == "TRY {group}") != expected {
+      panic("{group}'s count is wrong")
+    }
+  }
+
+  // This call is the last, so it has overflowed to the end of its list.
+  expect_reply("ROUTE old 100000005 {noon}", "TRY backup")
+  save_table(1_000_000, "fiber")
+  reload(server, "reload: done")
+  expect_reply("ROUTE new 100000005 {noon}", "TRY fiber")
+  expect_reply("NEXT old", "REJECT 34 exhausted")
+  stop_server(server)
+}
+
+// Neither a table that doesn't fit nor too many calls may cost a call that's in progress.
+fn survive_a_shortage_of_memory() {
+  save_table(1, "backup fiber direct")
+  server = start_server("100M")
+  expect_reply("ROUTE first 100000005 {noon}", "TRY backup")
+
+  save_table(500_000, "cheap")
+  reload(server, "its load was stopped")
+  expect_reply("NEXT first", "TRY fiber")
+
+  replies = ask_all(List.filled_by(300_000, call => "ROUTE {call.zero_pad(256)} 100000005 {noon}"))
+  if replies.first() != "TRY backup" or replies.last() != "REJECT 42 congestion" {
+    panic("calls weren't routed until memory was full, and then rejected")
+  }
+
+  expect_reply("NEXT first", "TRY direct")
+  stop_server(server)
+}
+
+fn save_table(prefixes: Size, list: Str) {
+  var text = Text(groups)
+  for offset in 0..prefixes {
+    text.add("route {10_000_000 + offset} daily@00:00-24:00 {list}\n")
+  }
+
+  io.save("routes.txt", text)
+}
+
+fn server_port() -> net.Port { settings.port("PORT") else panic("PORT isn't set") }
+
+fn start_server(memory: Str) -> exec.Child {
+  program = Env.get("PROGRAM") else panic("PROGRAM isn't set")
+  script = "CONTROLLER_TOKENS=east:secret-token-of-east STET_MEMORY={memory} exec \"$0\" "
+    + "--listen 127.0.0.1:{server_port()} --table routes.txt --groups-idle 2>server.log"
+  command = exec.any_program("/bin/sh", ["-c", script, copy Str(program)])
+  :started(server) =
+    exec.start(command, exec.Start { output: :pipe }) else panic("the server didn't start")
+  if Exec.stream(server, :output)?.next() is none { panic("the server didn't start") }
+  server
+}
+
+fn reload(server: exec.Child, awaited_log: Str) {
+  if Exec.signal(server, :hup, false) is not :done { panic("the server is gone") }
+  for _ in 0..120 {
+    _ = tasks.sleep(500ms)
+    if io.read("server.log").contains(awaited_log) { return }
+  }
+
+  panic("the server never logged {awaited_log}")
+}
+
+fn stop_server(server: exec.Child) {
+  if exec.stop(server, :term, 10s) is not :exited(0) { panic("the server didn't stop cleanly") }
+}
+
+// Signs in on a new connection, and sends the requests a hundred at a time.
+fn ask_all(requests: [Text]) -> List<Text> {
+  socket = net.connect("127.0.0.1", server_port())
+  var connection = listener.wrap_outgoing(socket.id(), 60s), replies = List<Text>()
+  connection.send("HELLO controller secret-token-of-east\n")
+  if connection.read_line(100) != "OK".bytes { panic("the token was refused") }
+  for batch in requests.chunks(100) {
+    connection.send("{batch.join("\n")}\n")
+    for _ in batch { replies.push(connection.read_line(100).utf8_lossy()) }
+  }
+
+  replies
+}
+
+fn expect_reply(request: Str, expected: Str) {
+  reply = ask_all([request])[0]
+  if reply != expected { panic("{request} got {reply}") }
+}
