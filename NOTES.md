@@ -5,6 +5,8 @@
 - **Whose local time?** The controller's: it sends the call's time with a UTC offset, and rules read the clock as written. A controller that sends `Z` is routed by UTC.
 - **Does an exhausted list fall back to a shorter prefix?** No. The spec gives the call a reject cause.
 - **What if two entries with the same prefix both cover a call?** The one earlier in the file wins.
+- **Is a pause after a restart acceptable?** Counts aren't saved, so each group stays shut for one of its periods after a start, rather than risk a flood. That suits periods of seconds. If staff use periods of hours, the counts should be saved instead.
+- **What does a longer period count at first?** A new limit applies at once, to the attempts that were still inside the old period. Older ones may have been forgotten, so the first longer period can hold more than the new limit, if the old limit allowed them.
 
 ## Rules that must always hold
 1. A call goes by the entry with the longest matching prefix, among those whose time rule covers its local time.
@@ -13,3 +15,18 @@
 4. A call is offered its groups in order, skips only those that refuse it, and gets a reject cause when none is left.
 5. No group receives more attempts in any period than its window allows.
 6. Loading a table drops no call in progress, and a bad table changes nothing.
+
+## Other rules
+- An attempt is counted when the group is offered, on the server's steady clock. The call's own time never affects a window, and an offer that goes unused isn't refunded.
+- Only this server's offers are counted, so two servers mustn't share a group.
+- A group that allows over 4,096 attempts may count each for up to 1/4,096 of its period plus 1 ms too long, and never too briefly.
+- A call doesn't go back to a group that it overflowed from, even if that group has room again.
+- `NEXT` always moves on. If a reply is lost and the controller asks again, the call misses one group.
+- A call that gets `no_route` or `congestion` isn't opened. One that's exhausted stays open, and keeps getting that cause.
+- Once a call has ended or been forgotten, its id begins a new call. A restart forgets every call, and `NEXT` then gets `unknown_call`.
+- A group that a new table leaves out keeps its last limit, for the calls that are still on an old list.
+- The wait after a start also applies to a group that a later table adds. A later table can shorten a group's wait, but can't lengthen it.
+- Digits are matched as they're sent, so `+44` and `44` are different prefixes. Dialed numbers aren't logged.
+- A table is refused if a route lists a group twice, lists none, or has a rule that starts and ends at the same time. A whole day is `00:00-24:00`. A comment takes a line of its own.
+- The largest sizes are 256 MiB for a table, 64 groups in a list, 32 bytes for a group's name, a billion attempts, 64 digits, 256 bytes of printable ASCII for a call's id, and 1,024 bytes for a request.
+- A connection is closed after 30 seconds of silence before its `HELLO` or partway through a request, and otherwise after 24 hours.

@@ -1,3 +1,81 @@
 # Trunk group route selector
 
-A signaling server that tells call controllers which trunk group to try for a call.
+A TCP signaling server that tells call controllers which trunk group to try. It chooses a list of groups by the longest dialed prefix whose time rule covers the call, overflows past groups that have spent their allowance, and never offers one call the same group twice.
+
+## Running it
+
+    stet build
+    export CONTROLLER_TOKENS=east:replace-this-east-token STAFF_TOKENS=ann:replace-this-ann-token
+    tmp/main --listen 127.0.0.1:7400 --table routes.example --groups-idle
+
+Each variable holds `name:token` pairs, separated by commas. Use random tokens, and a private network, since connections aren't encrypted.
+
+Counts and calls are kept in memory. So that a restart can't flood a group, **each group takes no attempts for one of its periods after a start.** `--groups-idle` skips that wait, and is only safe if no group has had an attempt in its last period, as at the first start. `--max-calls` is how many calls each controller may have open, a million by default.
+
+## The table
+
+    # group NAME ATTEMPTS per PERIOD
+    group direct 30 per 1s
+    group night 100 per 10s
+    group backup 5 per 1s
+
+    # route PREFIX DAYS@START-END GROUP...
+    route 4420 mon-fri@06:00-22:00 direct backup
+    route 44 daily@22:00-06:00 night direct backup
+    route default daily@00:00-24:00 backup
+
+- A group takes at most ATTEMPTS in any PERIOD, which is from `1ms` to `24h`. A limit of 0 closes it. Declare it above the routes that list it.
+- A prefix is made of `0-9 * #`, and may begin with `+`. `default` matches every number.
+- DAYS is `daily`, or days and ranges such as `mon-wed,sat`. A rule covers its start and stops just before its end. Its days are tested against the call's own day, so `fri@22:00-06:00` covers none of Saturday.
+
+To load a new table, save the file and send the server SIGHUP. The log says `reload: done`, or else which line is wrong, and then the old table stays. Calls in progress finish the list that they began with, under the new limits.
+
+## The protocol
+
+Each request is a line, and gets a line in reply, in order. Requests may be sent without waiting.
+
+| From | Request | Reply |
+|-|-|-|
+| anyone, first | `HELLO controller TOKEN` or `HELLO staff TOKEN` | `OK` |
+| a controller | `ROUTE CALL DIGITS TIME` begins a call | `TRY GROUP` or `REJECT CODE CAUSE` |
+| a controller | `NEXT CALL`, when that group failed | the same |
+| a controller | `END CALL`, when it needs no more groups | `OK` |
+| staff | `WHY CONTROLLER CALL` | `OK`, an open call's entry, and what each group said |
+| staff | `LOOKUP DIGITS TIME`, which spends no attempt | `OK`, and the entry or `no_route` |
+
+CALL is an id of the controller's choosing. TIME is RFC 3339 with the call's local offset. A call stays open until its `END`, or for ten minutes after its last `ROUTE` or `NEXT`, and any of its controller's connections can continue it.
+
+    > HELLO controller replace-this-east-token
+    OK
+    > ROUTE c1 442079460000 2027-01-08T12:00:00+01:00
+    TRY direct
+    > NEXT c1
+    TRY backup
+    > NEXT c1
+    REJECT 34 exhausted
+
+On another connection:
+
+    > HELLO staff replace-this-ann-token
+    OK
+    > WHY east c1
+    OK table=e6c28ccc line=7 prefix=4420 rule=mon,tue,wed,thu,fri@06:00-22:00 groups=direct,backup local_time=fri@12:00 steps=direct:offered,backup:offered
+
+`table` is the start of the file's SHA-256 hash. Each offer, overflow and rejection is also logged to standard error, with the table, line, prefix and rule if an entry was chosen. A group overflows because it's `window_spent`, `closed` or `starting`.
+
+The causes are Q.850's: `3 no_route`, `34 exhausted`, and `42 congestion` when the server has no room for another call. Any other refusal is `ERR` and one of `duplicate_call`, `unknown_call`, `bad_call_id`, `bad_digits`, `bad_time`, `denied`, `try_later`, `bad_request` or `full`. The last two close the connection, and so does a failed `HELLO`.
+
+## What's proved
+
+- A new call gets an entry whose prefix matches and whose rule covers it, and no such entry has a longer prefix. It gets `no_route` only if there's none.
+- A rule that spans midnight covers, on its days, exactly the minutes at or after its start or before its end.
+- An open call is never offered a group twice, and a repeated `ROUTE` can't begin it again.
+- A call asks its groups in order, is offered the first that takes the attempt, and is exhausted only when none is left.
+- Loading a table changes no open call.
+- The code that holds the calls and counts can't panic, short of running out of memory.
+
+## What's only tested
+
+- That no group gets more attempts than its window allows. That's compared with a plain model, watched throughout simulated call storms with table loads, and tried across restarts.
+- Reading tables, requests and times, ties between entries, the wording of replies and logs, sign-in, when calls are forgotten, and that a bad table changes nothing.
+- Size: a script opens 200,000 calls over 100 connections on a million prefixes, and runs the server short of memory. A table of that size takes about 450 MB, and over twice that while it's being replaced.
