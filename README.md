@@ -67,7 +67,7 @@ The causes are Q.850's: `3 no_route`, `34 exhausted`, and `42 congestion` when t
 
 ## What's proved
 
-- A new call gets an entry whose prefix matches and whose rule covers it, and no such entry has a longer prefix. It gets `no_route` only if there's none.
+- A new call that there's room for gets an entry whose prefix matches and whose rule covers it, and no such entry has a longer prefix. It gets `no_route` only if there's none.
 - A rule that spans midnight covers, on its days, exactly the minutes at or after its start or before its end.
 - An open call is never offered a group twice, and a repeated `ROUTE` can't begin it again.
 - A call asks its groups in order, is offered the first that takes the attempt, and is exhausted only when none is left.

@@ -21,7 +21,7 @@ data Options {
 
 Options is cli.Cli { table as "--table" }
 
-// The exit code is 2 for a bad option or table, and 1 for any other failure.
+// The exit code is 2 for a bad setting or a mistake in the table, and 1 for any other failure.
 fn main() {
   options = cli.read<Options>("selector")
   tokens = Tokens.from_env()

@@ -96,6 +96,11 @@ pub fn Selector.begin_call(
     chosen == progress.call.entry and progress.first_step == 0
   }
 
+  // A new call that has an entry is opened, unless its controller has too many.
+  claim if (old self).find_call(key) is none and chosen is not none {
+    (result is :advanced(_)) == (((old @calls).get(key.controller)?.size else 0) < @max_calls)
+  }
+
   if @find_call(key) is not none { return :duplicate_call }
   entry = @routes.choose(digits, at) else return :no_route
   edit calls = @calls.get_or_insert(key.controller, Map())
