@@ -1,3 +1,6 @@
+import random
+import ./table_file
+
 type Small = Int where 0 <= it <= 4
 type Seconds = Int where 1 <= it <= 4
 type Step = attempt | pass(quarter_seconds: Small) | set_limit(attempts: Small, per: Seconds)
@@ -56,4 +59,65 @@ test "a group opens one period after the count began, and stays open" {
   expect groups.admit("direct", start + 59s) == :offered
   groups.set_limit("direct", WindowLimit { n: 9, per: 1h })
   expect groups.admit("direct", start + 1m) == :offered
+}
+
+// These limits are read as a table's are, since that sets how finely a window counts.
+fn read_limit(words: Str) -> WindowLimit {
+  table_file.parse("group direct {words}").limits.get("direct") else panic("a bad limit")
+}
+
+// Tries a group at about twice its limit, for five periods under each of these limits in turn. The
+// attempts come in bursts, at uneven times, and each verdict is checked against a list of them all.
+fn follow_through_periods(limits: [Str], seed: u64) {
+  var groups = direct_with(read_limit(limits[0])), rng = random.new(seed), now = Clock.monotonic()
+  var taken = List<MonotonicTime>(), expired = 0, leeway = 0s
+  for words in limits {
+    limit = read_limit(words)
+    groups.set_limit("direct", limit)
+    if limit.n > 4096 { leeway = max(leeway, limit.per / 4096 + 1ms) }
+
+    (end, taken_before) = (now + limit.per * 5, taken.size)
+    while now < end {
+      while expired < taken.size and now - taken[expired] >= limit.per { expired += 1 }
+      for _ in 0..=rng.below(7) {
+        if groups.admit("direct", now) is :offered {
+          taken.push(now)
+          expect taken.size - expired <= limit.n
+        } else {
+          expect taken.size - taken.partition_point(at => now - at >= limit.per + leeway) >= limit.n
+        }
+      }
+
+      now += limit.per * rng.below(400) / (limit.n * 100)
+    }
+
+    expect taken.size - taken_before >= 3 * limit.n
+  }
+}
+
+test "a large limit holds, and refills, through several periods" {
+  limit = "{each(300, 4096, 4097, 20_000)} per {each("1s", "90s", "24h")}"
+  follow_through_periods([limit], seed: 1)
+}
+
+test "a large limit holds while loads raise it, lower it and change its period" {
+  follow_through_periods(
+    each(
+      ["900 per 10s", "200 per 10s", "4096 per 10s", "300 per 10s"][..],
+      ["9000 per 10s", "5000 per 10s", "300 per 10s", "4097 per 10s"][..],
+      ["500 per 1m", "500 per 1s", "700 per 1h", "200 per 2h"][..],
+      ["6000 per 1m", "6000 per 1s", "5000 per 1h", "400 per 1m"][..],
+    ),
+    seed: each(1, 2),
+  )
+}
+
+test "a large limit that's spent at once comes back after exactly one period" {
+  limit = read_limit("{each(300, 4096, 4097, 20_000)} per 10s")
+  var groups = direct_with(limit), now = Clock.monotonic()
+  for _ in 0..3 {
+    for _ in 0..limit.n { expect groups.admit("direct", now) == :offered }
+    expect groups.admit("direct", now + 10s - 1us) == :window_spent
+    now += 10s
+  }
 }
