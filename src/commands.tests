@@ -13,7 +13,10 @@ const storm_table = """
   """
 
 data Attempt { group: Text, call: Text, at: MonotonicTime }
-type Attempts { received: List<Attempt> = [] }
+
+// A group's limit from the time when `first_attempt` attempts had been made to any group.
+data Lease { group: Text, n: Int, per: Duration, since: MonotonicTime, first_attempt: Size }
+type Attempts { received: List<Attempt> = [], leases: List<Lease> = [] }
 
 fn Attempts.receive(edit self, take attempt: Attempt) { @received.push(attempt) }
 fn Attempts.all(self) -> List<Attempt> { @received }
@@ -24,7 +27,29 @@ fn Attempts.busiest(self, group: Str, period: Duration) -> Int {
   times.map(start => times.count(at => start <= at < start + period)).max() else 0
 }
 
-shared port FarNetworks = Attempts { receive, all, busiest }
+fn Attempts.agree(edit self, group: Str, n: Int, per: Duration, since: MonotonicTime) {
+  @leases.push(Lease { group, n, per, since, first_attempt: @received.size })
+}
+
+// How many more attempts the lease in force had room for, just after this one. An attempt doesn't
+// count again once it has left a period, even if a later lease has a longer one.
+fn Attempts.room_after(self, index: Size) -> Int {
+  attempt = @received[index]
+  leases = @leases.filter(lease => lease.group == attempt.group and lease.first_attempt <= index)
+  var counted = @received[..index + 1].filter(earlier => earlier.group == attempt.group)
+  for at, lease in leases {
+    until = leases.get(at + 1)?.since else attempt.at
+    counted.retain(earlier => until - earlier.at < lease.per)
+  }
+
+  (leases.last()?.n else 0) - counted.size
+}
+
+fn Attempts.least_room(self) -> Int {
+  List.filled_by(@received.size, index => @room_after(index)).min() else 0
+}
+
+shared port FarNetworks = Attempts { receive, all, busiest, agree, least_room }
 
 with Shared = Selector.new(
   Frozen.of(table_file.parse(storm_table)),
@@ -85,4 +110,41 @@ test "in a call storm, no group is flooded, and no call reaches a group twice" {
   // The storm did reach the limits.
   expect FarNetworks.busiest("direct", 1s) == 3
   expect FarNetworks.busiest("backup", 300ms) == 1
+}
+
+// Staff give every group a new limit and period, which may be lower than what it has just taken.
+fn change_limits() {
+  var text = ""
+  for group in ["direct", "cheap", "backup"] {
+    (n, per) = (Sim.below(6), 400ms * (1 + Sim.below(6)))
+    text.add("group {group} {n} per {per.ms()}ms\n")
+    FarNetworks.agree(group, n, per, Clock.monotonic())
+  }
+
+  for line in storm_table.lines()[3..] { text.add("{line}\n") }
+  Shared.load(Frozen.of(table_file.parse(text)))
+}
+
+fn keep_changing_limits() {
+  for _ in 0..8 {
+    _ = tasks.sleep(150ms * (1 + Sim.below(8)))
+    change_limits()
+  }
+}
+
+test "in a call storm, no group is flooded while loads change its limit and period" {
+  for (group, n, per) in [("direct", 3, 1s), ("cheap", 5, 2500ms), ("backup", 1, 300ms)] {
+    FarNetworks.agree(group, n, per, Clock.monotonic())
+  }
+
+  _ = always(
+    () => FarNetworks.least_room() >= 0,
+    () => simulate(only: [], () => tasks.all(place_calls, keep_changing_limits)),
+  )
+
+  attempts = FarNetworks.all()
+  expect Set.of(attempts.map(attempt => (attempt.call, attempt.group))).size == attempts.size
+
+  // The storm did reach a limit.
+  expect attempts.size > 0 and FarNetworks.least_room() == 0
 }
