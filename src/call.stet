@@ -1,7 +1,8 @@
 // One call's way down its list of trunk groups.
 must not panic
 
-import ./groups { Groups, Verdict }
+import ./group { Verdict }
+import ./groups { Groups }
 import ./routing { Entry }
 import ./time_rule { LocalTime }
 

@@ -1,16 +1,8 @@
 // Counts each trunk group's call attempts against its limit.
 must not panic
 
-import rate_limit { Window, WindowLimit }
-
-// What a group says to one call. Every case but `offered` is a reason to overflow.
-pub type Verdict =
-  | offered
-  | window_spent
-  | starting  // An earlier run may have spent its window.
-  | closed    // Its limit is 0.
-
-type Group { limit: WindowLimit, opens_at: MonotonicTime, window: Window = Window.new() }
+import rate_limit { WindowLimit }
+import ./group { Group, Verdict }
 
 // A group is never removed. Calls in progress may still need one that a new table leaves out, and
 // its attempts have to count if a later table brings it back.
@@ -27,11 +19,7 @@ pub fn Groups.set_limit(edit self, name: Str, limit: WindowLimit) {
   claim every other: Text { @has(other) == (other == name or (old self).has(other)) }
 
   opens_at = @counted_since + limit.per
-  edit group = @by_name.get_or_insert(name, Group { limit, opens_at })
-  group.limit = limit
-
-  // A longer period doesn't shut a group that is already carrying calls.
-  if opens_at < group.opens_at { group.opens_at = opens_at }
+  @by_name.get_or_insert(name, Group.new(limit, opens_at)).set_limit(limit, opens_at)
 }
 
 pub fn Groups.set_limits(edit self, limits: Map<Text, WindowLimit>) {
@@ -45,8 +33,5 @@ pub fn Groups.admit(edit self, name: Str, now: MonotonicTime) -> Verdict {
   proved require @has(name)
   claim every other: Text { @has(other) == (old self).has(other) }
 
-  edit group = @by_name[name]
-  if group.limit.n == 0 { return :closed }
-  if now < group.opens_at { return :starting }
-  if group.window.try_take(group.limit, now) is :allowed { :offered } else { :window_spent }
+  @by_name[name].admit(now)
 }

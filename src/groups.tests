@@ -121,3 +121,17 @@ test "a large limit that's spent at once comes back after exactly one period" {
     now += 10s
   }
 }
+
+test "a limit that's lowered below the count refuses until enough attempts have aged" {
+  start = Clock.monotonic()
+  var groups = direct_with(WindowLimit { n: 4, per: 10s })
+  for second in 0..4 {
+    expect groups.admit("direct", start + 1s * second) == :offered
+  }
+
+  groups.set_limit("direct", WindowLimit { n: 2, per: 10s })
+  expect groups.admit("direct", start + 11s) == :window_spent
+  expect groups.admit("direct", start + 12s) == :offered
+  expect groups.admit("direct", start + 12s) == :window_spent
+  expect groups.admit("direct", start + 13s) == :offered
+}
