@@ -1,7 +1,10 @@
 // One trunk group's limit, and its count of call attempts.
 must not panic
 
-import rate_limit { Window, WindowLimit }
+part proofs/group
+
+import rate_limit { Window, WindowLimit, micros_of }
+import ./history { History }
 
 // What a group says to one call. Every case but `offered` is a reason to overflow.
 pub type Verdict =
@@ -13,17 +16,46 @@ pub type Verdict =
 pub type Group {
   pub readonly limit: WindowLimit,
   pub readonly opens_at: MonotonicTime,
+  pub readonly history: ProofOnly<History> = proof_only(History.empty()),
   window: Window = Window.new(),
 
   // The limit at the latest attempt. Once a load has lowered it, the window may hold more than
   // `limit.n`, but never more than this.
   most_held: Int = 0,
 } where 0 <= most_held <= 0x7fff_ffff
+  // **No flood.** No period, wherever it begins, holds more attempts than the limit.
+  claim @history.is_within(@limit)
 
-pub fn Group.new(limit: WindowLimit, opens_at: MonotonicTime) -> Group { Group { limit, opens_at } }
+  // The window counts every attempt since the period last changed, until it's a period old.
+  claim every time: Int {
+    if time >= @latest() {
+      @history.in_last_period(@limit.per, time) <= @window.used_at(@limit, time)
+    }
+  }
+  claim @window.is_well_formed(WindowLimit { ..@limit, n: @most_held })
+
+pub fn Group.new(limit: WindowLimit, opens_at: MonotonicTime) -> Group {
+  claim result.limit == limit and result.opens_at == opens_at and result.history == History.empty()
+  claim result.latest() == micros_of(MonotonicTime.distant_past())
+
+  Group { limit, opens_at }
+}
+
+// The latest time that the window has been given.
+pub spec fn Group.latest(self) -> Int { @window.last_seen_micros() }
+
+// When an attempt counts from. That's `now`, unless the steady clock has run backward.
+pub spec fn Group.time_of(self, now: MonotonicTime) -> Int { max(micros_of(now), @latest()) }
+
+pub spec fn Group.verdict(self, now: MonotonicTime) -> Verdict {
+  if @limit.n == 0 { return :closed }
+  if now < @opens_at { return :starting }
+  if @window.used_at(@limit, micros_of(now)) < @limit.n { :offered } else { :window_spent }
+}
 
 // Changes the limit, and keeps the count.
 pub fn Group.set_limit(edit self, limit: WindowLimit, opens_at: MonotonicTime) {
+  @history = proof_only(@history.after_load(@limit, limit))
   @limit = limit
 
   // A longer period doesn't shut a group that is already carrying calls.
@@ -32,6 +64,16 @@ pub fn Group.set_limit(edit self, limit: WindowLimit, opens_at: MonotonicTime) {
 
 // Counts an attempt if the verdict is `offered`.
 pub fn Group.admit(edit self, now: MonotonicTime) -> Verdict {
+  spec time = (old self).time_of(now)
+
+  claim result == (old self).verdict(now)
+  claim @history == if result is :offered { (old @history).plus(time) } else { old @history }
+  claim @limit == old @limit and @opens_at == old @opens_at and @latest() <= time
+
+  // **The window.** The last period, with this attempt in it, is within the limit in force. That
+  // includes the attempts that were made under a higher one.
+  claim if result is :offered { @history.in_last_period(@limit.per, time) <= @limit.n }
+
   if @limit.n == 0 { return :closed }
   if now < @opens_at { return :starting }
 
@@ -40,7 +82,15 @@ pub fn Group.admit(edit self, now: MonotonicTime) -> Verdict {
   roomy = WindowLimit { ..@limit, n: max(@limit.n, @most_held) }
   excess = roomy.n - @limit.n
   if excess > 0 and @window.remaining(roomy, now) <= excess { return :window_spent }
-  if @window.try_take(roomy, now) is not :allowed { return :window_spent }
+  spec before = @window
+  is_allowed = @window.try_take(roomy, now) is :allowed
+  proof take_is_counted(before, @window, roomy, now)
+  proof count_is_held(before, WindowLimit { ..@limit, n: @most_held }, now)
+  if not is_allowed { return :window_spent }
+
+  proof fits_lower_limit(before, @window, roomy, @limit, now)
+  proof attempt_fits(@history, @limit, time)
   @most_held = @limit.n
+  @history = proof_only(@history.plus(time))
   :offered
 }

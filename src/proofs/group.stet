@@ -1,0 +1,87 @@
+// The lemmas behind a group's claims. They rest on what rate_limit claims of a Window.
+part of group
+
+// A take adds one to the count until it's a period old, if it's allowed, and never lowers it.
+proof fn take_is_counted(before: Window, after: Window, limit: WindowLimit, now: MonotonicTime) {
+  require before.is_well_formed(limit) and after.is_after_take(before, limit, now, 1)
+
+  spec time = max(micros_of(now), before.last_seen_micros())
+  spec is_allowed = before.used_at(limit, micros_of(now)) < limit.n
+
+  claim after.is_well_formed(limit) and after.last_seen_micros() == time
+  claim every later: Int {
+    if later >= time {
+      after.used_at(limit, later)
+        >= before.used_at(limit, later) + Int(is_allowed and later - time < limit.per.micros())
+    }
+  } by {
+    rate_limit.take_counts_once(before, after, limit, now, 1, later)
+  }
+
+  rate_limit.take_keeps_well_formed(before, after, limit, now, 1)
+}
+
+proof fn count_is_held(window: Window, limit: WindowLimit, now: MonotonicTime) {
+  require window.is_well_formed(limit)
+  claim window.used_at(limit, micros_of(now)) <= limit.n
+
+  rate_limit.used_never_grows(window, limit, 0, micros_of(now))
+}
+
+// Only `fits_lower_limit` calls this.
+fn after_taking(before: Window, limit: WindowLimit, now: MonotonicTime, n: Int) -> Window {
+  claim if before.is_well_formed(limit) { result.is_after_take(before, limit, now, n) }
+  claim never panics
+  claim terminates
+
+  var after = copy before
+  _ = after.try_take_many(limit, now, n) catch _ { :allowed }
+  after
+}
+
+// A take that the lower limit had room for leaves the window within that limit. No lemma of
+// rate_limit says so, so this imagines a take just large enough that the roomy limit only allows it
+// if the lower one has room, and has the library say that it's counted.
+proof fn fits_lower_limit(
+  before: Window,
+  after: Window,
+  roomy: WindowLimit,
+  limit: WindowLimit,
+  now: MonotonicTime,
+) {
+  require before.is_well_formed(roomy) and after.is_after_take(before, roomy, now, 1)
+  require roomy.per == limit.per and before.used_at(roomy, micros_of(now)) < limit.n <= roomy.n
+  claim after.is_well_formed(limit)
+
+  rate_limit.take_keeps_well_formed(before, after, roomy, now, 1)
+  rate_limit.take_counts_once(before, after, roomy, now, 1, micros_of(now))
+  if limit.n < roomy.n {
+    room = roomy.n - limit.n + 1
+    filled = after_taking(before, roomy, now, room)
+    rate_limit.take_counts_once(before, filled, roomy, now, room, micros_of(now))
+    rate_limit.take_counts_once(before, filled, roomy, now, room + 1, micros_of(now))
+    rate_limit.take_counts_once(before, filled, roomy, now, roomy.n, micros_of(now))
+  }
+}
+
+// If the last period has room for an attempt, no period is overfilled by it.
+proof fn attempt_fits(history: History, limit: WindowLimit, time: Int) {
+  require history.is_within(limit) and history.in_last_period(limit.per, time) < limit.n
+  claim history.plus(time).is_within(limit)
+
+  per = limit.per.micros()
+  times = history.times[history.limit_from..]
+  prove history.plus(time).times[history.limit_from..] == times + [time]
+  prove history.times[history.period_from..]
+    == history.times[history.period_from..history.limit_from] + times
+  prove every start: Int {
+    (times + [time]).count(at => start <= at < start + per) <= limit.n
+  } by {
+    if start <= time < start + per { period_is_recent(times, start, per, time) }
+  }
+}
+
+proof fn period_is_recent(times: [Int], start: Int, per: Int, time: Int) {
+  require time < start + per
+  claim times.count(at => start <= at < start + per) <= times.count(at => time - at < per)
+}
