@@ -34,11 +34,18 @@ pub type Group {
   }
   claim @window.is_well_formed(WindowLimit { ..@limit, n: @most_held })
 
+  // The window counts nothing that wasn't an attempt, and no attempt for too long.
+  claim if not @history.has_left_large_limit {
+    counts_no_more(@window, @history, @limit) and @most_held <= max(@limit.n, @limit.exact)
+  }
+
 pub fn Group.new(limit: WindowLimit, opens_at: MonotonicTime) -> Group {
   claim result.limit == limit and result.opens_at == opens_at and result.history == History.empty()
   claim result.latest() == micros_of(MonotonicTime.distant_past())
 
-  Group { limit, opens_at }
+  group = Group { limit, opens_at }
+  proof new_counts_nothing(group.window, limit)
+  group
 }
 
 // The latest time that the window has been given.
@@ -74,8 +81,14 @@ pub fn Group.admit(edit self, now: MonotonicTime) -> Verdict {
   // includes the attempts that were made under a higher one.
   claim if result is :offered { @history.in_last_period(@limit.per, time) <= @limit.n }
 
+  // **No needless overflow.** A group only says that its window is spent if it is.
+  claim if result is :window_spent and not @history.has_left_large_limit {
+    @history.has_spent(@limit, time)
+  }
+
   if @limit.n == 0 { return :closed }
   if now < @opens_at { return :starting }
+  proof full_window_is_spent(@window, @history, @limit, now)
 
   // A Window promises nothing under a limit that's below what it holds. So it's given one that has
   // room for it all, and the excess over the real limit has to be unused.
@@ -85,6 +98,7 @@ pub fn Group.admit(edit self, now: MonotonicTime) -> Verdict {
   spec before = @window
   is_allowed = @window.try_take(roomy, now) is :allowed
   proof take_is_counted(before, @window, roomy, now)
+  proof take_counts_no_more(before, @window, @history, roomy, now)
   proof count_is_held(before, WindowLimit { ..@limit, n: @most_held }, now)
   if not is_allowed { return :window_spent }
 

@@ -6,16 +6,27 @@ pub spec data History {
   times: List<Int>,  // in microseconds on the steady clock
   period_from: Int,  // how many came before the period last changed
   limit_from: Int,   // how many came before the limit or the period last changed
+
+  // Whether a load has replaced a limit that was too large to time each attempt by itself.
+  has_left_large_limit: Bool,
 } where 0 <= period_from <= limit_from <= times.size
 
-pub spec fn History.empty() -> History { History { times: [], period_from: 0, limit_from: 0 } }
+pub spec fn History.empty() -> History {
+  History { times: [], period_from: 0, limit_from: 0, has_left_large_limit: false }
+}
 
 pub spec fn History.plus(self, time: Int) -> History { History { ..self, times: @times + [time] } }
 
 pub spec fn History.after_load(self, earlier: WindowLimit, limit: WindowLimit) -> History {
   if limit == earlier { return self }
-  period_from = if limit.per == earlier.per { @period_from } else { @times.size }
-  History { times: @times, period_from, limit_from: @times.size }
+  History {
+    times: @times,
+    period_from: if limit.per == earlier.per { @period_from } else { @times.size },
+    limit_from: @times.size,
+    has_left_large_limit: @has_left_large_limit
+      or earlier.n > earlier.exact
+      or limit.exact != earlier.exact,
+  }
 }
 
 // How many attempts since the period last changed were less than `per` old at `time`.
@@ -28,4 +39,16 @@ pub spec fn History.is_within(self, limit: WindowLimit) -> Bool {
   every start: Int {
     @times[@limit_from..].count(at => start <= at < start + limit.per.micros()) <= limit.n
   }
+}
+
+// How many of all the attempts were less than `span` old at `time`.
+pub spec fn History.younger_than(self, span: Int, time: Int) -> Int {
+  @times.count(at => time - at < span)
+}
+
+// Whether a whole allowance was taken in the last period. A large limit may look back a little
+// further.
+pub spec fn History.has_spent(self, limit: WindowLimit, time: Int) -> Bool {
+  leeway = if limit.n > limit.exact { limit.per.micros() / limit.exact + 1000 } else { 0 }
+  @younger_than(limit.per.micros() + leeway, time) >= limit.n
 }

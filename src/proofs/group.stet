@@ -85,3 +85,72 @@ proof fn period_is_recent(times: [Int], start: Int, per: Int, time: Int) {
   require time < start + per
   claim times.count(at => start <= at < start + per) <= times.count(at => time - at < per)
 }
+
+spec fn counts_no_more(window: Window, history: History, limit: WindowLimit) -> Bool {
+  window.has_short_groups(limit) and every span: Int {
+    every time: Int {
+      window.taken_in_recent_groups(span, time) <= history.younger_than(span, time)
+    }
+  }
+}
+
+proof fn new_counts_nothing(window: Window, limit: WindowLimit) {
+  require window.is_new()
+  claim counts_no_more(window, History.empty(), limit)
+}
+
+proof fn take_counts_no_more(
+  before: Window,
+  after: Window,
+  history: History,
+  limit: WindowLimit,
+  now: MonotonicTime,
+) {
+  require before.is_well_formed(limit) and after.is_after_take(before, limit, now, 1)
+
+  spec taken_at = max(micros_of(now), before.last_seen_micros())
+  spec later = if before.used_at(limit, micros_of(now)) < limit.n {
+    history.plus(taken_at)
+  } else {
+    history
+  }
+
+  claim if counts_no_more(before, history, limit) { counts_no_more(after, later, limit) }
+
+  if counts_no_more(before, history, limit) {
+    rate_limit.take_merges_only_nearby(before, after, limit, now, 1, 0, 0)
+    prove every span: Int {
+      every time: Int {
+        after.taken_in_recent_groups(span, time) <= later.younger_than(span, time)
+      }
+    } by {
+      rate_limit.take_merges_only_nearby(before, after, limit, now, 1, span, time)
+    }
+  }
+}
+
+proof fn full_window_is_spent(
+  window: Window,
+  history: History,
+  limit: WindowLimit,
+  now: MonotonicTime,
+) {
+  spec time = max(micros_of(now), window.last_seen_micros())
+  claim if counts_no_more(window, history, limit)
+      and window.used_at(limit, micros_of(now)) >= limit.n {
+    history.has_spent(limit, time)
+  }
+
+  rate_limit.used_within_recent_groups(window, limit, micros_of(now))
+  longer_span_holds_more(
+    history,
+    limit.per.micros() + rate_limit.merge_interval(limit),
+    limit.per.micros() + limit.per.micros() / limit.exact + 1000,
+    time,
+  )
+}
+
+proof fn longer_span_holds_more(history: History, span: Int, longer: Int, time: Int) {
+  require span <= longer
+  claim history.younger_than(span, time) <= history.younger_than(longer, time)
+}
