@@ -28,6 +28,7 @@ pub spec fn Call.was_offered(self, group: Str) -> Bool {
 pub fn Call.next_group(edit self, edit groups: Groups, now: MonotonicTime) -> Text? {
   proved require every name in @entry.groups { groups.has(name) }
   claim every name: Text { groups.has(name) == (old groups).has(name) }
+  claim every name: Text { groups.get(name)?.limit == (old groups).get(name)?.limit }
 
   // **No second offer.** The group is new to this call, and the call never forgets an offer.
   claim if result is some(group) { not (old self).was_offered(group) and @was_offered(group) }

@@ -60,8 +60,15 @@ pub spec fn Group.verdict(self, now: MonotonicTime) -> Verdict {
   if @window.used_at(@limit, micros_of(now)) < @limit.n { :offered } else { :window_spent }
 }
 
-// Changes the limit, and keeps the count.
+// Whether this is `earlier` with the same count, though perhaps under another limit.
+pub spec fn Group.keeps_count_of(self, earlier: Group) -> Bool {
+  identical(@window, earlier.window)
+    and @history == earlier.history.after_load(earlier.limit, @limit)
+}
+
 pub fn Group.set_limit(edit self, limit: WindowLimit, opens_at: MonotonicTime) {
+  claim @limit == limit and @keeps_count_of(old self) and @opens_at == min(old @opens_at, opens_at)
+
   @history = proof_only(@history.after_load(@limit, limit))
   @limit = limit
 

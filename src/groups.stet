@@ -3,10 +3,11 @@ must not panic
 
 import rate_limit { WindowLimit }
 import ./group { Group, Verdict }
+import ./history { History }
 
 // A group is never removed. Calls in progress may still need one that a new table leaves out, and
 // its attempts have to count if a later table brings it back.
-pub type Groups { counted_since: MonotonicTime, by_name: Map<Text, Group> = Map() }
+pub type Groups { pub readonly counted_since: MonotonicTime, by_name: Map<Text, Group> = Map() }
 
 // Attempts from before `counted_since` are unknown, so each group takes none for one period after
 // it.
@@ -14,9 +15,39 @@ pub fn Groups.new(counted_since: MonotonicTime) -> Groups { Groups { counted_sin
 
 pub fn Groups.has(self, name: Str) -> Bool { @by_name.has(name) }
 
+pub spec fn Groups.get(self, name: Str) -> Group? { @by_name.get(name) }
+
+// Whether the group has this limit now. If it was in `earlier`, it has kept its count, and waits no
+// longer than it did. Otherwise it opens one period after the count began.
+pub spec fn Groups.has_set(self, earlier: Groups, name: Str, limit: WindowLimit) -> Bool {
+  group = @get(name) else return false
+  opens_at = earlier.counted_since + limit.per
+  group.limit == limit
+    and if earlier.get(name) is some(was) {
+      group.keeps_count_of(was) and group.opens_at == min(was.opens_at, opens_at)
+    } else {
+      group.history == History.empty() and group.opens_at == opens_at
+    }
+}
+
+// Whether this is `earlier` with these limits set, and every other group as it was.
+pub spec fn Groups.has_loaded(self, earlier: Groups, limits: Map<Text, WindowLimit>) -> Bool {
+  @counted_since == earlier.counted_since and every name: Text {
+    if limits.get(name) is some(limit) {
+      @has_set(earlier, name, limit)
+    } else {
+      identical(@get(name), earlier.get(name))
+    }
+  }
+}
+
 // Adds a group, or changes its limit and keeps its count.
 pub fn Groups.set_limit(edit self, name: Str, limit: WindowLimit) {
   claim every other: Text { @has(other) == (other == name or (old self).has(other)) }
+  claim @has_set(old self, name, limit) and @counted_since == old @counted_since
+  claim every other: Text {
+    other == name or identical(@get(other), (old self).get(other))
+  }
 
   opens_at = @counted_since + limit.per
   @by_name.get_or_insert(name, Group.new(limit, opens_at)).set_limit(limit, opens_at)
@@ -24,14 +55,27 @@ pub fn Groups.set_limit(edit self, name: Str, limit: WindowLimit) {
 
 pub fn Groups.set_limits(edit self, limits: Map<Text, WindowLimit>) {
   claim every name: Text { @has(name) == (limits.has(name) or (old self).has(name)) }
+  claim @has_loaded(old self, limits)
 
-  for name, limit in limits { @set_limit(name, limit) }
+  for name, limit in limits {
+    invariant @counted_since == old @counted_since
+    invariant every other: Text {
+      if not _rest.has(other) and limits.get(other) is some(set) {
+        @has_set(old self, other, set)
+      } else {
+        identical(@get(other), (old self).get(other))
+      }
+    }
+
+    @set_limit(name, limit)
+  }
 }
 
 // Counts an attempt if the verdict is `offered`.
 pub fn Groups.admit(edit self, name: Str, now: MonotonicTime) -> Verdict {
   proved require @has(name)
   claim every other: Text { @has(other) == (old self).has(other) }
+  claim every other: Text { @get(other)?.limit == (old self).get(other)?.limit }
 
   @by_name[name].admit(now)
 }

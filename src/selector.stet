@@ -39,6 +39,10 @@ pub type Selector {
     }
   }
 
+  // The limits in force are the table's, and only a load changes the table.
+  claim every name, limit in @routes.limits { @groups.get(name)?.limit == limit }
+  claim every method except [load] { identical(@routes, old @routes) }
+
 // What one request did to a call.
 pub data Progress {
   group: Text?,  // the group to try, or none if the list is exhausted
@@ -53,6 +57,11 @@ pub fn Selector.new(
   max_calls: Size,
   counted_since: MonotonicTime,
 ) -> Selector {
+  claim identical(result.routes, routes)
+    and result.calls.is_empty()
+    and result.max_calls == max_calls
+  claim result.groups.has_loaded(Groups.new(counted_since), routes.limits)
+
   var groups = Groups.new(counted_since)
   groups.set_limits(routes.limits)
   Selector { routes, groups, max_calls }
@@ -61,7 +70,10 @@ pub fn Selector.new(
 // New calls use the new entries. The new limits apply to every call.
 pub fn Selector.load(edit self, take routes: Frozen<Table>) {
   // **Loading.** No call in progress is dropped or changed.
-  claim identical(@calls, old @calls)
+  claim identical(@calls, old @calls) and @max_calls == old @max_calls
+
+  // The new entries and limits are in force, and every group keeps its count.
+  claim identical(@routes, routes) and @groups.has_loaded(old @groups, routes.limits)
 
   @groups.set_limits(routes.limits)
   @routes = routes
