@@ -24,6 +24,11 @@ pub spec fn Call.was_offered(self, group: Str) -> Bool {
   }
 }
 
+// Whether this is `earlier`, and has forgotten nothing that it was told.
+pub spec fn Call.follows(self, earlier: Call) -> Bool {
+  @entry == earlier.entry and @time == earlier.time and earlier.verdicts.is_prefix_of(@verdicts)
+}
+
 // Returns the next group that takes an attempt, or none once the list is exhausted.
 pub fn Call.next_group(edit self, edit groups: Groups, now: MonotonicTime) -> Text? {
   proved require every name in @entry.groups { groups.has(name) }
@@ -40,7 +45,7 @@ pub fn Call.next_group(edit self, edit groups: Groups, now: MonotonicTime) -> Te
   // the first that takes the attempt, and gives up only when all have refused.
   spec reached = old @verdicts.size
 
-  claim @entry == old @entry
+  claim @follows(old self)
   claim before Groups.admit(_, group, _) {
     group == (old @entry).groups[reached + Groups.admit.calls.size]
   }

@@ -43,6 +43,15 @@ pub type Selector {
   claim every name, limit in @routes.limits { @groups.get(name)?.limit == limit }
   claim every method except [load] { identical(@routes, old @routes) }
 
+  // While a call is open, it keeps its list and remembers every offer.
+  claim every method except [end_call, forget_idle_calls] {
+    every key: CallKey {
+      if (old self).find_call(key) is some(earlier) {
+        @find_call(key) is some(call) and call.follows(earlier)
+      }
+    }
+  }
+
 // What one request did to a call.
 pub data Progress {
   group: Text?,  // the group to try, or none if the list is exhausted
@@ -51,6 +60,17 @@ pub data Progress {
 }
 
 pub type Decision = advanced(Progress) | no_route | too_many_calls | duplicate_call | unknown_call
+
+spec fn Selector.open_call(self, key: CallKey) -> OpenCall? {
+  (try @calls.get(key.controller)).get(key.id)
+}
+
+// Whether every call but this one is as it was in `earlier`, and none has been opened.
+spec fn Selector.keeps_other_calls(self, earlier: Selector, key: CallKey) -> Bool {
+  every other: CallKey {
+    other == key or @open_call(other) == earlier.open_call(other)
+  }
+}
 
 pub fn Selector.new(
   take routes: Frozen<Table>,
@@ -84,6 +104,8 @@ pub fn Selector.look_up(self, digits: Digits, at: LocalTime) -> Frozen<Entry>? {
 }
 
 pub fn Selector.find_call(self, key: CallKey) -> Call? {
+  claim result == @open_call(key)?.call
+
   calls = try @calls.get(key.controller)
   (try calls.get(key.id)).call
 }
@@ -113,6 +135,17 @@ pub fn Selector.begin_call(
     (result is :advanced(_)) == (((old @calls).get(key.controller)?.size else 0) < @max_calls)
   }
 
+  // The call is kept, and its first offer is remembered. One that's turned away isn't kept.
+  claim if result is :advanced(progress) {
+    @open_call(key) == OpenCall { call: progress.call, last_asked: now }
+      and progress.call.time == at
+      and if progress.group is some(group) { progress.call.was_offered(group) }
+  } else {
+    @open_call(key) == (old self).open_call(key)
+  }
+
+  claim @keeps_other_calls(old self, key)
+
   if @find_call(key) is not none { return :duplicate_call }
   entry = @routes.choose(digits, at) else return :no_route
   edit calls = @calls.get_or_insert(key.controller, Map())
@@ -125,20 +158,17 @@ pub fn Selector.continue_call(edit self, key: CallKey, now: MonotonicTime) -> De
   // An open call always gets a group or a rejection. The group is new to it, and is remembered.
   claim if (old self).find_call(key) is some(earlier) {
     result is :advanced(progress)
-      and @find_call(key) == progress.call
-      and progress.call.entry == earlier.entry
+      and @open_call(key) == OpenCall { call: progress.call, last_asked: now }
+      and progress.call.follows(earlier)
       and progress.first_step == earlier.verdicts.size
       and if progress.group is some(group) {
         not earlier.was_offered(group) and progress.call.was_offered(group)
       }
   } else {
-    result is :unknown_call
+    result is :unknown_call and @open_call(key) is none
   }
 
-  // No other call is changed.
-  claim every other: CallKey {
-    other == key or @find_call(other) == (old self).find_call(other)
-  }
+  claim @keeps_other_calls(old self, key)
 
   edit calls = @calls.get(key.controller) else return :unknown_call
   edit open = calls.get(key.id) else return :unknown_call
@@ -149,11 +179,22 @@ pub fn Selector.continue_call(edit self, key: CallKey, now: MonotonicTime) -> De
 }
 
 pub fn Selector.end_call(edit self, key: CallKey) {
+  claim @open_call(key) is none and @keeps_other_calls(old self, key)
+
   if edit @calls.get(key.controller) is some(calls) { calls.swap_remove(key.id) }
 }
 
 // Forgets the calls that a controller has left without an END.
 pub fn Selector.forget_idle_calls(edit self, now: MonotonicTime) {
+  // A call is forgotten exactly when it has been idle for ten minutes. The rest are as they were.
+  claim every key: CallKey {
+    if (old self).open_call(key) is some(open) and now - open.last_asked < 10m {
+      @open_call(key) == open
+    } else {
+      @open_call(key) is none
+    }
+  }
+
   for _, edit calls in @calls {
     calls.retain((_, open) => now - open.last_asked < call_lifetime)
   }
