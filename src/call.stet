@@ -29,11 +29,40 @@ pub spec fn Call.follows(self, earlier: Call) -> Bool {
   @entry == earlier.entry and @time == earlier.time and earlier.verdicts.is_prefix_of(@verdicts)
 }
 
+// Whether the verdicts from `first_step` on are what `groups` say at `now`. They stop at the first
+// offer, which is `offered`, or else at the end of the list.
+pub spec fn Call.has_asked(
+  self,
+  groups: Groups,
+  first_step: Int,
+  offered: Text?,
+  now: MonotonicTime,
+) -> Bool {
+  reached = min(@verdicts.size, @entry.groups.size)
+  if not 0 <= first_step <= reached { return false }
+  are_true = every at in first_step..reached {
+    groups.verdict(@entry.groups[at], now) == @verdicts[at]
+      and (@verdicts[at] is :offered) == (offered == @entry.groups[at])
+  }
+
+  are_true
+    and if offered is some(group) {
+      first_step < reached and @entry.groups[reached - 1] == group
+    } else {
+      reached == @entry.groups.size
+    }
+}
+
 // Returns the next group that takes an attempt, or none once the list is exhausted.
 pub fn Call.next_group(edit self, edit groups: Groups, now: MonotonicTime) -> Text? {
   proved require every name in @entry.groups { groups.has(name) }
   claim every name: Text { groups.has(name) == (old groups).has(name) }
-  claim every name: Text { groups.get(name)?.limit == (old groups).get(name)?.limit }
+
+  // **Counted.** The offer is counted against its group, and nothing else is.
+  claim groups.has_counted(old groups, result, now)
+
+  // The steps that it records are what the groups said.
+  claim @has_asked(old groups, old @verdicts.size, result, now)
 
   // **No second offer.** The group is new to this call, and the call never forgets an offer.
   claim if result is some(group) { not (old self).was_offered(group) and @was_offered(group) }
@@ -61,6 +90,16 @@ pub fn Call.next_group(edit self, edit groups: Groups, now: MonotonicTime) -> Te
   while @entry.groups.get(@verdicts.size) is some(group) {
     invariant every Groups.admit(_, asked, _) returned said {
       said is not :offered and @entry.groups[..@verdicts.size].has(asked)
+    }
+
+    invariant groups.has_counted(old groups, none, now)
+    invariant every at in @verdicts.size..@entry.groups.size {
+      identical(groups.get(@entry.groups[at]), (old groups).get(@entry.groups[at]))
+    }
+
+    invariant every at in reached..@verdicts.size {
+      (old groups).verdict(@entry.groups[at], now) == @verdicts[at]
+        and @verdicts[at] is not :offered
     }
 
     verdict = groups.admit(group, now)

@@ -76,13 +76,20 @@ pub fn Group.set_limit(edit self, limit: WindowLimit, opens_at: MonotonicTime) {
   if opens_at < @opens_at { @opens_at = opens_at }
 }
 
+// Whether this is `earlier` after it was asked at `now`, with one more attempt if it was offered.
+pub spec fn Group.has_counted(self, earlier: Group, is_offered: Bool, now: MonotonicTime) -> Bool {
+  time = earlier.time_of(now)
+  @history == (if is_offered { earlier.history.plus(time) } else { earlier.history })
+    and @limit == earlier.limit
+    and @opens_at == earlier.opens_at
+    and @latest() <= time
+}
+
 // Counts an attempt if the verdict is `offered`.
 pub fn Group.admit(edit self, now: MonotonicTime) -> Verdict {
   spec time = (old self).time_of(now)
 
-  claim result == (old self).verdict(now)
-  claim @history == if result is :offered { (old @history).plus(time) } else { old @history }
-  claim @limit == old @limit and @opens_at == old @opens_at and @latest() <= time
+  claim result == (old self).verdict(now) and @has_counted(old self, result is :offered, now)
 
   // **The window.** The last period, with this attempt in it, is within the limit in force. That
   // includes the attempts that were made under a higher one.

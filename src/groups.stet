@@ -71,11 +71,32 @@ pub fn Groups.set_limits(edit self, limits: Map<Text, WindowLimit>) {
   }
 }
 
+// What the group would say to a call at `now`.
+pub spec fn Groups.verdict(self, name: Str, now: MonotonicTime) -> Verdict? {
+  (try @get(name)).verdict(now)
+}
+
+// Whether this is `earlier` with one more attempt at `offered`, and none at any other group.
+pub spec fn Groups.has_counted(self, earlier: Groups, offered: Text?, now: MonotonicTime) -> Bool {
+  @counted_since == earlier.counted_since and every name: Text {
+    if earlier.get(name) is some(was) {
+      @get(name) is some(group) and group.has_counted(was, offered == name, now)
+    } else {
+      @get(name) is none
+    }
+  }
+}
+
 // Counts an attempt if the verdict is `offered`.
 pub fn Groups.admit(edit self, name: Str, now: MonotonicTime) -> Verdict {
   proved require @has(name)
   claim every other: Text { @has(other) == (old self).has(other) }
-  claim every other: Text { @get(other)?.limit == (old self).get(other)?.limit }
+  claim every other: Text {
+    other == name or identical(@get(other), (old self).get(other))
+  }
+
+  claim (old self).verdict(name, now) == result
+  claim @has_counted(old self, if result is :offered { name } else { none }, now)
 
   @by_name[name].admit(now)
 }

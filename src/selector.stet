@@ -42,6 +42,7 @@ pub type Selector {
   // The limits in force are the table's, and only a load changes the table.
   claim every name, limit in @routes.limits { @groups.get(name)?.limit == limit }
   claim every method except [load] { identical(@routes, old @routes) }
+  claim every method except [load, begin_call, continue_call] { identical(@groups, old @groups) }
 
   // While a call is open, it keeps its list and remembers every offer.
   claim every method except [end_call, forget_idle_calls] {
@@ -60,6 +61,19 @@ pub data Progress {
 }
 
 pub type Decision = advanced(Progress) | no_route | too_many_calls | duplicate_call | unknown_call
+
+// Whether the decision's steps are what the groups of `earlier` said, and its offer is the only
+// attempt that has been counted since.
+spec fn Selector.has_asked_groups(
+  self,
+  earlier: Selector,
+  decision: Decision,
+  now: MonotonicTime,
+) -> Bool {
+  :advanced(progress) = decision else return identical(@groups, earlier.groups)
+  progress.call.has_asked(earlier.groups, progress.first_step, progress.group, now)
+    and @groups.has_counted(earlier.groups, progress.group, now)
+}
 
 spec fn Selector.open_call(self, key: CallKey) -> OpenCall? {
   (try @calls.get(key.controller)).get(key.id)
@@ -144,7 +158,7 @@ pub fn Selector.begin_call(
     @open_call(key) == (old self).open_call(key)
   }
 
-  claim @keeps_other_calls(old self, key)
+  claim @keeps_other_calls(old self, key) and @has_asked_groups(old self, result, now)
 
   if @find_call(key) is not none { return :duplicate_call }
   entry = @routes.choose(digits, at) else return :no_route
@@ -168,7 +182,7 @@ pub fn Selector.continue_call(edit self, key: CallKey, now: MonotonicTime) -> De
     result is :unknown_call and @open_call(key) is none
   }
 
-  claim @keeps_other_calls(old self, key)
+  claim @keeps_other_calls(old self, key) and @has_asked_groups(old self, result, now)
 
   edit calls = @calls.get(key.controller) else return :unknown_call
   edit open = calls.get(key.id) else return :unknown_call
