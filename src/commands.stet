@@ -6,6 +6,69 @@ import ./report
 import ./selector { CallKey, Decision, Shared }
 
 pub fn run(caller: Caller, request: Request) -> Text {
+  // Only staff can look up a number or read a call, and they're shown what they asked about.
+  claim before Shared.look_up(digits, at) {
+    caller.role is :staff and request == :look_up(digits, at)
+  }
+
+  claim before Shared.find_call(key) {
+    caller.role is :staff
+      and request is :why(controller, id)
+      and key.controller == controller
+      and key.id == id
+  }
+
+  claim if caller.role is :staff and request is :look_up(_, _) {
+    last Shared.look_up returned found
+      and if found is some(entry) {
+        result == "OK {report.describe_entry(entry.value)}"
+      } else {
+        result == "OK no_route"
+      }
+  }
+
+  claim if caller.role is :staff and request is :why(_, _) {
+    last Shared.find_call returned found
+      and if found is some(call) {
+        result == "OK {report.describe_call(call)}"
+      } else {
+        result == "ERR unknown_call"
+      }
+  }
+
+  // A controller only reaches its own calls, with the digits and time that it sent. Attempts are
+  // timed by the steady clock.
+  claim before Shared.begin_call(key, digits, at, now) {
+    request is :route(id, _, _)
+      and request == :route(id, digits, at)
+      and is_own(key, caller, id)
+      and last Clock.monotonic returned time
+      and now == time
+  }
+
+  claim before Shared.continue_call(key, now) {
+    request is :next(id)
+      and is_own(key, caller, id)
+      and last Clock.monotonic returned time
+      and now == time
+  }
+
+  claim before Shared.end_call(key) { request is :end(id) and is_own(key, caller, id) }
+
+  // A request gets one decision, which the reply tells. No other reply offers a group.
+  claim Shared.begin_call.calls.size + Shared.continue_call.calls.size <= 1
+  claim every Shared.begin_call returned decision { tells(result, decision) }
+  claim every Shared.continue_call returned decision { tells(result, decision) }
+  claim if result.starts_with("TRY") { Shared.begin_call called or Shared.continue_call called }
+  claim if caller.role is :controller {
+    match request {
+      :route(_, _, _) => Shared.begin_call called or config.has_memory_for_growth returned false
+      :next(_) => Shared.continue_call called
+      :end(_) => Shared.end_call called
+      :look_up(_, _) | :why(_, _) => result == "ERR denied"
+    }
+  }
+
   if caller.role != request.role() { return "ERR denied" }
   match request {
     :route(id, digits, at) => {
@@ -32,10 +95,32 @@ pub fn run(caller: Caller, request: Request) -> Text {
   }
 }
 
+spec fn is_own(key: CallKey, caller: Caller, id: Str) -> Bool {
+  caller.role is :controller and key.controller == caller.name and key.id == id
+}
+
+spec fn tells(reply: Str, decision: Decision) -> Bool {
+  match decision {
+    :advanced(progress) => {
+      if progress.group is some(group) {
+        reply.bytes == "TRY ".bytes + group.bytes
+      } else {
+        reply == "REJECT 34 exhausted"
+      }
+    }
+    :no_route => reply == "REJECT 3 no_route"
+    :too_many_calls => reply == "REJECT 42 congestion"
+    :duplicate_call => reply == "ERR duplicate_call"
+    :unknown_call => reply == "ERR unknown_call"
+  }
+}
+
 fn own_call(caller: Caller, id: Str) -> CallKey { CallKey { controller: caller.name, id } }
 
 // Logs a decision, and returns the controller's reply.
 fn announce(key: CallKey, decision: Decision) -> Text {
+  claim tells(result, decision)
+
   match decision {
     :advanced(progress) => {
       report.log_progress(key, progress)

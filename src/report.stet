@@ -11,9 +11,21 @@ pub fn describe_entry(entry: Entry) -> Text {
 }
 
 pub fn describe_call(call: Call) -> Text {
-  steps =
-    List.filled_by(call.verdicts.size, at => "{call.entry.groups[at]}:{call.verdicts[at].name}")
-  "{describe_entry(call.entry.value)} local_time={call.time.text()} steps={steps.join(",")}"
+  claim result.starts_with(describe_entry(call.entry.value))
+  claim result.ends_with(" steps=".bytes + describe_steps(call).join(",").bytes)
+
+  steps = describe_steps(call).join(",")
+  "{describe_entry(call.entry.value)} local_time={call.time.text()} steps={steps}"
+}
+
+fn describe_steps(call: Call) -> List<Text> {
+  // Every verdict is shown, in order, beside the group that gave it.
+  claim result.size == call.verdicts.size
+  claim every at, verdict in call.verdicts {
+    result[at] == "{call.entry.groups[at]}:{verdict.name}"
+  }
+
+  List.filled_by(call.verdicts.size, at => "{call.entry.groups[at]}:{call.verdicts[at].name}")
 }
 
 // Logs each group that this request overflowed from, and then its offer or its rejection.

@@ -114,6 +114,8 @@ pub fn Selector.load(edit self, take routes: Frozen<Table>) {
 }
 
 pub fn Selector.look_up(self, digits: Digits, at: LocalTime) -> Frozen<Entry>? {
+  claim result == @routes.choose(digits, at)
+
   @routes.choose(digits, at)
 }
 
@@ -136,8 +138,8 @@ pub fn Selector.begin_call(
     result is :duplicate_call and identical(self, old self)
   }
 
-  // A new call starts at the top of the entry that the table chooses.
-  spec chosen = (old @routes).choose(digits, at)
+  // A new call starts at the top of the entry that the table chooses, which a lookup shows.
+  spec chosen = (old self).look_up(digits, at)
 
   claim (result is :no_route) == ((old self).find_call(key) is none and chosen is none)
   claim if result is :advanced(progress) {
@@ -160,12 +162,14 @@ pub fn Selector.begin_call(
 
   claim @keeps_other_calls(old self, key) and @has_asked_groups(old self, result, now)
 
-  if @find_call(key) is not none { return :duplicate_call }
+  if @calls.get(key.controller)?.has(key.id) == true { return :duplicate_call }
   entry = @routes.choose(digits, at) else return :no_route
   edit calls = @calls.get_or_insert(key.controller, Map())
   if calls.size >= @max_calls { return :too_many_calls }
-  calls[key.id] = OpenCall { call: Call.new(entry, at), last_asked: now }
-  @continue_call(key, now)
+  var call = Call.new(entry, at)
+  group = call.next_group(edit @groups, now)
+  calls[key.id] = OpenCall { call, last_asked: now }
+  :advanced(Progress { group, call, first_step: 0 })
 }
 
 pub fn Selector.continue_call(edit self, key: CallKey, now: MonotonicTime) -> Decision {
