@@ -8,6 +8,7 @@ import settings
 import tasks
 import server/listener
 import ./access { Tokens }
+import ./commands
 import ./selector { Selector, Shared }
 import ./table_file
 import ./talk
@@ -20,6 +21,10 @@ data Options {
 }
 
 Options is cli.Cli { table as "--table" }
+
+// There's no other way to the calls, so the claims of these two functions cover every request.
+claim never uses commands.run except [talk.handle_connection]
+claim never uses Shared except [commands.run, forget_idle_calls, reload_on_sighup]
 
 // The exit code is 2 for a bad setting or a mistake in the table, and 1 for any other failure.
 fn main() {

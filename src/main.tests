@@ -257,6 +257,7 @@ test "nothing is answered without the right token for the role" with scenarios {
   with_server(() => {
     greeting = each(
       "HELLO controller guess",
+      "HELLO admin secret-token-of-east",
       "HELLO staff secret-token-of-east",
       "HELLO controller secret-token-of-ann",
       "NEXT c1",
@@ -277,6 +278,23 @@ test "each role has its own requests, and each controller its own calls" with sc
     expect route("west", "c1") == "TRY direct"
     expect ask("west", "END c1") == "OK"
     expect ask("east", "NEXT c1") == "TRY cheap"
+  })
+}
+
+test "no token or dialed number is logged, even when it's refused" with scenarios {
+  with_server(["--groups-idle", "--max-calls", "1"], () => {
+    since = checkpoint()
+    sign_in("east-again", "controller", "east")
+    expect ask("stranger", "HELLO staff secret-token-of-east") == "ERR denied"
+    expect route("east", "c1", "442079460000") == "TRY direct"
+    expect route("east", "c2", "442079460000") == "REJECT 42 congestion"
+    expect route("east", "c3", "332079460000") == "REJECT 3 no_route"
+    expect route("east", "c4", "442079460000x") == "ERR bad_digits"
+    expect ask("ann", "LOOKUP 442079460000 {noon}").starts_with("OK table=")
+    expect ask("east", "DIAL 442079460000") == "ERR bad_request"
+
+    expect since.was_logged("offer")
+    expect not since.log_lines().any(line => line.contains("secret") or line.contains("7946"))
   })
 }
 

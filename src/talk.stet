@@ -16,6 +16,9 @@ pub const options: listener.Options = listener.Options {
 }
 
 pub fn handle_connection(edit connection: listener.Connection, tokens: Tokens) {
+  // Nothing is carried out before a sign-in, or in another's name.
+  claim before commands.run(who, _) { last Tokens.sign_in returned signed_in and who == signed_in }
+
   greeting = read_request(edit connection)
   caller = tokens.sign_in(connection.socket, greeting) catch refusal {
     return connection.send("ERR {refusal.name}\n")
