@@ -1,4 +1,6 @@
 // These tests run the real main on a simulated network and clock.
+import codec
+import sha256
 import tasks
 import server/scenarios {
   checkpoint, close, kill, start, reload_config, run_command, send_sigterm, wait, write_bytes,
@@ -327,5 +329,133 @@ test "a shutdown doesn't wait for an idle client" with scenarios {
     send_sigterm()
     expect since.exit_codes() == [0]
     expect checkpoint().at - since.at < 1000
+  })
+}
+
+// The rest of this file compares the server with a plain model, which is written from README.md.
+type Trunk = a | b | c
+type Controller = east | west
+type Id = c1 | c2 | c3
+type Allowance = Int where 0 <= it <= 3
+data Who { controller: Controller, id: Id }
+
+table Number | digits: Str {
+  london     | "4420"
+  leeds      | "44113"
+  paris      | "331"
+}
+
+type Action =
+  | route(Who, Number)
+  | next(Who)
+  | end(Who)
+  | load(limits: [Allowance; 3], first: Trunk)
+  | pass_time
+
+type Actions = List<Action> where it.size <= 24
+
+data ModelCall { entry: Text, list: List<Trunk>, steps: List<Text> = [] }
+
+// Time passes in turns of 25 seconds, so an attempt leaves its period of 50 after two. A run's
+// requests take 100 ms each, which adds up to less than a turn.
+type Model {
+  limits: [Allowance; 3] = [2, 1, 1],
+  first: Trunk = :a,  // where the lists begin
+  turn: Int = 0,
+  attempts: List<(Trunk, Int)> = [],
+  calls: Map<Who, ModelCall> = Map(),
+}
+
+fn Model.list(self, size: Size) -> List<Trunk> {
+  List.filled_by(size, at => Trunk.all[(Int(@first) + at) % 3])
+}
+
+fn names(list: [Trunk], separator: Str) -> Text { list.map(trunk => trunk.name).join(separator) }
+
+fn Model.table(self) -> List<Text> {
+  Trunk.all.map(trunk => "group {trunk.name} {@limits[Int(trunk)]} per 50s") + [
+    "route 44 daily@00:00-24:00 {names(@list(2), " ")}",
+    "route 442 daily@00:00-24:00 {names(@list(3), " ")}",
+  ]
+}
+
+fn Model.new_call(self, number: Number) -> ModelCall? {
+  (line, prefix, list) = match number {
+    :london => (5, "442", @list(3))
+    :leeds => (4, "44", @list(2))
+    :paris => return none
+  }
+
+  id = codec.hex(sha256.sha256(@table().join("\n"))).first_bytes(8)
+  entry = "table={id} line={line} prefix={prefix} rule=daily@00:00-24:00 groups={names(list, ",")}"
+  ModelCall { entry, list }
+}
+
+fn Model.next(edit self, who: Who) -> Text {
+  edit call = @calls.get(who) else return "ERR unknown_call"
+  while call.list.get(call.steps.size) is some(trunk) {
+    limit = @limits[Int(trunk)]
+    if @attempts.count(((to, turn)) => to == trunk and @turn - turn < 2) < limit {
+      @attempts.push((trunk, @turn))
+      call.steps.push("{trunk.name}:offered")
+      return "TRY {trunk.name}"
+    }
+
+    call.steps.push("{trunk.name}:{if limit == 0 { "closed" } else { "window_spent" }}")
+  }
+
+  "REJECT 34 exhausted"
+}
+
+fn Model.route(edit self, who: Who, number: Number) -> Text {
+  if @calls.has(who) { return "ERR duplicate_call" }
+  call = @new_call(number) else return "REJECT 3 no_route"
+  @calls[who] = call
+  @next(who)
+}
+
+fn Model.why(self, who: Who) -> Text {
+  call = @calls.get(who) else return "ERR unknown_call"
+  "OK {call.entry} local_time=fri@12:00 steps={call.steps.join(",")}"
+}
+
+fn load_model(model: Model) {
+  reload_config([("routes.txt", model.table().join("\n").bytes)])
+  wait(100ms)
+}
+
+test "the server agrees with a plain model, in its replies and in what staff see" (actions: Actions)
+    with scenarios {
+  with_server(() => {
+    var model = Model {}
+    load_model(model)
+    for action in actions {
+      match action {
+        :route(who, number) => {
+          expect ask("ann", "LOOKUP {number.digits} {noon}")
+            == "OK {model.new_call(number)?.entry else "no_route"}"
+          expect route(who.controller.name, who.id.name, number.digits) == model.route(who, number)
+        }
+        :next(who) => expect ask(who.controller.name, "NEXT {who.id.name}") == model.next(who)
+        :end(who) => {
+          expect ask(who.controller.name, "END {who.id.name}") == "OK"
+          model.calls.swap_remove(who)
+        }
+        :load(limits, first) => {
+          model = Model { ..model, limits, first }
+          load_model(model)
+        }
+        :pass_time => {
+          wait(25s)
+          model.turn += 1
+        }
+      }
+
+      for controller in Controller.all {
+        for id in Id.all {
+          expect ask("ann", "WHY {controller.name} {id.name}") == model.why(Who { controller, id })
+        }
+      }
+    }
   })
 }
