@@ -92,14 +92,8 @@ pub fn Call.next_group(edit self, edit groups: Groups, now: MonotonicTime) -> Te
       said is not :offered and @entry.groups[..@verdicts.size].has(asked)
     }
 
-    invariant groups.has_counted(old groups, none, now)
     invariant every at in @verdicts.size..@entry.groups.size {
       identical(groups.get(@entry.groups[at]), (old groups).get(@entry.groups[at]))
-    }
-
-    invariant every at in reached..@verdicts.size {
-      (old groups).verdict(@entry.groups[at], now) == @verdicts[at]
-        and @verdicts[at] is not :offered
     }
 
     verdict = groups.admit(group, now)

@@ -43,9 +43,7 @@ pub fn Group.new(limit: WindowLimit, opens_at: MonotonicTime) -> Group {
   claim result.limit == limit and result.opens_at == opens_at and result.history == History.empty()
   claim result.latest() == micros_of(MonotonicTime.distant_past())
 
-  group = Group { limit, opens_at }
-  proof new_counts_nothing(group.window, limit)
-  group
+  Group { limit, opens_at }
 }
 
 // The latest time that the window has been given.

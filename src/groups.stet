@@ -58,7 +58,6 @@ pub fn Groups.set_limits(edit self, limits: Map<Text, WindowLimit>) {
   claim @has_loaded(old self, limits)
 
   for name, limit in limits {
-    invariant @counted_since == old @counted_since
     invariant every other: Text {
       if not _rest.has(other) and limits.get(other) is some(set) {
         @has_set(old self, other, set)

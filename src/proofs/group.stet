@@ -54,12 +54,12 @@ proof fn fits_lower_limit(
   claim after.is_well_formed(limit)
 
   rate_limit.take_keeps_well_formed(before, after, roomy, now, 1)
-  rate_limit.take_counts_once(before, after, roomy, now, 1, micros_of(now))
   if limit.n < roomy.n {
     room = roomy.n - limit.n + 1
     filled = after_taking(before, roomy, now, room)
+
+    // The take is counted. Had it been refused, the window would be as a larger refusal leaves it.
     rate_limit.take_counts_once(before, filled, roomy, now, room, micros_of(now))
-    rate_limit.take_counts_once(before, filled, roomy, now, room + 1, micros_of(now))
     rate_limit.take_counts_once(before, filled, roomy, now, roomy.n, micros_of(now))
   }
 }
@@ -69,21 +69,9 @@ proof fn attempt_fits(history: History, limit: WindowLimit, time: Int) {
   require history.is_within(limit) and history.in_last_period(limit.per, time) < limit.n
   claim history.plus(time).is_within(limit)
 
-  per = limit.per.micros()
   times = history.times[history.limit_from..]
-  prove history.plus(time).times[history.limit_from..] == times + [time]
   prove history.times[history.period_from..]
     == history.times[history.period_from..history.limit_from] + times
-  prove every start: Int {
-    (times + [time]).count(at => start <= at < start + per) <= limit.n
-  } by {
-    if start <= time < start + per { period_is_recent(times, start, per, time) }
-  }
-}
-
-proof fn period_is_recent(times: [Int], start: Int, per: Int, time: Int) {
-  require time < start + per
-  claim times.count(at => start <= at < start + per) <= times.count(at => time - at < per)
 }
 
 spec fn counts_no_more(window: Window, history: History, limit: WindowLimit) -> Bool {
@@ -92,11 +80,6 @@ spec fn counts_no_more(window: Window, history: History, limit: WindowLimit) -> 
       window.taken_in_recent_groups(span, time) <= history.younger_than(span, time)
     }
   }
-}
-
-proof fn new_counts_nothing(window: Window, limit: WindowLimit) {
-  require window.is_new()
-  claim counts_no_more(window, History.empty(), limit)
 }
 
 proof fn take_counts_no_more(
