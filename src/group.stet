@@ -106,8 +106,14 @@ pub fn Group.admit(edit self, now: MonotonicTime) -> Verdict {
   // room for it all, and the excess over the real limit has to be unused.
   roomy = WindowLimit { ..@limit, n: max(@limit.n, @most_held) }
   excess = roomy.n - @limit.n
-  if excess > 0 and @window.remaining(roomy, now) <= excess { return :window_spent }
   spec before = @window
+  if excess > 0 and @window.remaining(roomy, now) <= excess {
+    // This is always refused, but drops the expired attempts, which `remaining` would read again.
+    _ = @window.try_take_many(roomy, now, roomy.n) catch _ { return :window_spent }
+    proof refusal_keeps_count(before, @window, @history, roomy, now)
+    return :window_spent
+  }
+
   is_allowed = @window.try_take(roomy, now) is :allowed
   proof take_is_counted(before, @window, roomy, now)
   proof take_counts_no_more(before, @window, @history, roomy, now)

@@ -137,3 +137,38 @@ proof fn longer_span_holds_more(history: History, span: Int, longer: Int, time: 
   require span <= longer
   claim history.younger_than(span, time) <= history.younger_than(longer, time)
 }
+
+// A window that holds anything refuses a take of its whole limit, and then counts what it did.
+proof fn refusal_keeps_count(
+  before: Window,
+  after: Window,
+  history: History,
+  limit: WindowLimit,
+  now: MonotonicTime,
+) {
+  require before.is_well_formed(limit) and after.is_after_take(before, limit, now, limit.n)
+  require before.used_at(limit, micros_of(now)) > 0
+
+  spec taken_at = max(micros_of(now), before.last_seen_micros())
+
+  claim after.is_well_formed(limit) and after.last_seen_micros() == taken_at
+  claim every later: Int {
+    if later >= taken_at { after.used_at(limit, later) == before.used_at(limit, later) }
+  } by {
+    rate_limit.take_counts_once(before, after, limit, now, limit.n, later)
+  }
+
+  claim if counts_no_more(before, history, limit) { counts_no_more(after, history, limit) }
+
+  rate_limit.take_keeps_well_formed(before, after, limit, now, limit.n)
+  if counts_no_more(before, history, limit) {
+    rate_limit.take_merges_only_nearby(before, after, limit, now, limit.n, 0, 0)
+    prove every span: Int {
+      every time: Int {
+        after.taken_in_recent_groups(span, time) <= history.younger_than(span, time)
+      }
+    } by {
+      rate_limit.take_merges_only_nearby(before, after, limit, now, limit.n, span, time)
+    }
+  }
+}
