@@ -58,8 +58,10 @@ proof fn fits_lower_limit(
     room = roomy.n - limit.n + 1
     filled = after_taking(before, roomy, now, room)
 
-    // The take is counted. Had it been refused, the window would be as a larger refusal leaves it.
+    // The take is counted.
     rate_limit.take_counts_once(before, filled, roomy, now, room, micros_of(now))
+
+    // Had it been refused, the window would be just as a larger refusal leaves it.
     rate_limit.take_counts_once(before, filled, roomy, now, roomy.n, micros_of(now))
   }
 }
