@@ -19,7 +19,7 @@
 ## Other rules
 - An attempt is counted when the group is offered, on the server's steady clock. The call's own time never affects a window, and an offer that goes unused isn't refunded.
 - Only this server's offers are counted, so two servers mustn't share a group.
-- A group that allows over 4,096 attempts may count each for up to 1/4,096 of its period plus 1 ms too long, and never too briefly.
+- A group that allows over 4,096 attempts may count each for up to 1/4,096 of its period plus 1 ms too long, and never too briefly. That still applies to the attempts that it holds when a load changes its limit.
 - A call doesn't go back to a group that it overflowed from, even if that group has room again.
 - `NEXT` always moves on. If a reply is lost and the controller asks again, the call misses one group.
 - A call that gets `no_route` or `congestion` isn't opened. One that's exhausted stays open, and keeps getting that cause.

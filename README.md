@@ -67,15 +67,38 @@ The causes are Q.850's: `3 no_route`, `34 exhausted`, and `42 congestion` when t
 
 ## What's proved
 
+The proofs begin with a table and a request that have already been read, and end with the text of the reply.
+
+**Choosing an entry**
 - A new call that there's room for gets an entry whose prefix matches and whose rule covers it, and no such entry has a longer prefix. It gets `no_route` only if there's none.
 - A rule that spans midnight covers, on its days, exactly the minutes at or after its start or before its end.
-- An open call is never offered a group twice, and a repeated `ROUTE` can't begin it again.
+- `LOOKUP` finds the entry that `ROUTE` would choose, and spends no attempt.
+
+**Calls**
+- An open call is never offered a group twice. It's kept from its first reply, it remembers every offer, and a repeated `ROUTE` can't begin it again.
 - A call asks its groups in order, is offered the first that takes the attempt, and is exhausted only when none is left.
-- Loading a table changes no open call.
-- The code that holds the calls and counts can't panic, short of running out of memory.
+- The steps that `WHY` shows are what each group said when the call reached it.
+- A request changes no call but its own. While the server runs, a call only goes away at its `END`, or once it has been idle for ten minutes.
+- Nothing is carried out before a sign-in. A controller reaches only its own calls, and only staff can use `WHY` and `LOOKUP`.
+
+**Windows**
+- Each `TRY` is counted once against its group, and no period holds more attempts than the group's limit. If a load raises or lowers that limit, a group is only offered when its last period has room under the new one. This covers the attempts since the server started and since the group's period last changed. Allowing for earlier ones is only tested.
+- A group only says `window_spent` if it has taken its whole limit in the last period, or for a limit over 4,096, in a slightly longer time (NOTES.md). Once a load has changed a limit that was over 4,096, that's only tested.
+- Both rest on what Stet's `rate_limit` claims, and on a steady clock that never runs backward. They time an attempt when it's offered, and not when it reaches the far network.
+
+**Loads**
+- Loading a table changes no open call. Its entries and limits are then in force, every group keeps its count, and a group that it leaves out is untouched.
+
+The code that holds the calls and counts can't panic, short of running out of memory.
+
+## What's checked at run time
+
+- That no route lists a group twice, or one that isn't declared. A table that does is refused as it's read, and the proofs rely on that.
 
 ## What's only tested
 
-- That no group gets more attempts than its window allows. That's compared with a plain model, watched throughout simulated call storms with table loads, and tried across restarts.
-- Reading tables, requests and times, ties between entries, the wording of replies and logs, sign-in, when calls are forgotten, and that a bad table changes nothing.
+- The window limit across a change of period, and across a restart. Groups are compared with a plain list of attempts, for limits up to 20,000 through several periods, and are watched throughout simulated call storms whose loads change lists, limits and periods.
+- Reading tables, requests and times, ties between entries, and that SIGHUP loads a good table and a bad one changes nothing.
+- Checking tokens, sending each reply, how an entry is worded, and how soon idle calls are cleared away. The running server is also compared with a plain model, on generated requests and loads.
+- What's logged, and that it holds no token or dialed number.
 - Size: a script opens 200,000 calls over 100 connections on a million prefixes, and runs the server short of memory. A table of that size takes about 450 MB, and over twice that while it's being replaced.
