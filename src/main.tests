@@ -173,6 +173,25 @@ test "loading a table doesn't refill a group, even one that was left out in betw
   })
 }
 
+fn load_direct(limit: Str) {
+  load_table(["group direct {limit}", "route 44 daily@00:00-24:00 direct"])
+}
+
+test "shortening a group's period and restoring it doesn't refill the group" with scenarios {
+  with_server(() => {
+    load_direct("3 per 1m")
+    for id in ["c1", "c2"] { expect route("east", id) == "TRY direct" }
+    load_direct("1 per 10s")
+    wait(10s)
+    expect route("east", "c3") == "TRY direct"
+
+    load_direct("3 per 1m")
+    expect route("east", "c4") == "REJECT 34 exhausted"
+    wait(50s)
+    expect route("east", "c5") == "TRY direct"
+  })
+}
+
 test "a bad table is logged, and changes nothing" with scenarios {
   with_server(() => {
     since = checkpoint()
