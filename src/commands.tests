@@ -15,7 +15,7 @@ const storm_table = """
 data Attempt { group: Text, call: Text, at: MonotonicTime }
 
 // A group's limit from the time when `first_attempt` attempts had been made to any group.
-data Lease { group: Text, n: Int, per: Duration, since: MonotonicTime, first_attempt: Size }
+data Lease { group: Text, n: Int, per: Duration, first_attempt: Size }
 type Attempts { received: List<Attempt> = [], leases: List<Lease> = [] }
 
 fn Attempts.receive(edit self, take attempt: Attempt) { @received.push(attempt) }
@@ -27,22 +27,18 @@ fn Attempts.busiest(self, group: Str, period: Duration) -> Int {
   times.map(start => times.count(at => start <= at < start + period)).max() else 0
 }
 
-fn Attempts.agree(edit self, group: Str, n: Int, per: Duration, since: MonotonicTime) {
-  @leases.push(Lease { group, n, per, since, first_attempt: @received.size })
+fn Attempts.agree(edit self, group: Str, n: Int, per: Duration) {
+  @leases.push(Lease { group, n, per, first_attempt: @received.size })
 }
 
-// How many more attempts the lease in force had room for, just after this one. An attempt doesn't
-// count again once it has left a period, even if a later lease has a longer one.
+// How many more attempts the lease in force had room for, just after this one.
 fn Attempts.room_after(self, index: Size) -> Int {
   attempt = @received[index]
-  leases = @leases.filter(lease => lease.group == attempt.group and lease.first_attempt <= index)
-  var counted = @received[..index + 1].filter(earlier => earlier.group == attempt.group)
-  for at, lease in leases {
-    until = leases.get(at + 1)?.since else attempt.at
-    counted.retain(earlier => until - earlier.at < lease.per)
-  }
-
-  (leases.last()?.n else 0) - counted.size
+  lease = @leases.last_where(each => each.group == attempt.group and each.first_attempt <= index)
+    else panic("a group has no lease")
+  lease.n - @received[..index + 1].count(earlier => {
+    earlier.group == attempt.group and attempt.at - earlier.at < lease.per
+  })
 }
 
 fn Attempts.least_room(self) -> Int {
@@ -118,7 +114,7 @@ fn change_limits() {
   for group in ["direct", "cheap", "backup"] {
     (n, per) = (Sim.below(6), 400ms * (1 + Sim.below(6)))
     text.add("group {group} {n} per {per.ms()}ms\n")
-    FarNetworks.agree(group, n, per, Clock.monotonic())
+    FarNetworks.agree(group, n, per)
   }
 
   for line in storm_table.lines()[3..] { text.add("{line}\n") }
@@ -134,7 +130,7 @@ fn keep_changing_limits() {
 
 test "in a call storm, no group is flooded while loads change its limit and period" {
   for (group, n, per) in [("direct", 3, 1s), ("cheap", 5, 2500ms), ("backup", 1, 300ms)] {
-    FarNetworks.agree(group, n, per, Clock.monotonic())
+    FarNetworks.agree(group, n, per)
   }
 
   _ = always(

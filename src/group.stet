@@ -6,6 +6,9 @@ part proofs/group
 import rate_limit { Window, WindowLimit, micros_of }
 import ./history { History }
 
+// The most attempts that a group times one by one. Past that, it errs toward refusing.
+pub const exact_attempts = 4096
+
 // What a group says to one call. Every case but `offered` is a reason to overflow.
 pub type Verdict =
   | offered
@@ -92,6 +95,11 @@ pub fn Group.admit(edit self, now: MonotonicTime) -> Verdict {
   // **The window.** The last period, with this attempt in it, is within the limit in force. That
   // includes the attempts that were made under a higher one.
   claim if result is :offered { @history.in_last_period(@limit.per, time) <= @limit.n }
+
+  // Unless that limit is large, it includes every attempt, whatever the period was at the time.
+  claim if result is :offered and @limit.n <= 4096 {
+    @history.younger_than(@limit.per.micros(), time) <= @limit.n
+  }
 
   // **No needless overflow.** A group only says that its window is spent if it is.
   claim if result is :window_spent and not @history.has_left_large_limit {

@@ -11,21 +11,15 @@ fn direct_with(limit: WindowLimit) -> Groups {
   groups
 }
 
-// The two expectations are each other's converse, except just after a period is made longer. Then
-// an attempt that had already left the old period may count again, but doesn't have to.
 test "a group takes an attempt exactly when its last period has room" (steps: List<Step>) {
   var limit = WindowLimit { n: 2, per: 1s }, now = Clock.monotonic()
-  var groups = direct_with(limit), taken = List<MonotonicTime>(), unexpired = List<MonotonicTime>()
+  var groups = direct_with(limit), taken = List<MonotonicTime>()
   for step in steps {
     match step {
       :attempt => {
-        if groups.admit("direct", now) is :offered {
-          expect unexpired.size < limit.n
-          taken.push(now)
-          unexpired.push(now)
-        } else {
-          expect taken.count(at => now - at < limit.per) >= limit.n
-        }
+        has_room = taken.count(at => now - at < limit.per) < limit.n
+        expect (groups.admit("direct", now) is :offered) == has_room
+        if has_room { taken.push(now) }
       }
       :pass(quarter_seconds) => now += 250ms * quarter_seconds
       :set_limit(n, per) => {
@@ -33,8 +27,6 @@ test "a group takes an attempt exactly when its last period has room" (steps: Li
         groups.set_limit("direct", limit)
       }
     }
-
-    unexpired.retain(at => now - at < limit.per)
   }
 }
 
@@ -76,6 +68,9 @@ fn follow_through_periods(limits: [Str], seed: u64) {
     groups.set_limit("direct", limit)
     if limit.n > 4096 { leeway = max(leeway, limit.per / 4096 + 1ms) }
 
+    // Only a larger limit may overlook the attempts that had left an earlier period.
+    if limit.n <= 4096 { expired = 0 }
+
     (end, taken_before) = (now + limit.per * 5, taken.size)
     while now < end {
       while expired < taken.size and now - taken[expired] >= limit.per { expired += 1 }
@@ -106,6 +101,7 @@ test "a large limit holds while loads raise it, lower it and change its period" 
       ["900 per 10s", "200 per 10s", "4096 per 10s", "300 per 10s"][..],
       ["9000 per 10s", "5000 per 10s", "300 per 10s", "4097 per 10s"][..],
       ["500 per 1m", "500 per 1s", "700 per 1h", "200 per 2h"][..],
+      ["9000 per 1s", "4096 per 1m", "10 per 1s", "4096 per 1m"][..],
       ["6000 per 1m", "6000 per 1s", "5000 per 1h", "400 per 1m"][..],
     ),
     seed: each(1, 2),

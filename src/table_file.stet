@@ -9,6 +9,7 @@ import settings
 import sha256
 import tasks
 import time
+import ./group { exact_attempts }
 import ./routing { Entry, GroupList, Table }
 import ./time_rule { TimeRule }
 
@@ -17,9 +18,6 @@ const max_name_size = 32
 const max_groups_per_entry = 64
 const max_attempts = 1_000_000_000
 const max_period = 24h
-
-// The most attempts that a window can time one by one. Past that, it errs toward refusing.
-const exact_attempts = 4096
 
 const name_bytes = ascii_set_where(c => c is 'a'..='z' | 'A'..='Z' | '0'..='9' | '-' | '_' | '.')
 
