@@ -6,7 +6,7 @@
 - **Does an exhausted list fall back to a shorter prefix?** No. The spec gives the call a reject cause.
 - **What if two entries with the same prefix both cover a call?** The one earlier in the file wins.
 - **Is a pause after a restart acceptable?** Counts aren't saved, so each group stays shut for one of its periods after a start, rather than risk a flood. That suits periods of seconds. If staff use periods of hours, the counts should be saved instead.
-- **What does a longer period count at first?** A new limit applies at once, to the attempts that were still inside the old period. Older ones may have been forgotten, so the first longer period can hold more than the new limit, if the old limit allowed them.
+- **Should a limit over 4,096 count further back when its period is made longer?** It may miss the attempts that had already left the shorter period, so its first longer period can hold more than the limit. Counting them all would take up to about 500 KB for each busy group, or else a rough tally that turns some calls away needlessly.
 
 ## Rules that must always hold
 1. A call goes by the entry with the longest matching prefix, among those whose time rule covers its local time.
@@ -18,6 +18,7 @@
 
 ## Other rules
 - An attempt is counted when the group is offered, on the server's steady clock. The call's own time never affects a window, and an offer that goes unused isn't refunded.
+- A new limit or period applies at once, to the attempts that were already made. So a longer period can leave a group spent until they've aged.
 - Only this server's offers are counted, so two servers mustn't share a group.
 - A group that allows over 4,096 attempts may count each for up to 1/4,096 of its period plus 1 ms too long, and never too briefly. That still applies to the attempts that it holds when a load changes its limit.
 - A call doesn't go back to a group that it overflowed from, even if that group has room again.

@@ -82,7 +82,7 @@ The proofs begin with a table and a request that have already been read, and end
 - Nothing is carried out before a sign-in. A controller reaches only its own calls, and only staff can use `WHY` and `LOOKUP`.
 
 **Windows**
-- Each `TRY` is counted once against its group, and no period holds more attempts than the group's limit. If a load raises or lowers that limit, a group is only offered when its last period has room under the new one. This covers the attempts since the server started and since the group's period last changed. Allowing for earlier ones is only tested.
+- Each `TRY` is counted once against its group, and no period holds more attempts than the group's limit. If a load changes that limit or its period, a group is only offered when its last period has room under the new one. This covers the attempts since the server started. **For a limit over 4,096, it only covers those since the period last changed,** and a longer period can flood the group (NOTES.md).
 - A group only says `window_spent` if it has taken its whole limit in the last period, or for a limit over 4,096, in a slightly longer time (NOTES.md). Once a load has changed a limit that was over 4,096, that's only tested.
 - Both rest on what Stet's `rate_limit` claims, and on a steady clock that never runs backward. They time an attempt when it's offered, and not when it reaches the far network.
 
@@ -97,7 +97,7 @@ The code that holds the calls and counts can't panic, short of running out of me
 
 ## What's only tested
 
-- The window limit across a change of period, and across a restart. Groups are compared with a plain list of attempts, for limits up to 20,000 through several periods, and are watched throughout simulated call storms whose loads change lists, limits and periods.
+- The window limit across a restart. Groups are compared with a plain list of attempts, for limits up to 20,000 through several periods, and are watched throughout simulated call storms whose loads change lists, limits and periods.
 - Reading tables, requests and times, ties between entries, and that SIGHUP loads a good table and a bad one changes nothing.
 - Checking tokens, sending each reply, how an entry is worded, and how soon idle calls are cleared away. The running server is also compared with a plain model, on generated requests and loads.
 - What's logged, and that it holds no token or dialed number.

@@ -21,6 +21,11 @@ pub type Group {
   pub readonly opens_at: MonotonicTime,
   pub readonly history: ProofOnly<History> = proof_only(History.empty()),
   window: Window = Window.new(),
+  last_asked: MonotonicTime = MonotonicTime.distant_past(),
+
+  // The latest attempts, oldest first. The window drops an attempt once it's a period old, but it
+  // counts again if a load makes the period longer.
+  recent: Deque<MonotonicTime> = Deque.of([]),
 
   // The limit at the latest attempt. Once a load has lowered it, the window may hold more than
   // `limit.n`, but never more than this.
@@ -36,6 +41,8 @@ pub type Group {
     }
   }
   claim @window.is_well_formed(WindowLimit { ..@limit, n: @most_held })
+  claim @window.last_seen_micros() <= @latest()
+  claim @history.is_in_order_until(@latest()) and ends_with(@history, @recent)
 
   // The window counts nothing that wasn't an attempt, and no attempt for too long.
   claim if not @history.has_left_large_limit {
@@ -49,8 +56,7 @@ pub fn Group.new(limit: WindowLimit, opens_at: MonotonicTime) -> Group {
   Group { limit, opens_at }
 }
 
-// The latest time that the window has been given.
-pub spec fn Group.latest(self) -> Int { @window.last_seen_micros() }
+pub spec fn Group.latest(self) -> Int { micros_of(@last_asked) }
 
 // When an attempt counts from. That's `now`, unless the steady clock has run backward.
 pub spec fn Group.time_of(self, now: MonotonicTime) -> Int { max(micros_of(now), @latest()) }
@@ -58,7 +64,13 @@ pub spec fn Group.time_of(self, now: MonotonicTime) -> Int { max(micros_of(now),
 pub spec fn Group.verdict(self, now: MonotonicTime) -> Verdict {
   if @limit.n == 0 { return :closed }
   if now < @opens_at { return :starting }
-  if @window.used_at(@limit, micros_of(now)) < @limit.n { :offered } else { :window_spent }
+  if @has_spent_recently(max(now, @last_asked)) { return :window_spent }
+  if @window.used_at(@limit, @time_of(now)) < @limit.n { :offered } else { :window_spent }
+}
+
+// Whether `recent` shows a whole allowance in the last period. It's too short for a large limit.
+fn Group.has_spent_recently(self, now: MonotonicTime) -> Bool {
+  @recent.get(@recent.size - @limit.n) is some(attempt) and now - attempt < @limit.per
 }
 
 // Whether this is `earlier` with the same count, though perhaps under another limit.
@@ -108,29 +120,35 @@ pub fn Group.admit(edit self, now: MonotonicTime) -> Verdict {
 
   if @limit.n == 0 { return :closed }
   if now < @opens_at { return :starting }
-  proof full_window_is_spent(@window, @history, @limit, now)
+  at = max(now, @last_asked)
+  @last_asked = at
+  proof nth_latest_decides(@history, @limit.n, @limit.per.micros(), time)
+  if @has_spent_recently(at) { return :window_spent }
+  proof full_window_is_spent(@window, @history, @limit, at)
 
   // A Window promises nothing under a limit that's below what it holds. So it's given one that has
   // room for it all, and the excess over the real limit has to be unused.
   roomy = WindowLimit { ..@limit, n: max(@limit.n, @most_held) }
   excess = roomy.n - @limit.n
   spec before = @window
-  if excess > 0 and @window.remaining(roomy, now) <= excess {
+  if excess > 0 and @window.remaining(roomy, at) <= excess {
     // This is always refused, but drops the expired attempts, which `remaining` would read again.
-    _ = @window.try_take_many(roomy, now, roomy.n) catch _ { return :window_spent }
-    proof refusal_keeps_count(before, @window, @history, roomy, now)
+    _ = @window.try_take_many(roomy, at, roomy.n) catch _ { return :window_spent }
+    proof refusal_keeps_count(before, @window, @history, roomy, at)
     return :window_spent
   }
 
-  is_allowed = @window.try_take(roomy, now) is :allowed
-  proof take_is_counted(before, @window, roomy, now)
-  proof take_counts_no_more(before, @window, @history, roomy, now)
-  proof count_is_held(before, WindowLimit { ..@limit, n: @most_held }, now)
+  is_allowed = @window.try_take(roomy, at) is :allowed
+  proof take_is_counted(before, @window, roomy, at)
+  proof take_counts_no_more(before, @window, @history, roomy, at)
+  proof count_is_held(before, WindowLimit { ..@limit, n: @most_held }, at)
   if not is_allowed { return :window_spent }
 
-  proof fits_lower_limit(before, @window, roomy, @limit, now)
+  proof fits_lower_limit(before, @window, roomy, @limit, at)
   proof attempt_fits(@history, @limit, time)
   @most_held = @limit.n
   @history = proof_only(@history.plus(time))
+  @recent.push_back(at)
+  if @recent.size > exact_attempts { @recent.pop_front() }
   :offered
 }

@@ -17,6 +17,12 @@ pub spec fn History.empty() -> History {
 
 pub spec fn History.plus(self, time: Int) -> History { History { ..self, times: @times + [time] } }
 
+pub spec fn History.is_in_order_until(self, time: Int) -> Bool {
+  every later in 0..@times.size {
+    @times[later] <= time and every earlier in 0..later { @times[earlier] <= @times[later] }
+  }
+}
+
 pub spec fn History.after_load(self, earlier: WindowLimit, limit: WindowLimit) -> History {
   if limit == earlier { return self }
   History {

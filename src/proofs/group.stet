@@ -174,3 +174,30 @@ proof fn refusal_keeps_count(
     }
   }
 }
+
+// Whether `recent` is the latest attempts, and as many of them as it has room for.
+spec fn ends_with(history: History, recent: Deque<MonotonicTime>) -> Bool {
+  dropped = history.times.size - recent.size
+  recent.size == min(history.times.size, exact_attempts)
+    and every at in 0..recent.size { micros_of(recent[at]) == history.times[dropped + at] }
+}
+
+// A span holds `n` attempts exactly when it holds the nth from the end.
+proof fn nth_latest_decides(history: History, n: Int, span: Int, time: Int) {
+  require n > 0 and history.is_in_order_until(time)
+
+  spec times = history.times
+  spec nth = times.size - n
+
+  claim (history.younger_than(span, time) >= n) == (nth >= 0 and time - times[nth] < span)
+
+  if nth >= 0 {
+    if time - times[nth] < span {
+      prove times == times[..nth] + times[nth..]
+      prove times[nth..].count(at => time - at < span) == n
+    } else {
+      prove times == times[..nth + 1] + times[nth + 1..]
+      prove times[..nth + 1].count(at => time - at < span) == 0
+    }
+  }
+}
