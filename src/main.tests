@@ -254,6 +254,22 @@ test "a restart doesn't refill a group, and doesn't begin a call again" with sce
   })
 }
 
+test "closing a group and reopening it doesn't end its wait after a restart" with scenarios {
+  with_server([], () => {
+    wait(10s)
+    for id in ["c1", "c2"] { expect route("east", id) == "TRY direct" }
+    start([])
+    load_direct("0 per 1s")
+    load_direct("2 per 10s")
+
+    sign_in("east-again", "controller", "east")
+    wait(8s)
+    expect route("east-again", "c3") == "REJECT 34 exhausted"
+    wait(2s)
+    expect route("east-again", "c4") == "TRY direct"
+  })
+}
+
 test "a lookup shows the entry with the longest prefix that covers the time" with scenarios {
   with_server(() => {
     expect ask("ann", "LOOKUP 442079460000 {noon}")
