@@ -30,6 +30,36 @@ test "a group takes an attempt exactly when its last period has room" (steps: Li
   }
 }
 
+// Attempts from before a restart are unknown, so only a period that's no longer than the one at
+// the restart can allow for them.
+test "a restart floods no group, whatever is loaded after it" (runs: List<List<Step>>) {
+  var limit = WindowLimit { n: 1, per: 2s }, now = Clock.monotonic()
+  var taken: List<MonotonicTime> = [now]
+  for steps in runs {
+    (started, first_period) = (now, limit.per)
+    var groups = Groups.new(started)
+    groups.set_limit("direct", limit)
+    for step in steps {
+      match step {
+        :attempt => {
+          has_room = taken.count(at => now - at < limit.per) < limit.n
+          verdict = groups.admit("direct", now)
+          if verdict is :starting { expect now - started < min(first_period, limit.per) }
+          if verdict is :offered {
+            expect has_room or limit.per > first_period
+            taken.push(now)
+          }
+        }
+        :pass(quarter_seconds) => now += 250ms * quarter_seconds
+        :set_limit(n, per) => {
+          limit = WindowLimit { n, per: 1s * per }
+          groups.set_limit("direct", limit)
+        }
+      }
+    }
+  }
+}
+
 test "groups are counted apart, and say why they refuse" {
   now = Clock.monotonic()
   var groups = direct_with(WindowLimit { n: 1, per: 1s })
