@@ -5,7 +5,7 @@
 - **Whose local time?** The controller's: it sends the call's time with a UTC offset, and rules read the clock as written. A controller that sends `Z` is routed by UTC.
 - **Does an exhausted list fall back to a shorter prefix?** No. The spec gives the call a reject cause.
 - **What if two entries with the same prefix both cover a call?** The one earlier in the file wins.
-- **Is a pause after a restart acceptable?** Counts aren't saved, so each group stays shut for one of its periods after a start, rather than risk a flood. That suits periods of seconds. If staff use periods of hours, the counts should be saved instead.
+- **Is a pause after a restart acceptable?** Counts aren't saved, so each group stays shut for one of its periods after a start, rather than risk a flood. That suits periods of seconds. If staff use periods of hours, the counts should be saved instead. That would also close a gap: a period that's made longer soon after a start can't count the attempts from before it.
 - **Should a limit over 4,096 count further back when its period is made longer?** It may miss the attempts that had already left the shorter period, so its first longer period can hold more than the limit. Counting them all would take up to about 500 KB for each busy group, or else a rough tally that turns some calls away needlessly.
 
 ## Rules that must always hold
@@ -26,7 +26,7 @@
 - A call that gets `no_route` or `congestion` isn't opened. One that's exhausted stays open, and keeps getting that cause.
 - Once a call has ended or been forgotten, its id begins a new call. A restart forgets every call, and `NEXT` then gets `unknown_call`.
 - A group that a new table leaves out keeps its last limit, for the calls that are still on an old list.
-- The wait after a start also applies to a group that a later table adds. A later table can shorten a group's wait, but can't lengthen it.
+- The wait after a start also applies to a group that a later table adds. It follows the period in force, but is never longer than the group's first period since the start.
 - Digits are matched as they're sent, so `+44` and `44` are different prefixes. Dialed numbers aren't logged.
 - Routing goes on if the log's reader falls behind or its disk is full, and lines may then be lost.
 - A table is refused if a route lists a group twice, lists none, or has a rule that starts and ends at the same time. A whole day is `00:00-24:00`. A comment takes a line of its own.

@@ -18,7 +18,8 @@ pub type Verdict =
 
 pub type Group {
   pub readonly limit: WindowLimit,
-  pub readonly opens_at: MonotonicTime,
+  pub readonly counted_since: MonotonicTime,  // attempts from before this are unknown
+  pub readonly first_period: Duration,
   pub readonly history: ProofOnly<History> = proof_only(History.empty()),
   window: Window = Window.new(),
   last_asked: MonotonicTime = MonotonicTime.distant_past(),
@@ -49,11 +50,26 @@ pub type Group {
     counts_no_more(@window, @history, @limit) and @most_held <= max(@limit.n, @limit.exact)
   }
 
-pub fn Group.new(limit: WindowLimit, opens_at: MonotonicTime) -> Group {
-  claim result.limit == limit and result.opens_at == opens_at and result.history == History.empty()
+pub fn Group.new(limit: WindowLimit, counted_since: MonotonicTime) -> Group {
+  claim result.is_new(limit, counted_since)
   claim result.latest() == micros_of(MonotonicTime.distant_past())
 
-  Group { limit, opens_at }
+  Group { limit, counted_since, first_period: limit.per }
+}
+
+pub spec fn Group.is_new(self, limit: WindowLimit, counted_since: MonotonicTime) -> Bool {
+  @limit == limit
+    and @history == History.empty()
+    and @counted_since == counted_since
+    and @first_period == limit.per
+}
+
+// The group waits until the unknown attempts have left its period. A load can't make that wait
+// longer than it first was, or a period of hours would shut a group that is carrying calls.
+fn Group.opens_at(self) -> MonotonicTime { @counted_since + min(@limit.per, @first_period) }
+
+pub spec fn Group.keeps_wait_of(self, earlier: Group) -> Bool {
+  @counted_since == earlier.counted_since and @first_period == earlier.first_period
 }
 
 pub spec fn Group.latest(self) -> Int { micros_of(@last_asked) }
@@ -63,7 +79,7 @@ pub spec fn Group.time_of(self, now: MonotonicTime) -> Int { max(micros_of(now),
 
 pub spec fn Group.verdict(self, now: MonotonicTime) -> Verdict {
   if @limit.n == 0 { return :closed }
-  if now < @opens_at { return :starting }
+  if now < @opens_at() { return :starting }
   if @has_spent_recently(max(now, @last_asked)) { return :window_spent }
   if @window.used_at(@limit, @time_of(now)) < @limit.n { :offered } else { :window_spent }
 }
@@ -79,14 +95,11 @@ pub spec fn Group.keeps_count_of(self, earlier: Group) -> Bool {
     and @history == earlier.history.after_load(earlier.limit, @limit)
 }
 
-pub fn Group.set_limit(edit self, limit: WindowLimit, opens_at: MonotonicTime) {
-  claim @limit == limit and @keeps_count_of(old self) and @opens_at == min(old @opens_at, opens_at)
+pub fn Group.set_limit(edit self, limit: WindowLimit) {
+  claim @limit == limit and @keeps_count_of(old self) and @keeps_wait_of(old self)
 
   @history = proof_only(@history.after_load(@limit, limit))
   @limit = limit
-
-  // A longer period doesn't shut a group that is already carrying calls.
-  if opens_at < @opens_at { @opens_at = opens_at }
 }
 
 // Whether this is `earlier` after it was asked at `now`, with one more attempt if it was offered.
@@ -94,7 +107,7 @@ pub spec fn Group.has_counted(self, earlier: Group, is_offered: Bool, now: Monot
   time = earlier.time_of(now)
   @history == (if is_offered { earlier.history.plus(time) } else { earlier.history })
     and @limit == earlier.limit
-    and @opens_at == earlier.opens_at
+    and @keeps_wait_of(earlier)
     and @latest() <= time
 }
 
@@ -119,7 +132,7 @@ pub fn Group.admit(edit self, now: MonotonicTime) -> Verdict {
   }
 
   if @limit.n == 0 { return :closed }
-  if now < @opens_at { return :starting }
+  if now < @opens_at() { return :starting }
   at = max(now, @last_asked)
   @last_asked = at
   proof nth_latest_decides(@history, @limit.n, @limit.per.micros(), time)

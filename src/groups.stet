@@ -3,7 +3,6 @@ must not panic
 
 import rate_limit { WindowLimit }
 import ./group { Group, Verdict }
-import ./history { History }
 
 // A group is never removed. Calls in progress may still need one that a new table leaves out, and
 // its attempts have to count if a later table brings it back.
@@ -17,17 +16,11 @@ pub fn Groups.has(self, name: Str) -> Bool { @by_name.has(name) }
 
 pub spec fn Groups.get(self, name: Str) -> Group? { @by_name.get(name) }
 
-// Whether the group has this limit now. If it was in `earlier`, it has kept its count, and waits no
-// longer than it did. Otherwise it opens one period after the count began.
+// Whether the group has this limit now. If it was in `earlier`, it has kept its count and its wait.
 pub spec fn Groups.has_set(self, earlier: Groups, name: Str, limit: WindowLimit) -> Bool {
   group = @get(name) else return false
-  opens_at = earlier.counted_since + limit.per
-  group.limit == limit
-    and if earlier.get(name) is some(was) {
-      group.keeps_count_of(was) and group.opens_at == min(was.opens_at, opens_at)
-    } else {
-      group.history == History.empty() and group.opens_at == opens_at
-    }
+  was = earlier.get(name) else return group.is_new(limit, earlier.counted_since)
+  group.limit == limit and group.keeps_count_of(was) and group.keeps_wait_of(was)
 }
 
 // Whether this is `earlier` with these limits set, and every other group as it was.
@@ -49,8 +42,7 @@ pub fn Groups.set_limit(edit self, name: Str, limit: WindowLimit) {
     other == name or identical(@get(other), (old self).get(other))
   }
 
-  opens_at = @counted_since + limit.per
-  @by_name.get_or_insert(name, Group.new(limit, opens_at)).set_limit(limit, opens_at)
+  @by_name.get_or_insert(name, Group.new(limit, @counted_since)).set_limit(limit)
 }
 
 pub fn Groups.set_limits(edit self, limits: Map<Text, WindowLimit>) {
