@@ -367,6 +367,24 @@ test "a shutdown doesn't wait for an idle client" with scenarios {
   })
 }
 
+// The next server may be listening by then, and its wait only allows for earlier attempts.
+test "no group is offered once a shutdown has freed the port" with scenarios {
+  with_server(() => {
+    expect route("east", "c1") == "TRY direct"
+    request = each("ROUTE c2 44 {noon}", "NEXT c1")
+
+    // The request waits behind more replies than the controller has read.
+    _ = write_bytes("east", "{"END c0\n".repeat(25_000)}{request}\n", 0s)
+    since = checkpoint()
+    (_, replies) = tasks.all(send_sigterm, () => {
+      wait(1s)
+      write_bytes("east", "", 1s).bytes().utf8_lossy()
+    })
+
+    expect not replies.contains("TRY") and not since.was_logged("offer")
+  })
+}
+
 // The rest of this file compares the server with a plain model, which is written from README.md.
 type Trunk = a | b | c
 type Controller = east | west
