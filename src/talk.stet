@@ -19,6 +19,12 @@ pub fn handle_connection(edit connection: listener.Connection, tokens: Tokens) {
   // Nothing is carried out before a sign-in, or in another's name.
   claim before commands.run(who, _) { last Tokens.sign_in returned signed_in and who == signed_in }
 
+  // Nor once a shutdown has begun, since the next server may already be counting attempts.
+  claim before commands.run(_, _) {
+    last listener.is_stopping returned false
+      and after read_request returned _ { listener.is_stopping called }
+  }
+
   greeting = read_request(edit connection)
   caller = tokens.sign_in(connection.socket, greeting) catch refusal {
     return connection.send("ERR {refusal.name}\n")
