@@ -63,7 +63,7 @@ On another connection:
 
 `table` is the start of the file's SHA-256 hash. Each offer, overflow and rejection is also logged to standard error, with the table, line, prefix and rule if an entry was chosen. A group overflows because it's `window_spent`, `closed` or `starting`.
 
-The causes are Q.850's: `3 no_route`, `34 exhausted`, and `42 congestion` when the server has no room for another call. Any other refusal is `ERR` and one of `duplicate_call`, `unknown_call`, `bad_call_id`, `bad_digits`, `bad_time`, `denied`, `try_later`, `bad_request` or `full`. The last two close the connection, and so does a failed `HELLO`.
+The causes are Q.850's: `3 no_route`, `34 exhausted`, and `42 congestion` when the server has no room for another call. Any other refusal is `ERR` and one of `duplicate_call`, `unknown_call`, `bad_call_id`, `bad_digits`, `bad_time`, `denied`, `try_later`, `bad_request` or `full`. The last three close the connection, and so does a failed `HELLO`. A request that's still waiting when the server begins to shut down gets `try_later`.
 
 ## What's proved
 

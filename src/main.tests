@@ -382,6 +382,7 @@ test "no group is offered once a shutdown has freed the port" with scenarios {
     })
 
     expect not replies.contains("TRY") and not since.was_logged("offer")
+    expect replies.ends_with("OK\nERR try_later\n")
   })
 }
 

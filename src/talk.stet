@@ -42,6 +42,7 @@ pub fn handle_connection(edit connection: listener.Connection, tokens: Tokens) {
       continue
     }
 
+    if listener.is_stopping() { return connection.send("ERR try_later\n") }
     connection.send("{commands.run(caller, request)}\n")
   }
 }
