@@ -1,5 +1,6 @@
 // These tests run the real main on a simulated network and clock.
 import codec
+import runtime
 import sha256
 import tasks
 import server/scenarios {
@@ -129,6 +130,21 @@ test "a controller with too many open calls only loses its own new ones" with sc
     expect ask("east", "NEXT c1") == "TRY cheap"
     expect ask("east", "END c1") == "OK"
     expect route("east", "c2") == "TRY cheap"
+  })
+}
+
+test "a shortage of memory only turns away the calls that would be opened" with scenarios {
+  with_server(() => {
+    expect route("east", "c1") == "TRY direct"
+    runtime.simulate_memory_shortage(true)
+    expect route("east", "c2") == "REJECT 42 congestion"
+    expect route("east", "c1") == "ERR duplicate_call"
+    expect route("east", "c3", "33") == "REJECT 3 no_route"
+    expect ask("east", "NEXT c1") == "TRY cheap"
+    expect ask("east", "NEXT c2") == "ERR unknown_call"
+
+    runtime.simulate_memory_shortage(false)
+    expect route("east", "c2") == "TRY direct"
   })
 }
 
