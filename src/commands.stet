@@ -62,7 +62,7 @@ pub fn run(caller: Caller, request: Request) -> Text {
   claim if result.starts_with("TRY") { Shared.begin_call called or Shared.continue_call called }
   claim if caller.role is :controller {
     match request {
-      :route(_, _, _) => Shared.begin_call called or config.has_memory_for_growth returned false
+      :route(_, _, _) => Shared.begin_call called
       :next(_) => Shared.continue_call called
       :end(_) => Shared.end_call called
       :look_up(_, _) | :why(_, _) => result == "ERR denied"
