@@ -38,12 +38,14 @@ pub fn run(caller: Caller, request: Request) -> Text {
 
   // A controller only reaches its own calls, with the digits and time that it sent. Attempts are
   // timed by the steady clock.
-  claim before Shared.begin_call(key, digits, at, now) {
+  claim before Shared.begin_call(key, digits, at, now, has_memory) {
     request is :route(id, _, _)
       and request == :route(id, digits, at)
       and is_own(key, caller, id)
       and last Clock.monotonic returned time
       and now == time
+      and last config.has_memory_for_growth returned answer
+      and has_memory == answer
   }
 
   claim before Shared.continue_call(key, now) {
@@ -73,8 +75,8 @@ pub fn run(caller: Caller, request: Request) -> Text {
   match request {
     :route(id, digits, at) => {
       key = own_call(caller, id)
-      if not config.has_memory_for_growth() { return announce(key, :too_many_calls) }
-      announce(key, Shared.begin_call(key, digits, at, Clock.monotonic()))
+      has_memory = config.has_memory_for_growth()
+      announce(key, Shared.begin_call(key, digits, at, Clock.monotonic(), has_memory))
     }
     :next(id) => {
       key = own_call(caller, id)

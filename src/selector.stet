@@ -132,6 +132,7 @@ pub fn Selector.begin_call(
   digits: Digits,
   at: LocalTime,
   now: MonotonicTime,
+  has_memory: Bool,
 ) -> Decision {
   // A repeated request can't take a call back to the top of its list.
   claim if (old self).find_call(key) is not none {
@@ -146,9 +147,10 @@ pub fn Selector.begin_call(
     chosen == progress.call.entry and progress.first_step == 0
   }
 
-  // A new call that has an entry is opened, unless its controller has too many.
+  // A new call that has an entry is opened, unless memory is short or its controller has too many.
   claim if (old self).find_call(key) is none and chosen is not none {
-    (result is :advanced(_)) == (((old @calls).get(key.controller)?.size else 0) < @max_calls)
+    (result is :advanced(_))
+      == (has_memory and ((old @calls).get(key.controller)?.size else 0) < @max_calls)
   }
 
   // The call is kept, and its first offer is remembered. One that's turned away isn't kept.
@@ -165,7 +167,7 @@ pub fn Selector.begin_call(
   if @calls.get(key.controller)?.has(key.id) == true { return :duplicate_call }
   entry = @routes.choose(digits, at) else return :no_route
   edit calls = @calls.get_or_insert(key.controller, Map())
-  if calls.size >= @max_calls { return :too_many_calls }
+  if not has_memory or calls.size >= @max_calls { return :too_many_calls }
   var call = Call.new(entry, at)
   group = call.next_group(edit @groups, now)
   calls[key.id] = OpenCall { call, last_asked: now }
