@@ -21,6 +21,7 @@ const groups = """
 fn main() {
   route_through_a_large_table()
   survive_a_shortage_of_memory()
+  load_a_table_while_starting()
 }
 
 // A hundred connections open 200,000 calls on a million prefixes, and then the table is replaced.
@@ -68,6 +69,17 @@ fn survive_a_shortage_of_memory() {
   stop_server(server)
 }
 
+// The first table comes through a pipe, so the server is still reading it when staff load another.
+fn load_a_table_while_starting() {
+  save_table(1, "fiber")
+  staff = "mv routes.txt next.txt; mkfifo routes.txt; "
+    + "(mv next.txt routes.txt; kill -HUP $$; echo '# no routes') >routes.txt & "
+  server = start_server("100M", staff)
+  await_log("reload: done")
+  expect_reply("ROUTE first 100000005 {noon}", "TRY fiber")
+  stop_server(server)
+}
+
 fn save_table(prefixes: Size, list: Str) {
   var text = Text(groups)
   for offset in 0..prefixes {
@@ -79,10 +91,11 @@ fn save_table(prefixes: Size, list: Str) {
 
 fn server_port() -> net.Port { settings.port("PORT") else panic("PORT isn't set") }
 
-fn start_server(memory: Str) -> exec.Child {
+fn start_server(memory: Str, shell_setup: Str = "") -> exec.Child {
   program = Env.get("PROGRAM") else panic("PROGRAM isn't set")
-  script = "CONTROLLER_TOKENS=east:secret-token-of-east STET_MEMORY={memory} exec \"$0\" "
-    + "--listen 127.0.0.1:{server_port()} --table routes.txt --groups-idle 2>server.log"
+  script =
+    "{shell_setup}CONTROLLER_TOKENS=east:secret-token-of-east STET_MEMORY={memory} exec \"$0\" "
+      + "--listen 127.0.0.1:{server_port()} --table routes.txt --groups-idle 2>server.log"
   command = exec.any_program("/bin/sh", ["-c", script, copy Str(program)])
   :started(server) =
     exec.start(command, exec.Start { output: :pipe }) else panic("the server didn't start")
@@ -92,6 +105,10 @@ fn start_server(memory: Str) -> exec.Child {
 
 fn reload(server: exec.Child, awaited_log: Str) {
   if Exec.signal(server, :hup, false) is not :done { panic("the server is gone") }
+  await_log(awaited_log)
+}
+
+fn await_log(awaited_log: Str) {
   for _ in 0..120 {
     _ = tasks.sleep(500ms)
     if io.read("server.log").contains(awaited_log) { return }
