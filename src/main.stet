@@ -28,6 +28,7 @@ claim never uses Shared except [commands.run, forget_idle_calls, reload_on_sighu
 
 // The exit code is 2 for a bad setting or a mistake in the table, and 1 for any other failure.
 fn main() {
+  _ = Reload.wait(-1)  // From here on, a SIGHUP is kept for later and doesn't end the process.
   options = cli.read<Options>("selector")
   tokens = Tokens.from_env()
   table_path = options.table.path()
