@@ -21,6 +21,8 @@ expect problem_with("route 44 daily@00:00-24:00 direct cheap") == :undeclared_gr
 expect problem_with("route 44 daily@00:00-24:00 direct direct") == :listed_twice
 expect problem_with("route 44 daily@00:00-24:00{" direct".repeat(65)}") == :too_many_groups
 
+expect problem_with("# London\rroute 4420 daily@00:00-24:00 direct") is not none
+
 test "a group's limit is read" {
   routes = parse("group direct 30 per 1m30s")
   expect routes.limits.get("direct") is some(WindowLimit { n: 30, per, .. }) and per == 90s
