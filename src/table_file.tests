@@ -28,6 +28,29 @@ test "a group's limit is read" {
   expect routes.limits.get("direct") is some(WindowLimit { n: 30, per, .. }) and per == 90s
 }
 
+table Ending | bytes: Str {
+  lf         | "\n"
+  crlf       | "\r\n"
+  cr         | "\r"
+}
+
+data DrawnLine { is_comment: Bool, ending: Ending }
+
+test "a table is read whole or refused, however its lines end" (lines: List<DrawnLine>) {
+  var text = ""
+  for at, line in lines {
+    text.add(if line.is_comment { "# a comment" } else { "group g{at} 1 per 1s" })
+    text.add(line.ending.bytes)
+  }
+
+  routes = parse(text) catch _ {
+    expect lines.any(line => line.ending is :cr)
+    return
+  }
+
+  expect routes.limits.size == lines.count(line => not line.is_comment)
+}
+
 test "no line makes the reader panic" (first: Text, second: Text, third: Text) {
   _ = parse("group {first} {second} per {third}") catch _ { Table.new() }
   _ = parse("group direct 1 per 1s\nroute {first} {second} {third}") catch _ { Table.new() }
