@@ -29,6 +29,6 @@
 - The wait after a start also applies to a group that a later table adds. It follows the period in force, but is never longer than the group's first period since the start.
 - Digits are matched as they're sent, so `+44` and `44` are different prefixes. Dialed numbers aren't logged.
 - Routing goes on if the log's reader falls behind or its disk is full, and lines may then be lost.
-- A table is refused if a route lists a group twice, lists none, or has a rule that starts and ends at the same time. A whole day is `00:00-24:00`. A comment takes a line of its own.
+- A table is refused if a route lists a group twice, lists none, or has a rule that starts and ends at the same time. A whole day is `00:00-24:00`. A comment takes a line of its own, and lines end with LF or CR LF.
 - The largest sizes are 256 MiB for a table, 64 groups in a list, 32 bytes for a group's name, a billion attempts, 64 digits, 256 bytes of printable ASCII for a call's id, and 1,024 bytes for a request.
 - A connection is closed after 30 seconds of silence before its `HELLO` or partway through a request, and otherwise after 24 hours.

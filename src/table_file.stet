@@ -23,6 +23,7 @@ const name_bytes = ascii_set_where(c => c is 'a'..='z' | 'A'..='Z' | '0'..='9' |
 
 table Problem      | explanation: Literal {
   unknown_line     | "expected `group NAME ATTEMPTS per PERIOD` or `route PREFIX DAYS@START-END GROUP...`"
+  bad_line_ending  | "a line ends with LF or CR LF, and not with CR alone"
   bad_name         | "a group's name is up to 32 letters, digits, dashes, underscores and dots"
   bad_attempts     | "a group's attempts are a whole number from 0 to a billion"
   bad_period       | "a period is from 1ms to 24h, as in `10s`"
@@ -58,6 +59,7 @@ pub fn parse(text: Str) -> Table {
   var routes = Table.new()
   for index, line in text.lines() {
     number = index + 1
+    if line.trim().has('\r') { fail BadLine { number, problem: :bad_line_ending } }
     if line.is_blank() or line.trim_start().starts_with("#") { continue }
     add_line(edit routes, line.words().list(), table_id, number) catch problem {
       fail BadLine { number, problem }

@@ -21,7 +21,7 @@ expect problem_with("route 44 daily@00:00-24:00 direct cheap") == :undeclared_gr
 expect problem_with("route 44 daily@00:00-24:00 direct direct") == :listed_twice
 expect problem_with("route 44 daily@00:00-24:00{" direct".repeat(65)}") == :too_many_groups
 
-expect problem_with("# London\rroute 4420 daily@00:00-24:00 direct") is not none
+expect problem_with("# London\rroute 4420 daily@00:00-24:00 direct") == :bad_line_ending
 
 test "a group's limit is read" {
   routes = parse("group direct 30 per 1m30s")
