@@ -191,13 +191,6 @@ proof fn nth_latest_decides(history: History, n: Int, span: Int, time: Int) {
 
   claim (history.younger_than(span, time) >= n) == (nth >= 0 and time - times[nth] < span)
 
-  if nth >= 0 {
-    if time - times[nth] < span {
-      prove times == times[..nth] + times[nth..]
-      prove times[nth..].count(at => time - at < span) == n
-    } else {
-      prove times == times[..nth + 1] + times[nth + 1..]
-      prove times[..nth + 1].count(at => time - at < span) == 0
-    }
-  }
+  // If that one has left the span, so have all the earlier ones.
+  if nth >= 0 and time - times[nth] >= span { prove times == times[..nth + 1] + times[nth + 1..] }
 }
