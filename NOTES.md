@@ -7,6 +7,7 @@
 - **What if two entries with the same prefix both cover a call?** The one earlier in the file wins.
 - **Is a pause after a restart acceptable?** Counts aren't saved, so each group stays shut for one of its periods after a start, rather than risk a flood. That suits periods of seconds. If staff use periods of hours, the counts should be saved instead. That would also close a gap: a period that's made longer soon after a start can't count the attempts from before it.
 - **Should a limit over 4,096 count further back when its period is made longer?** It may miss the attempts that had already left the shorter period, so its first longer period can hold more than the limit. Counting them all would take up to about 500 KB for each busy group, or else a rough tally that turns some calls away needlessly.
+- **Should a window allow for delay?** Attempts are timed when they're offered. If a controller reads its replies late, two periods' offers can reach the far network together. There's no margin for that, so staff have to set limits below the lease's.
 
 ## Rules that must always hold
 1. A call goes by the entry with the longest matching prefix, among those whose time rule covers its local time.
@@ -24,7 +25,7 @@
 - A call doesn't go back to a group that it overflowed from, even if that group has room again.
 - `NEXT` always moves on. If a reply is lost and the controller asks again, the call misses one group.
 - A call that gets `no_route` or `congestion` isn't opened. One that's exhausted stays open, and keeps getting that cause.
-- Once a call has ended or been forgotten, its id begins a new call. A restart forgets every call, and `NEXT` then gets `unknown_call`.
+- An idle call is forgotten within 30 seconds after its ten minutes. Once a call has ended or been forgotten, its id begins a new call. A restart forgets every call, and `NEXT` then gets `unknown_call`.
 - A group that a new table leaves out keeps its last limit, for the calls that are still on an old list.
 - The wait after a start also applies to a group that a later table adds. It follows the period in force, but is never longer than the group's first period since the start.
 - Digits are matched as they're sent, so `+44` and `44` are different prefixes. Dialed numbers aren't logged.

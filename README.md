@@ -8,7 +8,7 @@ A TCP signaling server that tells call controllers which trunk group to try. It 
     export CONTROLLER_TOKENS=east:replace-this-east-token STAFF_TOKENS=ann:replace-this-ann-token
     tmp/main --listen 127.0.0.1:7400 --table routes.example --groups-idle
 
-Each variable holds `name:token` pairs, separated by commas. Use random tokens, and a private network, since connections aren't encrypted.
+Each variable holds `name:token` pairs, separated by commas. Keep spaces out of a controller's name, or `WHY` can't name it. Use random tokens, and a private network, since connections aren't encrypted.
 
 Counts and calls are kept in memory. So that a restart can't flood a group, **each group takes no attempts for one of its periods after a start.** `--groups-idle` skips that wait, and is only safe if no group has had an attempt in its last period, as at the first start. `--max-calls` is how many calls each controller may have open, a million by default.
 
@@ -82,9 +82,11 @@ The proofs begin with a table and a request that have already been read, and end
 - Nothing is carried out before a sign-in. A controller reaches only its own calls, and only staff can use `WHY` and `LOOKUP`.
 
 **Windows**
-- Each `TRY` is counted once against its group, and no period holds more attempts than the group's limit. If a load changes that limit or its period, a group is only offered when its last period has room under the new one. This covers the attempts since the server started. **For a limit over 4,096, it only covers those since the period last changed,** and a longer period can flood the group (NOTES.md).
+- Each `TRY` is counted once against its group, and no period holds more attempts than the group's limit. This covers the attempts since the server started.
+- After a load changes a group's limit or period, it's only offered when its last period has room under the new ones. **A limit over 4,096 can miss the attempts from before its period was made longer,** and so flood the group (NOTES.md).
 - A group only says `window_spent` if it has taken its whole limit in the last period, or for a limit over 4,096, in a slightly longer time (NOTES.md). Once a load has changed a limit that was over 4,096, that's only tested.
-- Both rest on what Stet's `rate_limit` claims, and on a steady clock that never runs backward. They time an attempt when it's offered, and not when it reaches the far network.
+- No request is carried out once a shutdown has begun, so a server can't spend its successor's allowance.
+- The counts rest on what Stet's `rate_limit` claims, and on a steady clock that never runs backward. They time an attempt when it's offered, and not when it reaches the far network.
 
 **Loads**
 - Loading a table changes no open call. Its entries and limits are then in force, every group keeps its count, and a group that it leaves out is untouched.
@@ -97,8 +99,8 @@ The code that holds the calls and counts can't panic, short of running out of me
 
 ## What's only tested
 
-- The window limit across a restart. Groups are compared with a plain list of attempts, for limits up to 20,000 through several periods, and are watched throughout simulated call storms whose loads change lists, limits and periods.
-- Reading tables, requests and times, ties between entries, and that SIGHUP loads a good table and a bad one changes nothing.
+- The window limit across a restart, and that the wait after a start ends on time. Groups are compared with a plain list of attempts, for limits up to 20,000 through several periods, and are watched throughout simulated call storms whose loads change lists, limits and periods.
+- Reading tables, requests and times, ties between entries, and that SIGHUP loads a good table, even during a start, and a bad one changes nothing.
 - Checking tokens, sending each reply, how an entry is worded, and how soon idle calls are cleared away. The running server is also compared with a plain model, on generated requests and loads.
 - What's logged, and that it holds no token or dialed number.
 - Size: a script opens 200,000 calls over 100 connections on a million prefixes, and runs the server short of memory. A table of that size takes about 450 MB, and over twice that while it's being replaced.
