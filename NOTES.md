@@ -1,13 +1,7 @@
 # Notes
 
 ## Open questions about the spec
-- **Which day does a night belong to?** The spec says that a rule across midnight covers "exactly the minutes at or after its start, or before its end", so its days are tested against the call's own day. `fri 22:00-06:00` covers Friday until 06:00 and Friday from 22:00, and none of Saturday.
-- **Whose local time?** The controller's: it sends the call's time with a UTC offset, and rules read the clock as written. A controller that sends `Z` is routed by UTC.
-- **Does an exhausted list fall back to a shorter prefix?** No. The spec gives the call a reject cause.
-- **What if two entries with the same prefix both cover a call?** The one earlier in the file wins.
-- **Is a pause after a restart acceptable?** Counts aren't saved, so each group stays shut for one of its periods after a start, rather than risk a flood. That suits periods of seconds. If staff use periods of hours, the counts should be saved instead. That would also close a gap: a period that's made longer soon after a start can't count the attempts from before it.
 - **Should a limit over 4,096 count further back when its period is made longer?** It may miss the attempts that had already left the shorter period, so its first longer period can hold more than the limit. Counting them all would take up to about 500 KB for each busy group, or else a rough tally that turns some calls away needlessly.
-- **Should a window allow for delay?** Attempts are timed when they're offered. If a controller reads its replies late, two periods' offers can reach the far network together. There's no margin for that, so staff have to set limits below the lease's.
 
 ## Rules that must always hold
 1. A call goes by the entry with the longest matching prefix, among those whose time rule covers its local time.
@@ -18,6 +12,12 @@
 6. Loading a table drops no call in progress, and a bad table changes nothing.
 
 ## Other rules
+- A rule's days are tested against the call's own day. `fri@22:00-06:00` covers Friday until 06:00 and Friday from 22:00, and none of Saturday.
+- Local time is the controller's: rules read the call's clock as it's written. A controller that sends `Z` is routed by UTC.
+- Of two entries with the same prefix that both cover a call, the earlier line wins.
+- An exhausted list doesn't fall back to a shorter prefix.
+- Counts are only kept in memory. A period that's made longer after a start counts only the attempts since that start.
+- Windows have no margin for delay. If a controller reads its replies late, two periods' offers can reach the far network together.
 - An attempt is counted when the group is offered, on the server's steady clock. The call's own time never affects a window, and an offer that goes unused isn't refunded.
 - A new limit or period applies at once, to the attempts that were already made. So a longer period can leave a group spent until they've aged.
 - Only this server's offers are counted, so two servers mustn't share a group.

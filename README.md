@@ -10,7 +10,9 @@ A TCP signaling server that tells call controllers which trunk group to try. It 
 
 Each variable holds `name:token` pairs, separated by commas. Keep spaces out of a controller's name, or `WHY` can't name it. Use random tokens, and a private network, since connections aren't encrypted.
 
-Counts and calls are kept in memory. So that a restart can't flood a group, **each group takes no attempts for one of its periods after a start.** `--groups-idle` skips that wait, and is only safe if no group has had an attempt in its last period, as at the first start. `--max-calls` is how many calls each controller may have open, a million by default.
+Counts and calls are kept in memory. So that a restart can't flood a group, **each group takes no attempts for one of its periods after a start.** `--groups-idle` skips that wait, and is only safe if no group has had an attempt in its last period, as at the first start. The wait is the period in force or the group's first period since the start, whichever is shorter. **A period that's made longer after a start counts only the attempts since that start,** so it can hold more than its limit until a whole new period has passed since the start.
+
+`--max-calls` is how many calls each controller may have open, a million by default.
 
 ## The table
 
@@ -25,10 +27,16 @@ Counts and calls are kept in memory. So that a restart can't flood a group, **ea
     route default daily@00:00-24:00 backup
 
 - A group takes at most ATTEMPTS in any PERIOD, which is from `1ms` to `24h`. A limit of 0 closes it. Declare it above the routes that list it.
+- **Set each limit below the lease's.** An attempt is timed when it's offered, with no margin for delay, so attempts can reach the far network closer together than they were counted.
 - A prefix is made of `0-9 * #`, and may begin with `+`. `default` matches every number.
 - DAYS is `daily`, or days and ranges such as `mon-wed,sat`. A rule covers its start and stops just before its end. Its days are tested against the call's own day, so `fri@22:00-06:00` covers none of Saturday.
 
-To load a new table, save the file and send the server SIGHUP. The log says `reload: done`, or else which line is wrong, and then the old table stays. Calls in progress finish the list that they began with, under the new limits.
+A Friday night that runs into Saturday takes two lines:
+
+    route 44 fri@22:00-24:00 night
+    route 44 sat@00:00-06:00 night
+
+To load a new table, write it to another file in the same folder, **rename the finished file over the old one,** and send the server SIGHUP. Don't write it in place, since a table that's cut short can still be valid. The log says `reload: done`, or else which line is wrong, and then the old table stays. Calls in progress finish the list that they began with, under the new limits.
 
 ## The protocol
 

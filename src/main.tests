@@ -298,6 +298,25 @@ test "a lookup shows the entry with the longest prefix that covers the time" wit
   })
 }
 
+test "two lines route a Friday night that runs into Saturday" with scenarios {
+  with_server(() => {
+    load_table([
+      "group night 1 per 1s",
+      "group backup 1 per 1s",
+      "route 44 fri@22:00-24:00 night",
+      "route 44 sat@00:00-06:00 night",
+      "route default daily@00:00-24:00 backup",
+    ])
+    for time in ["08T22:00", "09T00:00", "09T05:59"] {
+      expect ask("ann", "LOOKUP 4420 2027-01-{time}:00+01:00").ends_with(" groups=night")
+    }
+
+    for time in ["08T02:00", "09T06:00"] {
+      expect ask("ann", "LOOKUP 4420 2027-01-{time}:00+01:00").ends_with(" groups=backup")
+    }
+  })
+}
+
 test "a line that isn't a request closes the connection" with scenarios {
   with_server(() => {
     reply = write_bytes("ann", "{each("HELLO", "4".repeat(2000))}\nLOOKUP 44 {noon}\n", 1s)
