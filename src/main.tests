@@ -23,11 +23,11 @@ const noon = "2027-01-08T12:00:00+01:00"
 const night = "2027-01-08T22:30:00+01:00"
 
 // Starts the server, with the controllers east and west and the staff member ann signed in.
-fn with_server(flags: [Str] = ["--groups-idle"], scenario: fn()) {
+fn with_server(flags: [Str] = ["--groups-idle"], routes: Str = sample_table, scenario: fn()) {
   scenarios.run(
     main,
     settings: arguments + flags + [controller_tokens, staff_tokens],
-    files: [("routes.txt", sample_table)],
+    files: [("routes.txt", routes)],
     () => {
       sign_in("east", "controller", "east")
       sign_in("west", "controller", "west")
@@ -205,6 +205,71 @@ test "shortening a group's period and restoring it doesn't refill the group" wit
     expect route("east", "c4") == "REJECT 34 exhausted"
     wait(50s)
     expect route("east", "c5") == "TRY direct"
+  })
+}
+
+fn big_table(limit: Str) -> Text {
+  "group big {limit}\ngroup spare 1000000 per 1s\nroute default daily@00:00-24:00 big spare"
+}
+
+fn load_big(limit: Str) { load_table([big_table(limit)]) }
+
+// Begins `calls` new calls at once. The first `big` of them must get big, and the rest spare.
+fn expect_burst(calls: Size, big: Size) {
+  burst = checkpoint().at
+  requests = List.filled_by(calls, call => "ROUTE {burst}-{call} 44 {noon}")
+  replies = ask("east", requests.join("\n"))
+  expect replies.count("TRY big") == big
+  expect replies.lines()
+    == List.filled_by(calls, at => if at < big { "TRY big" } else { "TRY spare" })
+}
+
+test "throttling a large limit and restoring it doesn't refill the group" with scenarios {
+  with_server(routes: big_table("5000 per 1h"), () => {
+    expect_burst(5000, big: 5000)
+    load_big("10 per 1s")
+    wait(3s)
+    expect_burst(1, big: 1)
+    load_big("5000 per 1h")
+    expect_burst(5000, big: 0)
+  })
+}
+
+test "a large limit with a longer period counts the bursts of earlier periods" with scenarios {
+  (burst, limit, room) = each((2000, 10_000, 4000), (6000, 20_000, 2000))
+  with_server(routes: big_table("{burst} per 1s"), () => {
+    for _ in 0..3 {
+      expect_burst(burst, big: burst)
+      wait(1.5s)
+    }
+
+    load_big("{limit} per 1m")
+    expect_burst(limit, big: room)
+  })
+}
+
+test "a large limit that a longer period leaves spent comes back whole" with scenarios {
+  with_server(routes: big_table("5000 per 1s"), () => {
+    expect_burst(5000, big: 5000)
+    wait(2s)
+    expect_burst(1, big: 1)
+    load_big("5001 per 5s")
+    expect route("east", "c1") == "TRY spare"
+    expect ask("ann", "WHY east c1").ends_with(" steps=big:window_spent,spare:offered")
+    wait(7s)
+    expect_burst(6000, big: 5001)
+  })
+}
+
+test "a period that's made a day long counts a whole day back" with scenarios {
+  with_server(routes: big_table("5000 per 1s"), () => {
+    expect_burst(5000, big: 5000)
+    wait(23h, jumps: 4)
+    expect_burst(1, big: 1)
+    load_big("5000 per 24h")
+    expect_burst(1, big: 0)
+    wait(1h + 15m, jumps: 4)
+    expect_burst(5000, big: 4999)
   })
 }
 
