@@ -118,18 +118,11 @@ pub fn Group.admit(edit self, now: MonotonicTime) -> Verdict {
   claim result == (old self).verdict(now) and @has_counted(old self, result is :offered, now)
 
   // **The window.** The last period, with this attempt in it, is within the limit in force. That
-  // includes the attempts that were made under a higher one.
-  claim if result is :offered { @history.in_last_period(@limit.per, time) <= @limit.n }
-
-  // Unless that limit is large, it includes every attempt, whatever the period was at the time.
-  claim if result is :offered and @limit.n <= 4096 {
-    @history.younger_than(@limit.per.micros(), time) <= @limit.n
-  }
+  // includes every attempt, whatever the limit and the period were at the time.
+  claim if result is :offered { @history.younger_than(@limit.per.micros(), time) <= @limit.n }
 
   // **No needless overflow.** A group only says that its window is spent if it is.
-  claim if result is :window_spent and not @history.has_left_large_limit {
-    @history.has_spent(@limit, time)
-  }
+  claim if result is :window_spent { @history.has_spent(@limit, time) }
 
   if @limit.n == 0 { return :closed }
   if now < @opens_at() { return :starting }

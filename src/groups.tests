@@ -88,35 +88,58 @@ fn read_limit(words: Str) -> WindowLimit {
   table_file.parse("group direct {words}").limits.get("direct") else panic("a bad limit")
 }
 
+// Asks the group, and checks its verdict against `taken`, which is every attempt that it has taken.
+fn ask_and_check(
+  edit groups: Groups,
+  edit taken: List<MonotonicTime>,
+  limit: WindowLimit,
+  now: MonotonicTime,
+) {
+  if groups.admit("direct", now) is :offered {
+    taken.push(now)
+    expect taken.size - taken.partition_point(at => now - at >= limit.per) <= limit.n
+  } else {
+    leeway = if limit.n > 4096 { limit.per / 4096 + 1ms } else { 0s }
+    expect taken.size - taken.partition_point(at => now - at >= limit.per + leeway) >= limit.n
+  }
+}
+
 // Tries a group at about twice its limit, for five periods under each of these limits in turn. The
-// attempts come in bursts, at uneven times, and each verdict is checked against a list of them all.
+// attempts come in bursts, at uneven times.
 fn follow_through_periods(limits: [Str], seed: u64) {
   var groups = direct_with(read_limit(limits[0])), rng = random.new(seed), now = Clock.monotonic()
-  var taken = List<MonotonicTime>(), expired = 0, leeway = 0s
+  var taken = List<MonotonicTime>()
   for words in limits {
     limit = read_limit(words)
     groups.set_limit("direct", limit)
-    if limit.n > 4096 { leeway = max(leeway, limit.per / 4096 + 1ms) }
-
-    // Only a larger limit may overlook the attempts that had left an earlier period.
-    if limit.n <= 4096 { expired = 0 }
-
     (end, taken_before) = (now + limit.per * 5, taken.size)
     while now < end {
-      while expired < taken.size and now - taken[expired] >= limit.per { expired += 1 }
-      for _ in 0..=rng.below(7) {
-        if groups.admit("direct", now) is :offered {
-          taken.push(now)
-          expect taken.size - expired <= limit.n
-        } else {
-          expect taken.size - taken.partition_point(at => now - at >= limit.per + leeway) >= limit.n
-        }
-      }
-
+      for _ in 0..=rng.below(7) { ask_and_check(edit groups, edit taken, limit, now) }
       now += limit.per * rng.below(400) / (limit.n * 100)
     }
 
     expect taken.size - taken_before >= 3 * limit.n
+  }
+}
+
+const drawn_limits = [0, 10, 2000, 4096, 4097, 5000, 9000, 20_000, 1_000_000_000]
+const drawn_spans = [1ms, 300ms, 1s, 5s, 1m, 1h, 23h, 24h]
+
+// Each load is followed by a pause, and then by up to 12,000 calls over some span of time.
+test "every attempt counts, whatever the limit's size and whatever is loaded" (seed: u64) {
+  var groups = Groups.new(MonotonicTime.distant_past()), rng = random.new(seed)
+  var taken = List<MonotonicTime>(), now = Clock.monotonic()
+  for _ in 0..8 {
+    (n, per) =
+      (drawn_limits[rng.below(drawn_limits.size)], drawn_spans[rng.below(drawn_spans.size)])
+    limit = read_limit("{n} per {per.ms()}ms")
+    groups.set_limit("direct", limit)
+    now += drawn_spans[rng.below(drawn_spans.size)] * rng.below(3) / 2
+    span = drawn_spans[rng.below(drawn_spans.size)]
+    for _ in 0..rng.below(12_000) {
+      ask_and_check(edit groups, edit taken, limit, now)
+      now += span * rng.below(200) / 1_200_000
+    }
   }
 }
 
