@@ -1,15 +1,16 @@
 # Notes
 
 ## Open questions about the spec
-- **Should a limit over 4,096 count further back when its period is made longer?** It may miss the attempts that had already left the shorter period, so its first longer period can hold more than the limit. Counting them all would take up to about 500 KB for each busy group, or else a rough tally that turns some calls away needlessly.
+None.
 
 ## Rules that must always hold
 1. A call goes by the entry with the longest matching prefix, among those whose time rule covers its local time.
 2. A time rule that spans midnight covers exactly the minutes at or after its start, or before its end.
 3. No call is offered the same group twice.
 4. A call is offered its groups in order, skips only those that refuse it, and gets a reject cause when none is left.
-5. No group receives more attempts in any period than its window allows.
+5. No group receives more attempts in any period than its window allows. It's only offered when its last period has room under the limit in force, counting every attempt since the server started, whatever the limit's size and whatever was loaded.
 6. Loading a table drops no call in progress, and a bad table changes nothing.
+7. A group that has room isn't refused as spent, beyond the leeway below.
 
 ## Other rules
 - A rule's days are tested against the call's own day. `fri@22:00-06:00` covers Friday until 06:00 and Friday from 22:00, and none of Saturday.
@@ -21,7 +22,8 @@
 - An attempt is counted when the group is offered, on the server's steady clock. The call's own time never affects a window, and an offer that goes unused isn't refunded.
 - A new limit or period applies at once, to the attempts that were already made. So a longer period can leave a group spent until they've aged.
 - Only this server's offers are counted, so two servers mustn't share a group.
-- A group that allows over 4,096 attempts may count each for up to 1/4,096 of its period plus 1 ms too long, and never too briefly. That still applies to the attempts that it holds when a load changes its limit.
+- A limit of up to 4,096 is counted exactly. A larger one has leeway: it may count an attempt for up to 1/4,096 of the period in force plus 1 ms too long, and never too briefly. The owner allows a further second and a hundredth of the period for attempts from before the period was made longer, which the program doesn't use.
+- A group takes up to about 1 MB, however busy it is. A quiet one stays small.
 - A call doesn't go back to a group that it overflowed from, even if that group has room again.
 - `NEXT` always moves on. If a reply is lost and the controller asks again, the call misses one group.
 - A call that gets `no_route` or `congestion` isn't opened. One that's exhausted stays open, and keeps getting that cause.

@@ -91,10 +91,10 @@ The proofs begin with a table and a request that have already been read, and end
 
 **Windows**
 - Each `TRY` is counted once against its group, and no period holds more attempts than the group's limit. This covers the attempts since the server started.
-- After a load changes a group's limit or period, it's only offered when its last period has room under the new ones. **A limit over 4,096 can miss the attempts from before its period was made longer,** and so flood the group (NOTES.md).
-- A group only says `window_spent` if it has taken its whole limit in the last period, or for a limit over 4,096, in a slightly longer time (NOTES.md). Once a load has changed a limit that was over 4,096, that's only tested.
+- A group is only offered when its last period has room under the limit in force. That counts every attempt since the server started, whatever the limit's size and whatever loads came between.
+- A group only says `window_spent` if it has taken its whole limit in the last period, whatever was loaded. For a limit over 4,096, that may look back further, by 1/4,096 of the period plus 1 ms.
 - No request is carried out once a shutdown has begun, so a server can't spend its successor's allowance.
-- The counts rest on what Stet's `rate_limit` claims, and on a steady clock that never runs backward. They time an attempt when it's offered, and not when it reaches the far network.
+- The counts rest on a steady clock that never runs backward. They time an attempt when it's offered, and not when it reaches the far network.
 
 **Loads**
 - Loading a table changes no open call. Its entries and limits are then in force, every group keeps its count, and a group that it leaves out is untouched.
@@ -107,8 +107,8 @@ The code that holds the calls and counts can't panic, short of running out of me
 
 ## What's only tested
 
-- The window limit across a restart, and that the wait after a start ends on time. Groups are compared with a plain list of attempts, for limits up to 20,000 through several periods, and are watched throughout simulated call storms whose loads change lists, limits and periods.
+- The window limit across a restart, and that the wait after a start ends on time. Groups are compared with a plain list of attempts, through drawn loads, bursts and pauses of up to a day, and are watched throughout simulated call storms whose loads change lists, limits and periods.
 - Reading tables, requests and times, ties between entries, and that SIGHUP loads a good table, even during a start, and a bad one changes nothing.
 - Checking tokens, sending each reply, how an entry is worded, and how soon idle calls are cleared away. The running server is also compared with a plain model, on generated requests and loads.
 - What's logged, and that it holds no token or dialed number.
-- Size: a script opens 200,000 calls over 100 connections on a million prefixes, and runs the server short of memory. A table of that size takes about 450 MB, and over twice that while it's being replaced.
+- Size: a script opens 200,000 calls over 100 connections on a million prefixes, and runs the server short of memory. A table of that size takes about 450 MB, and over twice that while it's being replaced. A group's count takes about 1.1 MB after the busiest possible day, and a quiet group's takes a few dozen bytes for each attempt that it remembers.

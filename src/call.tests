@@ -1,5 +1,5 @@
-import rate_limit { WindowLimit }
 import ./time_rule { TimeRule }
+import ./window_limit { WindowLimit }
 
 fn new_call() -> Call {
   rule = TimeRule { days: [:mon], start: 0, end: 60 }

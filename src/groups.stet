@@ -1,8 +1,8 @@
 // Counts each trunk group's call attempts against its limit.
 must not panic
 
-import rate_limit { WindowLimit }
 import ./group { Group, Verdict }
+import ./window_limit { WindowLimit }
 
 // A group is never removed. Calls in progress may still need one that a new table leaves out, and
 // its attempts have to count if a later table brings it back.

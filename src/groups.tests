@@ -83,7 +83,6 @@ test "a group opens one period after the count began, and stays open" {
   expect groups.admit("direct", start + 1m) == :offered
 }
 
-// These limits are read as a table's are, since that sets how finely a window counts.
 fn read_limit(words: Str) -> WindowLimit {
   table_file.parse("group direct {words}").limits.get("direct") else panic("a bad limit")
 }

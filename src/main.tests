@@ -218,7 +218,9 @@ fn load_big(limit: Str) { load_table([big_table(limit)]) }
 fn expect_burst(calls: Size, big: Size) {
   burst = checkpoint().at
   requests = List.filled_by(calls, call => "ROUTE {burst}-{call} 44 {noon}")
-  replies = ask("east", requests.join("\n"))
+
+  // A scene doesn't read while it writes, and the server waits once 64 KB of replies are unread.
+  replies = requests.chunks(5000).map(batch => ask("east", batch.join("\n"))).join("\n")
   expect replies.count("TRY big") == big
   expect replies.lines()
     == List.filled_by(calls, at => if at < big { "TRY big" } else { "TRY spare" })

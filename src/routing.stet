@@ -1,8 +1,8 @@
 // The routing table, and the choice of an entry for a call.
 must not panic
 
-import rate_limit { WindowLimit }
 import ./time_rule { LocalTime, TimeRule }
+import ./window_limit { WindowLimit }
 
 pub const max_digits = 64
 

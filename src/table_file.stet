@@ -4,20 +4,17 @@ must only panic explicitly
 import cores
 import error
 import io
-import rate_limit { WindowLimit }
 import settings
 import sha256
 import tasks
 import time
-import ./group { exact_attempts }
 import ./routing { Entry, GroupList, Table }
 import ./time_rule { TimeRule }
+import ./window_limit { WindowLimit, max_attempts, max_period }
 
 const max_file_size = 256 << 20
 const max_name_size = 32
 const max_groups_per_entry = 64
-const max_attempts = 1_000_000_000
-const max_period = 24h
 
 const name_bytes = ascii_set_where(c => c is 'a'..='z' | 'A'..='Z' | '0'..='9' | '-' | '_' | '.')
 
@@ -99,7 +96,7 @@ fn parse_limit(attempts: Str, period: Str) -> WindowLimit {
   if not 0 <= n <= max_attempts { fail Problem.bad_attempts }
   per = time.parse_duration(period) else fail Problem.bad_period
   if not 1ms <= per <= max_period { fail Problem.bad_period }
-  WindowLimit { n, per, exact: exact_attempts }
+  WindowLimit { n, per }
 }
 
 fn parse_prefix(word: Str) -> routing.Digits {

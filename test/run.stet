@@ -20,6 +20,7 @@ const groups = """
 
 fn main() {
   route_through_a_large_table()
+  lengthen_a_busy_period()
   survive_a_shortage_of_memory()
   load_a_table_while_starting()
 }
@@ -47,6 +48,23 @@ fn route_through_a_large_table() {
   reload(server, "reload: done")
   expect_reply("ROUTE new 100000005 {noon}", "TRY fiber")
   expect_reply("NEXT old", "REJECT 34 exhausted")
+  stop_server(server)
+}
+
+// 300,000 attempts have each left their period of a millisecond, and then count again.
+fn lengthen_a_busy_period() {
+  route = "route default daily@00:00-24:00 busy\n"
+  io.save("routes.txt", "group busy 1000000000 per 1ms\n{route}")
+  server = start_server("1G")
+  before = ask_all(List.filled_by(300_000, call => "ROUTE a{call} 44 {noon}"))
+
+  io.save("routes.txt", "group busy 300100 per 24h\n{route}")
+  reload(server, "reload: done")
+  after = ask_all(List.filled_by(200, call => "ROUTE b{call} 44 {noon}"))
+  if (before + after).count(reply => reply == "TRY busy") != 300_100 {
+    panic("a longer period didn't count every attempt")
+  }
+
   stop_server(server)
 }
 
