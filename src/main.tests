@@ -2,6 +2,7 @@
 import codec
 import runtime
 import sha256
+import sim
 import tasks
 import server/scenarios {
   checkpoint, close, kill, start, reload_config, run_command, send_sigterm, wait, write_bytes,
@@ -350,6 +351,32 @@ test "closing a group and reopening it doesn't end its wait after a restart" wit
     expect route("east-again", "c3") == "REJECT 34 exhausted"
     wait(2s)
     expect route("east-again", "c4") == "TRY direct"
+  })
+}
+
+// Waits until the server has been running for this long. It starts when the scene does.
+fn wait_until_uptime(uptime: Duration) { wait(uptime - 1ms * checkpoint().since, jumps: 4) }
+
+// A reply takes a scene 100 ms, so each side of the boundary has a run of its own.
+test "the wait after a start ends on the millisecond, even if the group is closed meanwhile"
+    with scenarios {
+  sim.set_max_delay(0ms)  // Otherwise each of the server's waits takes a little time too.
+  (hours, is_closed_meanwhile) = each((1, false), (1, true), (24, false))
+  (early, steps) = each((1ms, "big:starting,spare:offered"), (0s, "big:offered"))
+  with_server([], big_table("9 per {hours}h"), () => {
+    if is_closed_meanwhile {
+      wait_until_uptime(10m)
+      load_big("0 per 1ms")
+      load_big("9 per {hours}h")
+    }
+
+    // The first connections are closed once they've been silent for a day.
+    wait_until_uptime(1h * hours - 1m)
+    sign_in("late", "controller", "east")
+    sign_in("ann-late", "staff", "ann")
+    wait_until_uptime(1h * hours - early - 1ms)  // A request takes 1 ms to reach the server.
+    expect route("late", "c1") == (if early > 0s { "TRY spare" } else { "TRY big" })
+    expect ask("ann-late", "WHY east c1").ends_with(" steps={steps}")
   })
 }
 
