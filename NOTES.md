@@ -11,6 +11,7 @@ None.
 5. No group receives more attempts in any period than its window allows. It's only offered when its last period has room under the limit in force, counting every attempt since the server started, whatever the limit's size and whatever was loaded.
 6. Loading a table drops no call in progress, and a bad table changes nothing.
 7. A group that has room isn't refused as spent, beyond the leeway below.
+8. Without `--groups-idle`, a group takes no attempt until its wait after a start has passed. The wait is the period in force or the group's first period, whichever is shorter, and is never shorter or longer than that.
 
 ## Other rules
 - A rule's days are tested against the call's own day. `fri@22:00-06:00` covers Friday until 06:00 and Friday from 22:00, and none of Saturday.
@@ -29,7 +30,7 @@ None.
 - A call that gets `no_route` or `congestion` isn't opened. One that's exhausted stays open, and keeps getting that cause.
 - An idle call is forgotten within 30 seconds after its ten minutes. Once a call has ended or been forgotten, its id begins a new call. A restart forgets every call, and `NEXT` then gets `unknown_call`.
 - A group that a new table leaves out keeps its last limit, for the calls that are still on an old list.
-- The wait after a start also applies to a group that a later table adds. It follows the period in force, but is never longer than the group's first period since the start.
+- The wait after a start also applies to a group that a later table adds. It still runs from the start, and the group's first period is the one that it's added with.
 - Digits are matched as they're sent, so `+44` and `44` are different prefixes. Dialed numbers aren't logged.
 - Routing goes on if the log's reader falls behind or its disk is full, and lines may then be lost.
 - A table is refused if a route lists a group twice, lists none, or has a rule that starts and ends at the same time. A whole day is `00:00-24:00`. A comment takes a line of its own, and lines end with LF or CR LF.

@@ -93,6 +93,7 @@ The proofs begin with a table and a request that have already been read, and end
 - Each `TRY` is counted once against its group, and no period holds more attempts than the group's limit. This covers the attempts since the server started.
 - A group is only offered when its last period has room under the limit in force. That counts every attempt since the server started, whatever the limit's size and whatever loads came between.
 - A group only says `window_spent` if it has taken its whole limit in the last period, whatever was loaded. For a limit over 4,096, that may look back further, by 1/4,096 of the period plus 1 ms.
+- A group that isn't closed says `starting`, and takes no attempt, exactly until its wait has passed, whatever is loaded meanwhile. That the wait runs from the server's start, unless `--groups-idle` is given, is only tested.
 - No request is carried out once a shutdown has begun, so a server can't spend its successor's allowance.
 - The counts rest on a steady clock that never runs backward. They time an attempt when it's offered, and not when it reaches the far network.
 
@@ -107,7 +108,7 @@ The code that holds the calls and counts can't panic, short of running out of me
 
 ## What's only tested
 
-- The window limit across a restart, and that the wait after a start ends on time. Groups are compared with a plain list of attempts, through drawn loads, bursts and pauses of up to a day, and are watched throughout simulated call storms whose loads change lists, limits and periods.
+- The window limit across a restart. Groups are compared with a plain list of attempts, through drawn loads, bursts and pauses of up to a day, and are watched throughout simulated call storms whose loads change lists, limits and periods.
 - Reading tables, requests and times, ties between entries, and that SIGHUP loads a good table, even during a start, and a bad one changes nothing.
 - Checking tokens, sending each reply, how an entry is worded, and how soon idle calls are cleared away. The running server is also compared with a plain model, on generated requests and loads.
 - What's logged, and that it holds no token or dialed number.

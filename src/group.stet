@@ -117,6 +117,11 @@ pub fn Group.admit(edit self, now: MonotonicTime) -> Verdict {
   // **No needless overflow.** A group only says that its window is spent if it is.
   claim if result is :window_spent { @history.has_spent(@limit, time) }
 
+  // **The wait.** An open group is `starting` until the period in force or its first period has
+  // passed, and no longer. This leaves out `opens_at`, or it would share a slip there.
+  claim (result is :starting)
+    == (@limit.n > 0 and now < @counted_since + @limit.per and now < @counted_since + @first_period)
+
   if @limit.n == 0 { return :closed }
   if now < @opens_at() { return :starting }
   at = max(now, @last_asked)
