@@ -12,6 +12,9 @@ None.
 6. Loading a table drops no call in progress, and a bad table changes nothing.
 7. A group that has room isn't refused as spent, beyond the leeway below.
 8. Without `--groups-idle`, a group takes no attempt until its wait after a start has passed. The wait is the period in force or the group's first period, whichever is shorter, and is never shorter or longer than that.
+9. A blocked group is offered to no call. A suspended one is offered to at most one call in each pause, whatever is reported or loaded, until it's restored or unblocked.
+10. A group is only suspended by FAILS counted failures in a row, and each offer counts at most once.
+11. No trial or unblocking takes a group over its window, or offers it twice to one call.
 
 ## Other rules
 - A rule's days are tested against the call's own day. `fri@22:00-06:00` covers Friday until 06:00 and Friday from 22:00, and none of Saturday.
@@ -26,10 +29,18 @@ None.
 - A limit of up to 4,096 is counted exactly. A larger one has leeway: it may count an attempt for up to 1/4,096 of the period in force plus 1 ms too long, and never too briefly. The owner allows a further second and a hundredth of the period for attempts from before the period was made longer, which the program doesn't use.
 - A group takes up to about 1 MB, however busy it is. A quiet one stays small.
 - A call doesn't go back to a group that it overflowed from, even if that group has room again.
-- `NEXT` always moves on. If a reply is lost and the controller asks again, the call misses one group.
+- `NEXT` always moves on. If a reply is lost and the controller asks again, the call misses one group, and a cause that it repeats is counted against the group that it missed.
+- A cause is written in digits, with no sign. A word after it makes the line a `bad_request`. The cause on an `END` for a call that isn't open is ignored.
+- A `NEXT` or `END` with no cause reports nothing, and nor does a call that's forgotten. A trial that gets no report leaves its group suspended.
+- A trial's report still counts after the next trial has begun.
+- A block doesn't stop reports on earlier offers from counting, so a blocked group can be suspended or restored. It stays blocked.
+- Every `UNBLOCK` zeroes the failures and voids the reports on earlier offers, even if the group was neither blocked nor suspended. It doesn't end the wait after a start.
+- A group without `suspend` still counts its failures. Adding `suspend`, or dropping it from a group that isn't suspended, keeps them.
+- Each `BLOCK` and `UNBLOCK` that gets `OK` is logged, even if it changes nothing. An `UNBLOCK` isn't also logged as a restoration.
+- `used` can be over the limit after a load. It only counts attempts since the start, and stops at about a billion.
 - A call that gets `no_route` or `congestion` isn't opened. One that's exhausted stays open, and keeps getting that cause.
 - An idle call is forgotten within 30 seconds after its ten minutes. Once a call has ended or been forgotten, its id begins a new call. A restart forgets every call, and `NEXT` then gets `unknown_call`.
-- A group that a new table leaves out keeps its last limit, for the calls that are still on an old list.
+- A group that a new table leaves out keeps its last settings, for the calls that are still on an old list. Staff can still block it, and `STATUS` lists it while it isn't open.
 - The wait after a start also applies to a group that a later table adds. It still runs from the start, and the group's first period is the one that it's added with.
 - Digits are matched as they're sent, so `+44` and `44` are different prefixes. Dialed numbers aren't logged.
 - Routing goes on if the log's reader falls behind or its disk is full, and lines may then be lost.
