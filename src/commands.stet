@@ -67,7 +67,7 @@ pub fn run(caller: Caller, request: Request) -> Text {
       :route(_, _, _) => Shared.begin_call called
       :next(_) => Shared.continue_call called
       :end(_) => Shared.end_call called
-      :look_up(_, _) | :why(_, _) => result == "ERR denied"
+      :look_up(_, _) | :why(_, _) | :block(_) | :unblock(_) => result == "ERR denied"
     }
   }
 
@@ -94,7 +94,15 @@ pub fn run(caller: Caller, request: Request) -> Text {
       call = Shared.find_call(CallKey { controller, id }) else return "ERR unknown_call"
       "OK {report.describe_call(call)}"
     }
+    :block(group) => set_blocked(caller, group, true)
+    :unblock(group) => set_blocked(caller, group, false)
   }
+}
+
+fn set_blocked(caller: Caller, group: Str, is_blocked: Bool) -> Text {
+  if not Shared.set_blocked(group, is_blocked) { return "ERR unknown_group" }
+  report.log_block(group, is_blocked, caller.name)
+  "OK"
 }
 
 spec fn is_own(key: CallKey, caller: Caller, id: Str) -> Bool {

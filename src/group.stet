@@ -1,9 +1,10 @@
-// One trunk group's limit, and its count of call attempts.
+// One trunk group's limit, its count of call attempts, and its health.
 must not panic
 
 part proofs/group
 
 import ./archive { Archive }
+import ./health { Health }
 import ./history { History }
 import ./window_limit { WindowLimit }
 
@@ -16,11 +17,13 @@ pub type Verdict =
   | window_spent
   | starting  // An earlier run may have spent its window.
   | closed    // Its limit is 0.
+  | blocked   // by staff
 
 pub type Group {
   pub readonly limit: WindowLimit,
   pub readonly counted_since: MonotonicTime,  // attempts from before this are unknown
   pub readonly first_period: Duration,
+  pub readonly health: Health = Health.new(),
   pub readonly history: ProofOnly<History> = proof_only(History.empty()),
   last_asked: MonotonicTime = MonotonicTime.distant_past(),
 
@@ -46,6 +49,7 @@ pub fn Group.new(limit: WindowLimit, counted_since: MonotonicTime) -> Group {
 pub spec fn Group.is_new(self, limit: WindowLimit, counted_since: MonotonicTime) -> Bool {
   @limit == limit
     and @history == History.empty()
+    and @health == Health.new()
     and @counted_since == counted_since
     and @first_period == limit.per
 }
@@ -64,6 +68,7 @@ pub spec fn Group.latest(self) -> MonotonicTime { @last_asked }
 pub spec fn Group.time_of(self, now: MonotonicTime) -> MonotonicTime { max(now, @latest()) }
 
 pub spec fn Group.verdict(self, now: MonotonicTime) -> Verdict {
+  if @health.is_blocked { return :blocked }
   if @limit.n == 0 { return :closed }
   if now < @opens_at() { return :starting }
   if @is_spent(@time_of(now)) { :window_spent } else { :offered }
@@ -117,11 +122,16 @@ pub fn Group.admit(edit self, now: MonotonicTime) -> Verdict {
   // **No needless overflow.** A group only says that its window is spent if it is.
   claim if result is :window_spent { @history.has_spent(@limit, time) }
 
-  // **The wait.** An open group is `starting` until the period in force or its first period has
-  // passed, and no longer. This leaves out `opens_at`, or it would share a slip there.
+  // **The wait.** A group that isn't blocked or closed is `starting` until the period in force or
+  // its first period has passed, and no longer. This leaves out `opens_at`, or it would share a
+  // slip there.
   claim (result is :starting)
-    == (@limit.n > 0 and now < @counted_since + @limit.per and now < @counted_since + @first_period)
+    == (not @health.is_blocked
+      and @limit.n > 0
+      and now < @counted_since + @limit.per
+      and now < @counted_since + @first_period)
 
+  if @health.is_blocked { return :blocked }
   if @limit.n == 0 { return :closed }
   if now < @opens_at() { return :starting }
   at = max(now, @last_asked)
@@ -141,4 +151,8 @@ pub fn Group.admit(edit self, now: MonotonicTime) -> Verdict {
   }
 
   :offered
+}
+
+pub fn Group.set_blocked(edit self, is_blocked: Bool) {
+  @health = if is_blocked { @health.after_block() } else { @health.after_unblock() }
 }

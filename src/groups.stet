@@ -91,3 +91,10 @@ pub fn Groups.admit(edit self, name: Str, now: MonotonicTime) -> Verdict {
 
   @by_name[name].admit(now)
 }
+
+// Returns false if there's no such group.
+pub fn Groups.set_blocked(edit self, name: Str, is_blocked: Bool) -> Bool {
+  edit group = @by_name.get(name) else return false
+  group.set_blocked(is_blocked)
+  true
+}

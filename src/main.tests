@@ -515,6 +515,57 @@ test "no group is offered once a shutdown has freed the port" with scenarios {
   })
 }
 
+fn direct_and_backup(direct: Str = "100 per 1h") -> Text {
+  "group direct {direct}\ngroup backup 100 per 1h\nroute default daily@00:00-24:00 direct backup"
+}
+
+fn steps_of(id: Str) -> Text {
+  ask("ann", "WHY east {id}").cut_text(" steps=").1 else panic("the call isn't open")
+}
+
+test "a blocked group is offered to no call, even one in progress, until it's unblocked"
+    with scenarios {
+  with_server(routes: direct_and_backup(), () => {
+    expect route("east", "a") == "TRY direct"
+    expect ask("ann", "BLOCK backup") == "OK"
+    expect ask("ann", "BLOCK direct") == "OK"
+    load_table([direct_and_backup("50 per 1m")])
+    expect ask("east", "NEXT a") == "REJECT 34 exhausted"
+    expect route("east", "b") == "REJECT 34 exhausted"
+    expect steps_of("b") == "direct:blocked,backup:blocked"
+
+    expect ask("ann", "UNBLOCK direct") == "OK"
+    expect ask("east", "NEXT b") == "REJECT 34 exhausted"
+    expect route("east", "c") == "TRY direct"
+  })
+}
+
+test "unblocking refunds no attempt, and doesn't end the wait after a start" with scenarios {
+  with_server([], direct_and_backup("1 per 10s"), () => {
+    expect ask("ann", "BLOCK direct\nUNBLOCK direct") == "OK\nOK"
+    expect route("east", "a") == "REJECT 34 exhausted"
+    expect steps_of("a") == "direct:starting,backup:starting"
+    wait(10s)
+    expect route("east", "b") == "TRY direct"
+    expect ask("ann", "BLOCK direct\nUNBLOCK direct") == "OK\nOK"
+    expect route("east", "c") == "REJECT 34 exhausted"
+    expect steps_of("c") == "direct:window_spent,backup:starting"
+  })
+}
+
+test "only staff block and unblock, and each time is logged with who sent it" with scenarios {
+  with_server(routes: direct_and_backup(), () => {
+    command = each("BLOCK", "UNBLOCK")
+    since = checkpoint()
+    for group in ["direct", "nosuch"] { expect ask("east", "{command} {group}") == "ERR denied" }
+    expect ask("ann", "{command} nosuch") == "ERR unknown_group"
+    for _ in 0..2 { expect ask("ann", "{command} direct") == "OK" }
+
+    line = "info: {command.lower_ascii()} " + `group="direct" staff="ann"`
+    expect since.log_lines() == [line, line]
+  })
+}
+
 // The rest of this file compares the server with a plain model, which is written from README.md.
 type Trunk = a | b | c
 type Controller = east | west

@@ -16,11 +16,13 @@ pub type Request =
   | end(CallId)
   | look_up(Digits, LocalTime)
   | why(controller: Text, id: CallId)
+  | block(group: Text)
+  | unblock(group: Text)
 
 pub fn Request.role(self) -> Role {
   match self {
     :route(_, _, _) | :next(_) | :end(_) => :controller
-    :look_up(_, _) | :why(_, _) => :staff
+    :look_up(_, _) | :why(_, _) | :block(_) | :unblock(_) => :staff
   }
 }
 
@@ -34,6 +36,8 @@ pub fn parse(line: Str) -> Request {
     ["END", id] => :end(parse_id(id))
     ["LOOKUP", digits, time] => :look_up(parse_digits(digits), parse_time(time))
     ["WHY", controller, id] => :why(controller, parse_id(id))
+    ["BLOCK", group] => :block(group)
+    ["UNBLOCK", group] => :unblock(group)
     else => fail Mistake.bad_request
   }
 }

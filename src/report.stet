@@ -51,6 +51,11 @@ pub fn log_rejection(key: CallKey, cause: Cause) {
   logging.info("reject", [cause_field(cause)] + key_fields(key))
 }
 
+pub fn log_block(group: Str, is_blocked: Bool, staff: Str) {
+  message: LogLine = if is_blocked { "block" } else { "unblock" }
+  logging.info(message, [("group", "{group}"), ("staff", "{staff}")])
+}
+
 fn cause_field(cause: Cause) -> (LogLine, LogLine) { ("cause", "{cause.name}") }
 
 fn key_fields(key: CallKey) -> List<(LogLine, LogLine)> {

@@ -18,6 +18,7 @@ pub shared port Shared = Selector {
   continue_call,
   end_call,
   forget_idle_calls,
+  set_blocked,
 }
 
 // Each controller chooses its own ids.
@@ -42,7 +43,9 @@ pub type Selector {
   // The limits in force are the table's, and only a load changes the table.
   claim every name, limit in @routes.limits { @groups.get(name)?.limit == limit }
   claim every method except [load] { identical(@routes, old @routes) }
-  claim every method except [load, begin_call, continue_call] { identical(@groups, old @groups) }
+  claim every method except [load, begin_call, continue_call, set_blocked] {
+    identical(@groups, old @groups)
+  }
 
   // While a call is open, it keeps its list and remembers every offer.
   claim every method except [end_call, forget_idle_calls] {
@@ -218,4 +221,9 @@ pub fn Selector.forget_idle_calls(edit self, now: MonotonicTime) {
   for _, edit calls in @calls {
     calls.retain((_, open) => now - open.last_asked < call_lifetime)
   }
+}
+
+// Blocks or unblocks a group. Returns false if no table has declared it.
+pub fn Selector.set_blocked(edit self, name: Str, is_blocked: Bool) -> Bool {
+  @groups.set_blocked(name, is_blocked)
 }
