@@ -3,6 +3,7 @@ must not panic
 
 import ./group { Verdict }
 import ./groups { Groups }
+import ./health { CauseCode, Era, Report }
 import ./routing { Entry }
 import ./time_rule { LocalTime }
 
@@ -13,10 +14,21 @@ pub type Call {
 
   // One for each of the entry's groups that the call has reached, in the same order.
   pub readonly verdicts: List<Verdict> = [],
+
+  // What was reported of each of those steps. It stops at the last step that has a cause.
+  causes: List<CauseCode?> = [],
+
+  // Its group's era when the latest offer was made. It's none once there's no offer to report on.
+  pub readonly offer_era: Era? = none,
 }
-  claim @verdicts.size <= @entry.groups.size
+  claim @causes.size <= @verdicts.size <= @entry.groups.size
+  claim if @offer_era is not none {
+    @causes.size < @verdicts.size and @verdicts.last() == :offered
+  }
 
 pub fn Call.new(take entry: Frozen<Entry>, time: LocalTime) -> Call { Call { entry, time } }
+
+pub fn Call.cause_at(self, step: Int) -> CauseCode? { try @causes.get(step) }
 
 pub spec fn Call.was_offered(self, group: Str) -> Bool {
   any at in 0..min(@verdicts.size, @entry.groups.size) {
@@ -87,6 +99,7 @@ pub fn Call.next_group(edit self, edit groups: Groups, now: MonotonicTime) -> Te
   claim if result is some(group) { last Groups.admit(name: group) returned :offered }
   claim if result is none { @verdicts.size == @entry.groups.size }
 
+  @offer_era = none
   while @entry.groups.get(@verdicts.size) is some(group) {
     invariant every Groups.admit(_, asked, _) returned said {
       said is not :offered and @entry.groups[..@verdicts.size].has(asked)
@@ -98,8 +111,20 @@ pub fn Call.next_group(edit self, edit groups: Groups, now: MonotonicTime) -> Te
 
     verdict = groups.admit(group, now)
     @verdicts.push(verdict)
-    if verdict is :offered { return group }
+    if verdict is :offered {
+      @offer_era = groups.era(group)
+      return group
+    }
   }
 
   none
+}
+
+// Records how the latest offer went, and returns what to tell its group.
+pub fn Call.report(edit self, cause: CauseCode) -> Report? {
+  era = try @offer_era.take()
+  step = @verdicts.size - 1
+  @causes.grow_to(step, none)
+  @causes.push(cause)
+  Report { group: @entry.groups[step], era, cause }
 }

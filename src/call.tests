@@ -32,3 +32,16 @@ test "a call overflows past a spent group, and doesn't go back to it" {
   expect second.next_group(edit all, now + 1m) is none
   expect second.verdicts == [:window_spent, :offered, :offered]
 }
+
+test "an offer is reported once, and a rejected call has none to report" {
+  now = Clock.monotonic()
+  var all = groups_of_one_attempt(), call = new_call()
+  expect call.next_group(edit all, now) == "direct"
+  expect call.report(41)?.group == "direct"
+  expect call.report(38) is none
+  expect call.next_group(edit all, now) == "cheap"
+  expect call.next_group(edit all, now) == "backup"
+  expect call.next_group(edit all, now) is none
+  expect call.report(42) is none
+  expect List.filled_by(3, step => call.cause_at(step)) == [41, none, none]
+}

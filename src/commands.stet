@@ -48,14 +48,17 @@ pub fn run(caller: Caller, request: Request) -> Text {
       and has_memory == answer
   }
 
-  claim before Shared.continue_call(key, now) {
-    request is :next(id)
+  claim before Shared.continue_call(key, cause, now) {
+    request is :next(id, sent)
+      and cause == sent
       and is_own(key, caller, id)
       and last Clock.monotonic returned time
       and now == time
   }
 
-  claim before Shared.end_call(key) { request is :end(id) and is_own(key, caller, id) }
+  claim before Shared.end_call(key, cause) {
+    request is :end(id, sent) and cause == sent and is_own(key, caller, id)
+  }
 
   // A request gets one decision, which the reply tells. No other reply offers a group.
   claim Shared.begin_call.calls.size + Shared.continue_call.calls.size <= 1
@@ -65,8 +68,8 @@ pub fn run(caller: Caller, request: Request) -> Text {
   claim if caller.role is :controller {
     match request {
       :route(_, _, _) => Shared.begin_call called
-      :next(_) => Shared.continue_call called
-      :end(_) => Shared.end_call called
+      :next(_, _) => Shared.continue_call called
+      :end(_, _) => Shared.end_call called
       :look_up(_, _) | :why(_, _) | :block(_) | :unblock(_) => result == "ERR denied"
     }
   }
@@ -78,12 +81,12 @@ pub fn run(caller: Caller, request: Request) -> Text {
       has_memory = config.has_memory_for_growth()
       announce(key, Shared.begin_call(key, digits, at, Clock.monotonic(), has_memory))
     }
-    :next(id) => {
+    :next(id, cause) => {
       key = own_call(caller, id)
-      announce(key, Shared.continue_call(key, Clock.monotonic()))
+      announce(key, Shared.continue_call(key, cause, Clock.monotonic()))
     }
-    :end(id) => {
-      Shared.end_call(own_call(caller, id))
+    :end(id, cause) => {
+      Shared.end_call(own_call(caller, id), cause)
       "OK"
     }
     :look_up(digits, at) => {

@@ -4,7 +4,7 @@ must not panic
 part proofs/group
 
 import ./archive { Archive }
-import ./health { Health }
+import ./health { Health, Report }
 import ./history { History }
 import ./window_limit { WindowLimit }
 
@@ -156,3 +156,5 @@ pub fn Group.admit(edit self, now: MonotonicTime) -> Verdict {
 pub fn Group.set_blocked(edit self, is_blocked: Bool) {
   @health = if is_blocked { @health.after_block() } else { @health.after_unblock() }
 }
+
+pub fn Group.report(edit self, report: Report) { @health = @health.after_report(report) }

@@ -2,6 +2,7 @@
 must not panic
 
 import ./group { Group, Verdict }
+import ./health { Era, Report }
 import ./window_limit { WindowLimit }
 
 // A group is never removed. Calls in progress may still need one that a new table leaves out, and
@@ -97,4 +98,16 @@ pub fn Groups.set_blocked(edit self, name: Str, is_blocked: Bool) -> Bool {
   edit group = @by_name.get(name) else return false
   group.set_blocked(is_blocked)
   true
+}
+
+pub fn Groups.era(self, name: Str) -> Era {
+  proved require @has(name)
+
+  @by_name[name].health.era
+}
+
+pub fn Groups.report(edit self, report: Report) {
+  proved require @has(report.group)
+
+  @by_name[report.group].report(report)
 }

@@ -566,6 +566,28 @@ test "only staff block and unblock, and each time is logged with who sent it" wi
   })
 }
 
+test "staff see each cause beside its offer, but not one that follows a rejection" with scenarios {
+  with_server(() => {
+    expect route("east", "a") == "TRY direct"
+    expect ask("east", "NEXT a\nNEXT a 127\nNEXT a") == "TRY cheap\nTRY backup\nREJECT 34 exhausted"
+    expect ask("east", "NEXT a 41") == "REJECT 34 exhausted"
+    expect steps_of("a") == "direct:offered,cheap:offered:127,backup:offered"
+    expect ask("east", "END a 1\nEND a 41\nNEXT a 41") == "OK\nOK\nERR unknown_call"
+  })
+}
+
+test "a bad cause changes nothing, and the connection carries on" with scenarios {
+  with_server(routes: direct_and_backup(), () => {
+    expect route("east", "a") == "TRY direct"
+    for cause in ["0", "128", "busy", "-41", "+41", "4.1", "9".repeat(30)] {
+      expect ask("east", "NEXT a {cause}\nEND a {cause}") == "ERR bad_cause\nERR bad_cause"
+    }
+
+    expect ask("east", "NEXT a") == "TRY backup"
+    expect steps_of("a") == "direct:offered,backup:offered"
+  })
+}
+
 // The rest of this file compares the server with a plain model, which is written from README.md.
 type Trunk = a | b | c
 type Controller = east | west

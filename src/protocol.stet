@@ -2,6 +2,7 @@
 must not panic
 
 import ./access { Role }
+import ./health { CauseCode }
 import ./routing { Digits }
 import ./time_rule { LocalTime }
 
@@ -12,8 +13,8 @@ pub type CallId = Text where 1 <= it.size <= 256 and it.bytes.all(byte => byte i
 
 pub type Request =
   | route(CallId, Digits, LocalTime)
-  | next(CallId)
-  | end(CallId)
+  | next(CallId, CauseCode?)
+  | end(CallId, CauseCode?)
   | look_up(Digits, LocalTime)
   | why(controller: Text, id: CallId)
   | block(group: Text)
@@ -21,19 +22,21 @@ pub type Request =
 
 pub fn Request.role(self) -> Role {
   match self {
-    :route(_, _, _) | :next(_) | :end(_) => :controller
+    :route(_, _, _) | :next(_, _) | :end(_, _) => :controller
     :look_up(_, _) | :why(_, _) | :block(_) | :unblock(_) => :staff
   }
 }
 
 // The reply is ERR and this word.
-pub type Mistake = bad_request | bad_call_id | bad_digits | bad_time
+pub type Mistake = bad_request | bad_call_id | bad_digits | bad_time | bad_cause
 
 pub fn parse(line: Str) -> Request {
   match line.words().list() {
     ["ROUTE", id, digits, time] => :route(parse_id(id), parse_digits(digits), parse_time(time))
-    ["NEXT", id] => :next(parse_id(id))
-    ["END", id] => :end(parse_id(id))
+    ["NEXT", id] => :next(parse_id(id), none)
+    ["NEXT", id, cause] => :next(parse_id(id), parse_cause(cause))
+    ["END", id] => :end(parse_id(id), none)
+    ["END", id, cause] => :end(parse_id(id), parse_cause(cause))
     ["LOOKUP", digits, time] => :look_up(parse_digits(digits), parse_time(time))
     ["WHY", controller, id] => :why(controller, parse_id(id))
     ["BLOCK", group] => :block(group)
@@ -47,6 +50,11 @@ fn parse_id(word: Str) -> CallId { CallId.of(word) else fail Mistake.bad_call_id
 fn parse_digits(word: Str) -> Digits { routing.parse_digits(word) else fail Mistake.bad_digits }
 
 fn parse_time(word: Str) -> LocalTime { LocalTime.parse(word) else fail Mistake.bad_time }
+
+fn parse_cause(word: Str) -> CauseCode {
+  number = word.bytes.parse_digits(10) else fail Mistake.bad_cause
+  CauseCode.of(number) else fail Mistake.bad_cause
+}
 
 // Why a call is rejected, with the cause value that ITU-T Q.850 gives it.
 pub table Cause | code: Int {

@@ -19,13 +19,20 @@ pub fn describe_call(call: Call) -> Text {
 }
 
 fn describe_steps(call: Call) -> List<Text> {
-  // Every verdict is shown, in order, beside the group that gave it.
+  // Every verdict is shown, in order, beside the group that gave it, and then any cause.
   claim result.size == call.verdicts.size
   claim every at, verdict in call.verdicts {
-    result[at] == "{call.entry.groups[at]}:{verdict.name}"
+    if call.cause_at(at) is some(cause) {
+      result[at] == "{call.entry.groups[at]}:{verdict.name}:{cause}"
+    } else {
+      result[at] == "{call.entry.groups[at]}:{verdict.name}"
+    }
   }
 
-  List.filled_by(call.verdicts.size, at => "{call.entry.groups[at]}:{call.verdicts[at].name}")
+  List.filled_by(call.verdicts.size, at => {
+    step = "{call.entry.groups[at]}:{call.verdicts[at].name}"
+    if call.cause_at(at) is some(cause) { "{step}:{cause}" } else { step }
+  })
 }
 
 // Logs each group that this request overflowed from, and then its offer or its rejection.

@@ -4,6 +4,7 @@ must not panic
 
 import ./call { Call }
 import ./groups { Groups }
+import ./health { CauseCode }
 import ./routing { Digits, Entry, Table }
 import ./time_rule { LocalTime }
 
@@ -43,7 +44,7 @@ pub type Selector {
   // The limits in force are the table's, and only a load changes the table.
   claim every name, limit in @routes.limits { @groups.get(name)?.limit == limit }
   claim every method except [load] { identical(@routes, old @routes) }
-  claim every method except [load, begin_call, continue_call, set_blocked] {
+  claim every method except [load, begin_call, continue_call, end_call, report, set_blocked] {
     identical(@groups, old @groups)
   }
 
@@ -177,7 +178,20 @@ pub fn Selector.begin_call(
   :advanced(Progress { group, call, first_step: 0 })
 }
 
-pub fn Selector.continue_call(edit self, key: CallKey, now: MonotonicTime) -> Decision {
+// Tells the group of the call's latest offer how that went.
+fn Selector.report(edit self, key: CallKey, cause: CauseCode?) {
+  code = cause else return
+  edit calls = @calls.get(key.controller) else return
+  edit open = calls.get(key.id) else return
+  if open.call.report(code) is some(report) { @groups.report(report) }
+}
+
+pub fn Selector.continue_call(
+  edit self,
+  key: CallKey,
+  cause: CauseCode?,
+  now: MonotonicTime,
+) -> Decision {
   // An open call always gets a group or a rejection. The group is new to it, and is remembered.
   claim if (old self).find_call(key) is some(earlier) {
     result is :advanced(progress)
@@ -193,6 +207,7 @@ pub fn Selector.continue_call(edit self, key: CallKey, now: MonotonicTime) -> De
 
   claim @keeps_other_calls(old self, key) and @has_asked_groups(old self, result, now)
 
+  @report(key, cause)
   edit calls = @calls.get(key.controller) else return :unknown_call
   edit open = calls.get(key.id) else return :unknown_call
   open.last_asked = now
@@ -201,9 +216,10 @@ pub fn Selector.continue_call(edit self, key: CallKey, now: MonotonicTime) -> De
   :advanced(Progress { group, call: open.call, first_step })
 }
 
-pub fn Selector.end_call(edit self, key: CallKey) {
+pub fn Selector.end_call(edit self, key: CallKey, cause: CauseCode?) {
   claim @open_call(key) is none and @keeps_other_calls(old self, key)
 
+  @report(key, cause)
   if edit @calls.get(key.controller) is some(calls) { calls.swap_remove(key.id) }
 }
 
