@@ -60,6 +60,13 @@ pub fn Archive.nth_latest(self, n: Int) -> MonotonicTime? {
   @runs.get(@runs.partition_point(run => run.through < n))?.latest
 }
 
+// How many attempts are less than `span` old at `now`. The last run that it counts may hold a few
+// that are a little older.
+pub fn Archive.younger_than(self, span: Duration, now: MonotonicTime) -> Int {
+  young = @runs.partition_point(run => now - run.latest < span)
+  if young == 0 { 0 } else { @runs[young - 1].through }
+}
+
 // Adds attempts, oldest first, that came after all of the archive's.
 pub fn Archive.add(edit self, attempts: [MonotonicTime], now: MonotonicTime) {
   proved require attempts.size <= max_attempts and now >= @merged_at

@@ -70,7 +70,8 @@ pub fn run(caller: Caller, request: Request) -> Text {
       :route(_, _, _) => Shared.begin_call called
       :next(_, _) => Shared.continue_call called
       :end(_, _) => Shared.end_call called
-      :look_up(_, _) | :why(_, _) | :block(_) | :unblock(_) => result == "ERR denied"
+      :look_up(_, _) | :why(_, _) | :block(_) | :unblock(_) | :status(_) | :out_of_service =>
+        result == "ERR denied"
     }
   }
 
@@ -99,6 +100,11 @@ pub fn run(caller: Caller, request: Request) -> Text {
     }
     :block(group) => set_blocked(caller, group, true)
     :unblock(group) => set_blocked(caller, group, false)
+    :status(group) => {
+      status = Shared.status(group, Clock.monotonic()) else return "ERR unknown_group"
+      "OK {report.describe_status(group, status)}"
+    }
+    :out_of_service => "OK out={report.list_states(Shared.out_of_service(Clock.monotonic()))}"
   }
 }
 

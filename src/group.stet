@@ -19,6 +19,11 @@ pub type Verdict =
   | closed    // Its limit is 0.
   | blocked   // by staff
 
+// What staff see of a group. One that's `open` may still have spent its window.
+pub type State = blocked | closed | starting | open
+
+pub data Status { state: State, used: Int, limit: Int, failures: Int }
+
 pub type Group {
   pub readonly limit: WindowLimit,
   pub readonly counted_since: MonotonicTime,  // attempts from before this are unknown
@@ -86,6 +91,23 @@ fn Group.is_spent(self, now: MonotonicTime) -> Bool {
   nth is some(attempt) and now - attempt < @limit.per
 }
 
+pub fn Group.state(self, now: MonotonicTime) -> State {
+  if @health.is_blocked { return :blocked }
+  if @limit.n == 0 { return :closed }
+  if now < @opens_at() { :starting } else { :open }
+}
+
+pub fn Group.status(self, now: MonotonicTime) -> Status {
+  Status { state: @state(now), used: @used(now), limit: @limit.n, failures: @health.failures }
+}
+
+// The attempts in the last period.
+fn Group.used(self, now: MonotonicTime) -> Int {
+  at = max(now, @last_asked)
+  aged = @recent.partition_point(attempt => at - attempt >= @limit.per)
+  if aged > 0 { @recent.size - aged } else { @recent.size + @older.younger_than(@limit.per, at) }
+}
+
 // Whether this is `earlier` with the same count, though perhaps under another limit.
 pub spec fn Group.keeps_count_of(self, earlier: Group) -> Bool {
   identical(@recent, earlier.recent)
@@ -131,9 +153,13 @@ pub fn Group.admit(edit self, now: MonotonicTime) -> Verdict {
       and now < @counted_since + @limit.per
       and now < @counted_since + @first_period)
 
-  if @health.is_blocked { return :blocked }
-  if @limit.n == 0 { return :closed }
-  if now < @opens_at() { return :starting }
+  match @state(now) {
+    :blocked => return :blocked
+    :closed => return :closed
+    :starting => return :starting
+    :open => {}
+  }
+
   at = max(now, @last_asked)
   @last_asked = at
   proof nth_latest_decides(@history, @limit.n, @limit.per, at)

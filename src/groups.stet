@@ -1,7 +1,7 @@
 // Counts each trunk group's call attempts against its limit.
 must not panic
 
-import ./group { Group, Verdict }
+import ./group { Group, State, Status, Verdict }
 import ./health { Era, Report }
 import ./window_limit { WindowLimit }
 
@@ -110,4 +110,20 @@ pub fn Groups.report(edit self, report: Report) {
   proved require @has(report.group)
 
   @by_name[report.group].report(report)
+}
+
+pub fn Groups.status(self, name: Str, now: MonotonicTime) -> Status? {
+  (try @by_name.get(name)).status(now)
+}
+
+// The groups whose state isn't `open`, in byte order of name.
+pub fn Groups.out_of_service(self, now: MonotonicTime) -> List<(Text, State)> {
+  var out = List<(Text, State)>()
+  for name, group in @by_name {
+    state = group.state(now)
+    if state is not :open { out.push((name, state)) }
+  }
+
+  out.sort_by(((name, _)) => name[..])
+  out
 }

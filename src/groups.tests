@@ -17,7 +17,9 @@ test "a group takes an attempt exactly when its last period has room" (steps: Li
   for step in steps {
     match step {
       :attempt => {
-        has_room = taken.count(at => now - at < limit.per) < limit.n
+        used = taken.count(at => now - at < limit.per)
+        expect groups.status("direct", now)?.used == used
+        has_room = used < limit.n
         expect (groups.admit("direct", now) is :offered) == has_room
         if has_room { taken.push(now) }
       }
@@ -103,6 +105,14 @@ fn ask_and_check(
   }
 }
 
+// Up to 4,096 attempts are counted exactly, and more may have a large limit's leeway.
+fn check_used(groups: Groups, taken: [MonotonicTime], per: Duration, now: MonotonicTime) {
+  used = groups.status("direct", now)?.used else panic("direct is declared")
+  exact = taken.size - taken.partition_point(at => now - at >= per)
+  leeway = if exact > 4096 { per / 4096 + 1ms } else { 0s }
+  expect exact <= used <= taken.size - taken.partition_point(at => now - at >= per + leeway)
+}
+
 // Tries a group at about twice its limit, for five periods under each of these limits in turn. The
 // attempts come in bursts, at uneven times.
 fn follow_through_periods(limits: [Str], seed: u64) {
@@ -115,6 +125,7 @@ fn follow_through_periods(limits: [Str], seed: u64) {
     while now < end {
       for _ in 0..=rng.below(7) { ask_and_check(edit groups, edit taken, limit, now) }
       now += limit.per * rng.below(400) / (limit.n * 100)
+      check_used(groups, taken, limit.per, now)
     }
 
     expect taken.size - taken_before >= 3 * limit.n
@@ -139,6 +150,8 @@ test "every attempt counts, whatever the limit's size and whatever is loaded" (s
       ask_and_check(edit groups, edit taken, limit, now)
       now += span * rng.below(200) / 1_200_000
     }
+
+    check_used(groups, taken, limit.per, now)
   }
 }
 
@@ -182,4 +195,15 @@ test "a limit that's lowered below the count refuses until enough attempts have 
   expect groups.admit("direct", start + 12s) == :offered
   expect groups.admit("direct", start + 12s) == :window_spent
   expect groups.admit("direct", start + 13s) == :offered
+}
+
+test "exactly 4,096 attempts are shown as used, though the one before them has only just aged" {
+  start = Clock.monotonic()
+  var groups = direct_with(WindowLimit { n: 10_000, per: 1h })
+  for number in 0..8192 {
+    expect groups.admit("direct", start + 1us * number) == :offered
+  }
+
+  expect groups.status("direct", start + 1h + 4095us)?.used == 4096
+  expect groups.status("direct", start + 1h + 4096us)?.used == 4095
 }

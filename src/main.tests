@@ -576,15 +576,72 @@ test "staff see each cause beside its offer, but not one that follows a rejectio
   })
 }
 
-test "a bad cause changes nothing, and the connection carries on" with scenarios {
+test "a bad cause or a denied request changes nothing, and the connection carries on"
+    with scenarios {
   with_server(routes: direct_and_backup(), () => {
     expect route("east", "a") == "TRY direct"
     for cause in ["0", "128", "busy", "-41", "+41", "4.1", "9".repeat(30)] {
       expect ask("east", "NEXT a {cause}\nEND a {cause}") == "ERR bad_cause\nERR bad_cause"
     }
 
+    for request in ["BLOCK direct", "STATUS", "STATUS direct"] {
+      expect ask("east", request) == "ERR denied"
+    }
+
     expect ask("east", "NEXT a") == "TRY backup"
     expect steps_of("a") == "direct:offered,backup:offered"
+    expect_status("direct", "open used=1 limit=100 failures=0")
+    expect ask("ann", "BLOCK nosuch\nSTATUS nosuch") == "ERR unknown_group\nERR unknown_group"
+  })
+}
+
+fn expect_status(group: Str, from_state: Str) {
+  expect ask("ann", "STATUS {group}") == "OK group={group} state={from_state}"
+}
+
+// Begins a call that must get `group`, and ends it with `cause`, which may be empty.
+fn call_and_end(group: Str, cause: Str) {
+  expect ask("east", "ROUTE brief 44 {noon}\nEND brief {cause}") == "TRY {group}\nOK"
+}
+
+test "a block outlasts a load, and a rejected call's causes count for nothing" with scenarios {
+  with_server(routes: direct_and_backup(), () => {
+    expect route("east", "a") == "TRY direct"
+    for _ in 0..2 { expect ask("ann", "BLOCK backup") == "OK" }
+    load_table(["# a comment", direct_and_backup()])
+    expect ask("ann", "STATUS") == "OK out=backup:blocked"
+    expect ask("east", "NEXT a 41") == "REJECT 34 exhausted"
+    expect steps_of("a") == "direct:offered:41,backup:blocked"
+
+    expect ask("ann", "UNBLOCK backup") == "OK"
+    expect ask("east", "NEXT a 41") == "REJECT 34 exhausted"
+    expect ask("east", "END a 16") == "OK"
+    expect_status("direct", "open used=1 limit=100 failures=1")
+    expect_status("backup", "open used=0 limit=100 failures=0")
+    expect ask("ann", "STATUS") == "OK out=none"
+  })
+}
+
+test "any group counts its failures, and a block is shown before a limit of 0" with scenarios {
+  with_server(routes: direct_and_backup(), () => {
+    expect ask("ann", "BLOCK direct") == "OK"
+    for _ in 0..5 { call_and_end("backup", "41") }
+    expect_status("backup", "open used=5 limit=100 failures=5")
+    load_table([direct_and_backup("0 per 1h")])
+    expect ask("ann", "STATUS") == "OK out=direct:blocked"
+    expect ask("ann", "UNBLOCK direct") == "OK"
+    expect ask("ann", "STATUS") == "OK out=direct:closed"
+  })
+}
+
+test "the groups that aren't open are listed in byte order, even those that a table has left out"
+    with scenarios {
+  routes = "group a-1 1 per 1h\ngroup a 0 per 1h\ngroup b 1 per 1ms\ngroup Z 0 per 1h"
+  with_server([], routes, () => {
+    load_table(["group a.b 1 per 1h"])
+    expect ask("ann", "BLOCK Z") == "OK"
+    expect ask("ann", "STATUS") == "OK out=Z:blocked,a:closed,a-1:starting,a.b:starting"
+    expect_status("a-1", "starting used=0 limit=1 failures=0")
   })
 }
 

@@ -19,11 +19,13 @@ pub type Request =
   | why(controller: Text, id: CallId)
   | block(group: Text)
   | unblock(group: Text)
+  | status(group: Text)
+  | out_of_service
 
 pub fn Request.role(self) -> Role {
   match self {
     :route(_, _, _) | :next(_, _) | :end(_, _) => :controller
-    :look_up(_, _) | :why(_, _) | :block(_) | :unblock(_) => :staff
+    :look_up(_, _) | :why(_, _) | :block(_) | :unblock(_) | :status(_) | :out_of_service => :staff
   }
 }
 
@@ -41,6 +43,8 @@ pub fn parse(line: Str) -> Request {
     ["WHY", controller, id] => :why(controller, parse_id(id))
     ["BLOCK", group] => :block(group)
     ["UNBLOCK", group] => :unblock(group)
+    ["STATUS", group] => :status(group)
+    ["STATUS"] => :out_of_service
     else => fail Mistake.bad_request
   }
 }

@@ -1,6 +1,8 @@
-// Tells staff which prefix and rule chose each group, in the log and in replies.
+// Tells staff which prefix and rule chose each group, and how each group stands, in the log and in
+// replies.
 import logging
 import ./call { Call }
+import ./group { State, Status }
 import ./protocol { Cause }
 import ./routing { Entry }
 import ./selector { CallKey, Progress }
@@ -33,6 +35,16 @@ fn describe_steps(call: Call) -> List<Text> {
     step = "{call.entry.groups[at]}:{call.verdicts[at].name}"
     if call.cause_at(at) is some(cause) { "{step}:{cause}" } else { step }
   })
+}
+
+pub fn describe_status(group: Str, status: Status) -> Text {
+  "group={group} state={status.state.name} used={status.used} limit={status.limit} "
+    + "failures={status.failures}"
+}
+
+pub fn list_states(groups: [(Text, State)]) -> Text {
+  if groups.is_empty() { return "none" }
+  groups.map(((name, state)) => "{name}:{state.name}").join(",")
 }
 
 // Logs each group that this request overflowed from, and then its offer or its rejection.

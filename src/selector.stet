@@ -3,6 +3,7 @@
 must not panic
 
 import ./call { Call }
+import ./group { State, Status }
 import ./groups { Groups }
 import ./health { CauseCode }
 import ./routing { Digits, Entry, Table }
@@ -20,6 +21,8 @@ pub shared port Shared = Selector {
   end_call,
   forget_idle_calls,
   set_blocked,
+  status,
+  out_of_service,
 }
 
 // Each controller chooses its own ids.
@@ -242,4 +245,10 @@ pub fn Selector.forget_idle_calls(edit self, now: MonotonicTime) {
 // Blocks or unblocks a group. Returns false if no table has declared it.
 pub fn Selector.set_blocked(edit self, name: Str, is_blocked: Bool) -> Bool {
   @groups.set_blocked(name, is_blocked)
+}
+
+pub fn Selector.status(self, name: Str, now: MonotonicTime) -> Status? { @groups.status(name, now) }
+
+pub fn Selector.out_of_service(self, now: MonotonicTime) -> List<(Text, State)> {
+  @groups.out_of_service(now)
 }
