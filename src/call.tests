@@ -1,3 +1,4 @@
+import ./group_settings { GroupSettings }
 import ./time_rule { TimeRule }
 import ./window_limit { WindowLimit }
 
@@ -9,7 +10,8 @@ fn new_call() -> Call {
 
 fn groups_of_one_attempt() -> Groups {
   var all = Groups.new(MonotonicTime.distant_past())
-  for name in ["direct", "cheap", "backup"] { all.set_limit(name, WindowLimit { n: 1, per: 1s }) }
+  settings = GroupSettings { limit: WindowLimit { n: 1, per: 1s } }
+  for name in ["direct", "cheap", "backup"] { all.set(name, settings) }
   all
 }
 

@@ -4,6 +4,7 @@ must not panic
 part proofs/group
 
 import ./archive { Archive }
+import ./group_settings { GroupSettings }
 import ./health { Health, Report }
 import ./history { History }
 import ./window_limit { WindowLimit }
@@ -28,7 +29,7 @@ pub type Group {
   pub readonly limit: WindowLimit,
   pub readonly counted_since: MonotonicTime,  // attempts from before this are unknown
   pub readonly first_period: Duration,
-  pub readonly health: Health = Health.new(),
+  pub readonly health: Health,
   pub readonly history: ProofOnly<History> = proof_only(History.empty()),
   last_asked: MonotonicTime = MonotonicTime.distant_past(),
 
@@ -44,19 +45,20 @@ pub type Group {
   claim min(@history.times.size, exact_attempts) <= @recent.size < 2 * exact_attempts
   claim @older.merged_at <= @last_asked
 
-pub fn Group.new(limit: WindowLimit, counted_since: MonotonicTime) -> Group {
-  claim result.is_new(limit, counted_since)
+pub fn Group.new(settings: GroupSettings, counted_since: MonotonicTime) -> Group {
+  claim result.is_new(settings, counted_since)
   claim result.latest() == MonotonicTime.distant_past()
 
-  Group { limit, counted_since, first_period: limit.per }
+  limit = settings.limit
+  Group { limit, counted_since, first_period: limit.per, health: Health.new(settings.suspend) }
 }
 
-pub spec fn Group.is_new(self, limit: WindowLimit, counted_since: MonotonicTime) -> Bool {
-  @limit == limit
+pub spec fn Group.is_new(self, settings: GroupSettings, counted_since: MonotonicTime) -> Bool {
+  @limit == settings.limit
     and @history == History.empty()
-    and @health == Health.new()
+    and @health == Health.new(settings.suspend)
     and @counted_since == counted_since
-    and @first_period == limit.per
+    and @first_period == settings.limit.per
 }
 
 // The group waits until the unknown attempts have left its period. A load can't make that wait
@@ -115,11 +117,20 @@ pub spec fn Group.keeps_count_of(self, earlier: Group) -> Bool {
     and @history == earlier.history.after_load(earlier.limit, @limit)
 }
 
-pub fn Group.set_limit(edit self, limit: WindowLimit) {
-  claim @limit == limit and @keeps_count_of(old self) and @keeps_wait_of(old self)
+// Whether this is `earlier` under these settings, with its count and its wait.
+pub spec fn Group.has_loaded(self, earlier: Group, settings: GroupSettings) -> Bool {
+  @limit == settings.limit
+    and @keeps_count_of(earlier)
+    and @keeps_wait_of(earlier)
+    and @health == earlier.health.after_load(settings.suspend)
+}
 
-  @history = proof_only(@history.after_load(@limit, limit))
-  @limit = limit
+pub fn Group.load(edit self, settings: GroupSettings) {
+  claim @has_loaded(old self, settings)
+
+  @history = proof_only(@history.after_load(@limit, settings.limit))
+  @limit = settings.limit
+  @health = @health.after_load(settings.suspend)
 }
 
 // Whether this is `earlier` after it was asked at `now`, with one more attempt if it was offered.

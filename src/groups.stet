@@ -2,8 +2,8 @@
 must not panic
 
 import ./group { Group, State, Status, Verdict }
+import ./group_settings { GroupSettings }
 import ./health { Era, Report }
-import ./window_limit { WindowLimit }
 
 // A group is never removed. Calls in progress may still need one that a new table leaves out, and
 // its attempts have to count if a later table brings it back.
@@ -17,49 +17,49 @@ pub fn Groups.has(self, name: Str) -> Bool { @by_name.has(name) }
 
 pub spec fn Groups.get(self, name: Str) -> Group? { @by_name.get(name) }
 
-// Whether the group has this limit now. If it was in `earlier`, it has kept its count and its wait.
-pub spec fn Groups.has_set(self, earlier: Groups, name: Str, limit: WindowLimit) -> Bool {
+// Whether the group has these settings now. If it was in `earlier`, it has kept what a load keeps.
+pub spec fn Groups.has_set(self, earlier: Groups, name: Str, settings: GroupSettings) -> Bool {
   group = @get(name) else return false
-  was = earlier.get(name) else return group.is_new(limit, earlier.counted_since)
-  group.limit == limit and group.keeps_count_of(was) and group.keeps_wait_of(was)
+  was = earlier.get(name) else return group.is_new(settings, earlier.counted_since)
+  group.has_loaded(was, settings)
 }
 
-// Whether this is `earlier` with these limits set, and every other group as it was.
-pub spec fn Groups.has_loaded(self, earlier: Groups, limits: Map<Text, WindowLimit>) -> Bool {
+// Whether this is `earlier` with these groups set, and every other group as it was.
+pub spec fn Groups.has_loaded(self, earlier: Groups, declared: Map<Text, GroupSettings>) -> Bool {
   @counted_since == earlier.counted_since and every name: Text {
-    if limits.get(name) is some(limit) {
-      @has_set(earlier, name, limit)
+    if declared.get(name) is some(settings) {
+      @has_set(earlier, name, settings)
     } else {
       identical(@get(name), earlier.get(name))
     }
   }
 }
 
-// Adds a group, or changes its limit and keeps its count.
-pub fn Groups.set_limit(edit self, name: Str, limit: WindowLimit) {
+// Adds a group, or changes its settings and keeps its count.
+pub fn Groups.set(edit self, name: Str, settings: GroupSettings) {
   claim every other: Text { @has(other) == (other == name or (old self).has(other)) }
-  claim @has_set(old self, name, limit) and @counted_since == old @counted_since
+  claim @has_set(old self, name, settings) and @counted_since == old @counted_since
   claim every other: Text {
     other == name or identical(@get(other), (old self).get(other))
   }
 
-  @by_name.get_or_insert(name, Group.new(limit, @counted_since)).set_limit(limit)
+  @by_name.get_or_insert(name, Group.new(settings, @counted_since)).load(settings)
 }
 
-pub fn Groups.set_limits(edit self, limits: Map<Text, WindowLimit>) {
-  claim every name: Text { @has(name) == (limits.has(name) or (old self).has(name)) }
-  claim @has_loaded(old self, limits)
+pub fn Groups.load(edit self, declared: Map<Text, GroupSettings>) {
+  claim every name: Text { @has(name) == (declared.has(name) or (old self).has(name)) }
+  claim @has_loaded(old self, declared)
 
-  for name, limit in limits {
+  for name, settings in declared {
     invariant every other: Text {
-      if not _rest.has(other) and limits.get(other) is some(set) {
+      if not _rest.has(other) and declared.get(other) is some(set) {
         @has_set(old self, other, set)
       } else {
         identical(@get(other), (old self).get(other))
       }
     }
 
-    @set_limit(name, limit)
+    @set(name, settings)
   }
 }
 

@@ -1,9 +1,14 @@
 import random
 import ./table_file
+import ./window_limit { WindowLimit }
 
 type Small = Int where 0 <= it <= 4
 type Seconds = Int where 1 <= it <= 4
 type Step = attempt | pass(quarter_seconds: Small) | set_limit(attempts: Small, per: Seconds)
+
+fn Groups.set_limit(edit self, name: Str, limit: WindowLimit) {
+  @set(name, GroupSettings { limit })
+}
 
 fn direct_with(limit: WindowLimit) -> Groups {
   var groups = Groups.new(MonotonicTime.distant_past())
@@ -86,7 +91,7 @@ test "a group opens one period after the count began, and stays open" {
 }
 
 fn read_limit(words: Str) -> WindowLimit {
-  table_file.parse("group direct {words}").limits.get("direct") else panic("a bad limit")
+  table_file.parse("group direct {words}").groups.get("direct")?.limit else panic("a bad limit")
 }
 
 // Asks the group, and checks its verdict against `taken`, which is every attempt that it has taken.

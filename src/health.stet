@@ -1,6 +1,8 @@
 // Whether a trunk group is in service, going by what staff and its calls have said.
 must not panic
 
+import ./group_settings { SuspendRule }
+
 // How an offer went, as ITU-T Q.850 numbers it.
 pub type CauseCode = Int where 1 <= it <= 127
 
@@ -16,17 +18,20 @@ fn Era.next(self) -> Era { Era { number: @number +% 1 } }
 pub data Report { group: Text, era: Era, cause: CauseCode }
 
 pub type Health {
+  pub readonly rule: SuspendRule?,
   pub readonly is_blocked: Bool = false,
   pub readonly failures: Int = 0,  // in a row
   pub readonly era: Era = Era { number: 0 },
 }
 
-pub fn Health.new() -> Health { Health {} }
+pub fn Health.new(rule: SuspendRule?) -> Health { Health { rule } }
+
+pub fn Health.after_load(self, rule: SuspendRule?) -> Health { Health { ..self, rule } }
 
 pub fn Health.after_block(self) -> Health { Health { ..self, is_blocked: true } }
 
 pub fn Health.after_unblock(self) -> Health {
-  Health { is_blocked: false, failures: 0, era: @era.next() }
+  Health { ..self, is_blocked: false, failures: 0, era: @era.next() }
 }
 
 pub fn Health.after_report(self, report: Report) -> Health {

@@ -515,7 +515,7 @@ test "no group is offered once a shutdown has freed the port" with scenarios {
   })
 }
 
-fn direct_and_backup(direct: Str = "100 per 1h") -> Text {
+fn direct_and_backup(direct: Str = "100 per 1h suspend 3 for 2s") -> Text {
   "group direct {direct}\ngroup backup 100 per 1h\nroute default daily@00:00-24:00 direct backup"
 }
 
@@ -642,6 +642,16 @@ test "the groups that aren't open are listed in byte order, even those that a ta
     expect ask("ann", "BLOCK Z") == "OK"
     expect ask("ann", "STATUS") == "OK out=Z:blocked,a:closed,a-1:starting,a.b:starting"
     expect_status("a-1", "starting used=0 limit=1 failures=0")
+  })
+}
+
+test "a load is refused, naming the line, if its rule for suspending is wrong" with scenarios {
+  with_server(routes: direct_and_backup(), () => {
+    since = checkpoint()
+    rule = each("0 for 2s", "1001 for 2s", "3 for 25h", "3")
+    load_table([direct_and_backup("7 per 1h suspend {rule}")])
+    expect since.was_logged("line 1: expected `suspend FAILS for PAUSE`")
+    expect_status("direct", "open used=0 limit=100 failures=0")
   })
 }
 

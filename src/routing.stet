@@ -1,8 +1,8 @@
 // The routing table, and the choice of an entry for a call.
 must not panic
 
+import ./group_settings { GroupSettings }
 import ./time_rule { LocalTime, TimeRule }
-import ./window_limit { WindowLimit }
 
 pub const max_digits = 64
 
@@ -42,15 +42,15 @@ pub fn Entry.applies(self, digits: Digits, at: LocalTime) -> Bool {
 }
 
 pub type Table {
-  pub readonly limits: Map<Text, WindowLimit> = Map(),  // by the name of the group
-  by_prefix: Map<Text, List<Frozen<Entry>>> = Map(),    // each list in the order of the file
+  pub readonly groups: Map<Text, GroupSettings> = Map(),  // by name
+  by_prefix: Map<Text, List<Frozen<Entry>>> = Map(),      // each list in the order of the file
 }
   claim every prefix, entries in @by_prefix {
     every entry in entries { entry.prefix == prefix }
   }
   claim every _, entries in @by_prefix {
     every entry in entries {
-      every name in entry.groups { @limits.has(name) }
+      every name in entry.groups { @groups.has(name) }
     }
   }
 
@@ -60,10 +60,10 @@ pub spec fn Table.has(self, entry: Entry) -> Bool {
 
 pub fn Table.new() -> Table { Table {} }
 
-pub fn Table.add_group(edit self, name: Str, limit: WindowLimit) { @limits[name] = limit }
+pub fn Table.add_group(edit self, name: Str, settings: GroupSettings) { @groups[name] = settings }
 
 pub fn Table.add_entry(edit self, take entry: Entry) {
-  require entry.groups.all(name => @limits.has(name))
+  require entry.groups.all(name => @groups.has(name))
   claim every other: Entry { @has(other) == (other == entry or (old self).has(other)) }
 
   @by_prefix.get_or_insert(entry.prefix, []).push(Frozen.of(entry))

@@ -37,15 +37,19 @@ pub type Selector {
   calls: Map<Text, Map<Text, OpenCall>> = Map(),  // by controller, and then by id
 }
   // Every group that a call can reach has a limit, even if a later table has left it out.
-  claim every name, _ in @routes.limits { @groups.has(name) }
+  claim every name, _ in @routes.groups { @groups.has(name) }
   claim every _, calls in @calls {
     every _, open in calls {
       every name in open.call.entry.groups { @groups.has(name) }
     }
   }
 
-  // The limits in force are the table's, and only a load changes the table.
-  claim every name, limit in @routes.limits { @groups.get(name)?.limit == limit }
+  // The settings in force are the table's, and only a load changes the table.
+  claim every name, settings in @routes.groups {
+    @groups.get(name) is some(group)
+      and group.limit == settings.limit
+      and group.health.rule == settings.suspend
+  }
   claim every method except [load] { identical(@routes, old @routes) }
   claim every method except [load, begin_call, continue_call, end_call, report, set_blocked] {
     identical(@groups, old @groups)
@@ -101,10 +105,10 @@ pub fn Selector.new(
   claim identical(result.routes, routes)
     and result.calls.is_empty()
     and result.max_calls == max_calls
-  claim result.groups.has_loaded(Groups.new(counted_since), routes.limits)
+  claim result.groups.has_loaded(Groups.new(counted_since), routes.groups)
 
   var groups = Groups.new(counted_since)
-  groups.set_limits(routes.limits)
+  groups.load(routes.groups)
   Selector { routes, groups, max_calls }
 }
 
@@ -114,9 +118,9 @@ pub fn Selector.load(edit self, take routes: Frozen<Table>) {
   claim identical(@calls, old @calls) and @max_calls == old @max_calls
 
   // The new entries and limits are in force, and every group keeps its count.
-  claim identical(@routes, routes) and @groups.has_loaded(old @groups, routes.limits)
+  claim identical(@routes, routes) and @groups.has_loaded(old @groups, routes.groups)
 
-  @groups.set_limits(routes.limits)
+  @groups.load(routes.groups)
   @routes = routes
 }
 

@@ -8,6 +8,7 @@ import settings
 import sha256
 import tasks
 import time
+import ./group_settings { GroupSettings, SuspendRule, max_failures }
 import ./routing { Entry, GroupList, Table }
 import ./time_rule { TimeRule }
 import ./window_limit { WindowLimit, max_attempts, max_period }
@@ -24,6 +25,7 @@ table Problem      | explanation: Literal {
   bad_name         | "a group's name is up to 32 letters, digits, dashes, underscores and dots"
   bad_attempts     | "a group's attempts are a whole number from 0 to a billion"
   bad_period       | "a period is from 1ms to 24h, as in `10s`"
+  bad_suspend      | "expected `suspend FAILS for PAUSE`, with FAILS from 1 to 1000 and PAUSE from 1ms to 24h"
   declared_twice   | "this group is already declared"
   bad_prefix       | "a prefix is `default`, or up to 64 of 0-9 * # with an optional + first"
   bad_rule         | "a time rule is like `mon-fri,sun@22:00-06:00`, and its two times differ"
@@ -68,13 +70,14 @@ pub fn parse(text: Str) -> Table {
 
 fn add_line(edit routes: Table, words: [Str], table_id: u32, line: Int) {
   match words {
-    ["group", name, attempts, "per", period] => {
+    ["group", name, attempts, "per", period, ..] if words.size == 5 or words[5] == "suspend" => {
       if name.size > max_name_size or not name.bytes.all(byte => name_bytes.has(byte)) {
         fail Problem.bad_name
       }
 
-      if routes.limits.has(name) { fail Problem.declared_twice }
-      routes.add_group(name, parse_limit(attempts, period))
+      if routes.groups.has(name) { fail Problem.declared_twice }
+      limit = parse_limit(attempts, period)
+      routes.add_group(name, GroupSettings { limit, suspend: parse_suspend(words[5..]) })
     }
     ["route", prefix, rule, _, ..] => {
       entry = Entry {
@@ -94,9 +97,22 @@ fn add_line(edit routes: Table, words: [Str], table_id: u32, line: Int) {
 fn parse_limit(attempts: Str, period: Str) -> WindowLimit {
   n = attempts.to_int() else fail Problem.bad_attempts
   if not 0 <= n <= max_attempts { fail Problem.bad_attempts }
-  per = time.parse_duration(period) else fail Problem.bad_period
-  if not 1ms <= per <= max_period { fail Problem.bad_period }
+  per = parse_period(period) else fail Problem.bad_period
   WindowLimit { n, per }
+}
+
+fn parse_suspend(words: [Str]) -> SuspendRule? {
+  if words.is_empty() { return none }
+  ["suspend", count, "for", period] = words else fail Problem.bad_suspend
+  failures = count.to_int() else fail Problem.bad_suspend
+  if not 1 <= failures <= max_failures { fail Problem.bad_suspend }
+  pause = parse_period(period) else fail Problem.bad_suspend
+  SuspendRule { failures, pause }
+}
+
+fn parse_period(word: Str) -> Duration? {
+  period = try time.parse_duration(word)
+  if 1ms <= period <= max_period { period } else { none }
 }
 
 fn parse_prefix(word: Str) -> routing.Digits {
@@ -106,6 +122,6 @@ fn parse_prefix(word: Str) -> routing.Digits {
 
 fn parse_groups(routes: Table, names: [Str]) -> GroupList {
   if names.size > max_groups_per_entry { fail Problem.too_many_groups }
-  if not names.all(name => routes.limits.has(name)) { fail Problem.undeclared_group }
+  if not names.all(name => routes.groups.has(name)) { fail Problem.undeclared_group }
   GroupList.of(names.map(name => Text(name))) else fail Problem.listed_twice
 }

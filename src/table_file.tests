@@ -14,6 +14,10 @@ expect problem_with(each("hello", "group cheap 5", "route 44 daily@00:00-24:00")
 expect problem_with("group {each("a,b", "é", "a".repeat(33))} 1 per 1s") == :bad_name
 expect problem_with("group cheap {each("-1", "1.5", "1000000001")} per 1s") == :bad_attempts
 expect problem_with("group cheap 1 per {each("0s", "-1s", "25h", "10")}") == :bad_period
+expect problem_with("group cheap 1 per 1s {each("#", "pause 3 for 2s")}") == :unknown_line
+expect problem_with("group cheap 1 per 1s suspend {each("0", "1001", "x")} for 2s") == :bad_suspend
+expect problem_with("group cheap 1 per 1s suspend 3 for {each("0s", "25h", "2")}") == :bad_suspend
+expect problem_with("group cheap 1 per 1s suspend {each("", "3", "3 for 2s x")}") == :bad_suspend
 expect problem_with("group direct 1 per 1s") == :declared_twice
 expect problem_with("route 4x daily@00:00-24:00 direct") == :bad_prefix
 expect problem_with("route 44 daily@08:00-08:00 direct") == :bad_rule
@@ -25,7 +29,14 @@ expect problem_with("# London\rroute 4420 daily@00:00-24:00 direct") == :bad_lin
 
 test "a group's limit is read" {
   routes = parse("group direct 30 per 1m30s")
-  expect routes.limits.get("direct") is some(WindowLimit { n: 30, per, .. }) and per == 90s
+  expect routes.groups.get("direct")?.limit is some(WindowLimit { n: 30, per, .. }) and per == 90s
+  expect routes.groups["direct"].suspend is none
+}
+
+test "a group's line may end with a rule for suspending it" {
+  (failures, pause) = each((1, 1ms), (1000, 24h))
+  routes = parse("group direct 30 per 1s suspend {failures} for {pause.ms()}ms")
+  expect routes.groups["direct"].suspend == SuspendRule { failures, pause }
 }
 
 table Ending | bytes: Str {
@@ -48,10 +59,11 @@ test "a table is read whole or refused, however its lines end" (lines: List<Draw
     return
   }
 
-  expect routes.limits.size == lines.count(line => not line.is_comment)
+  expect routes.groups.size == lines.count(line => not line.is_comment)
 }
 
 test "no line makes the reader panic" (first: Text, second: Text, third: Text) {
   _ = parse("group {first} {second} per {third}") catch _ { Table.new() }
+  _ = parse("group a 1 per 1s suspend {first} {second} {third}") catch _ { Table.new() }
   _ = parse("group direct 1 per 1s\nroute {first} {second} {third}") catch _ { Table.new() }
 }
