@@ -56,8 +56,12 @@ pub fn run(caller: Caller, request: Request) -> Text {
       and now == time
   }
 
-  claim before Shared.end_call(key, cause) {
-    request is :end(id, sent) and cause == sent and is_own(key, caller, id)
+  claim before Shared.end_call(key, cause, now) {
+    request is :end(id, sent)
+      and cause == sent
+      and is_own(key, caller, id)
+      and last Clock.monotonic returned time
+      and now == time
   }
 
   // A request gets one decision, which the reply tells. No other reply offers a group.
@@ -87,7 +91,7 @@ pub fn run(caller: Caller, request: Request) -> Text {
       announce(key, Shared.continue_call(key, cause, Clock.monotonic()))
     }
     :end(id, cause) => {
-      Shared.end_call(own_call(caller, id), cause)
+      Shared.end_call(own_call(caller, id), cause, Clock.monotonic())
       "OK"
     }
     :look_up(digits, at) => {

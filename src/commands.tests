@@ -144,3 +144,48 @@ test "in a call storm, no group is flooded while loads change its limit and peri
   // The storm did reach a limit.
   expect attempts.size > 0 and FarNetworks.least_room() == 0
 }
+
+fn ask_staff(line: Str) -> Text {
+  run(Caller { role: :staff, name: "ann" }, protocol.parse(line))
+}
+
+fn new_call(id: Str) -> Text { ask("ROUTE {id} 44 2027-01-08T12:00:00Z") }
+
+// A scene's replies take 100 ms each, so this asks the commands directly.
+test "a suspended group gets one trial in each pause, to the millisecond" {
+  sim.set_max_delay(0ms)
+  Shared.load(Frozen.of(table_file.parse("""
+    group direct 100 per 1h suspend 3 for 2s
+    group backup 100 per 1h
+    route default daily@00:00-24:00 direct backup
+    """)))
+  for id in ["a", "b", "c"] { expect new_call(id) == "TRY direct" }
+  for id in ["a", "b", "c"] {
+    _ = tasks.sleep(300ms)
+    expect ask("END {id} 41") == "OK"
+  }
+
+  zero = Clock.monotonic()
+  sleep_until(zero + 1999ms)
+  expect new_call("d") == "TRY backup"
+  sleep_until(zero + 2000ms)
+  expect new_call("t") == "TRY direct"
+  for id in ["e", "f", "g", "h"] { expect new_call(id) == "TRY backup" }
+
+  sleep_until(zero + 3000ms)
+  expect ask("NEXT t 41") == "TRY backup"
+  expect ask_staff("STATUS direct").ends_with(" state=suspended used=4 limit=100 failures=4")
+  sleep_until(zero + 3999ms)
+  expect new_call("i") == "TRY backup"
+  sleep_until(zero + 4000ms)
+  expect new_call("u") == "TRY direct"
+
+  expect ask("END u 17") == "OK"
+  expect ask_staff("STATUS direct").ends_with(" state=open used=5 limit=100 failures=0")
+  for id in ["j", "k"] { expect new_call(id) == "TRY direct" }
+}
+
+fn sleep_until(time: MonotonicTime) {
+  _ = tasks.sleep(time - Clock.monotonic())
+  expect Clock.monotonic() == time
+}

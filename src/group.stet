@@ -16,12 +16,13 @@ const exact_attempts = 4096
 pub type Verdict =
   | offered
   | window_spent
-  | starting  // An earlier run may have spent its window.
-  | closed    // Its limit is 0.
-  | blocked   // by staff
+  | suspended  // It has been failing, and no trial is due.
+  | starting   // An earlier run may have spent its window.
+  | closed     // Its limit is 0.
+  | blocked    // by staff
 
 // What staff see of a group. One that's `open` may still have spent its window.
-pub type State = blocked | closed | starting | open
+pub type State = blocked | closed | starting | suspended | open
 
 pub data Status { state: State, used: Int, limit: Int, failures: Int }
 
@@ -78,6 +79,7 @@ pub spec fn Group.verdict(self, now: MonotonicTime) -> Verdict {
   if @health.is_blocked { return :blocked }
   if @limit.n == 0 { return :closed }
   if now < @opens_at() { return :starting }
+  if @health.is_pausing(@time_of(now)) { return :suspended }
   if @is_spent(@time_of(now)) { :window_spent } else { :offered }
 }
 
@@ -96,7 +98,8 @@ fn Group.is_spent(self, now: MonotonicTime) -> Bool {
 pub fn Group.state(self, now: MonotonicTime) -> State {
   if @health.is_blocked { return :blocked }
   if @limit.n == 0 { return :closed }
-  if now < @opens_at() { :starting } else { :open }
+  if now < @opens_at() { return :starting }
+  if @health.is_suspended() { :suspended } else { :open }
 }
 
 pub fn Group.status(self, now: MonotonicTime) -> Status {
@@ -137,6 +140,7 @@ pub fn Group.load(edit self, settings: GroupSettings) {
 pub spec fn Group.has_counted(self, earlier: Group, is_offered: Bool, now: MonotonicTime) -> Bool {
   time = earlier.time_of(now)
   @history == (if is_offered { earlier.history.plus(time) } else { earlier.history })
+    and @health == (if is_offered { earlier.health.after_offer(time) } else { earlier.health })
     and @limit == earlier.limit
     and @keeps_wait_of(earlier)
     and @latest() <= time
@@ -168,17 +172,19 @@ pub fn Group.admit(edit self, now: MonotonicTime) -> Verdict {
     :blocked => return :blocked
     :closed => return :closed
     :starting => return :starting
-    :open => {}
+    :suspended | :open => {}
   }
 
   at = max(now, @last_asked)
   @last_asked = at
+  if @health.is_pausing(at) { return :suspended }
   proof nth_latest_decides(@history, @limit.n, @limit.per, at)
   proof nth_latest_decides(@history, @limit.n, @limit.per + @limit.per / 4096 + 1ms, at)
   if @is_spent(at) { return :window_spent }
 
   proof attempt_fits(@history, @limit, at)
   @history = proof_only(@history.plus(at))
+  @health = @health.after_offer(at)
   @recent.push(at)
 
   // Each addition goes through the whole archive, so attempts move there in batches.
@@ -194,4 +200,6 @@ pub fn Group.set_blocked(edit self, is_blocked: Bool) {
   @health = if is_blocked { @health.after_block() } else { @health.after_unblock() }
 }
 
-pub fn Group.report(edit self, report: Report) { @health = @health.after_report(report) }
+pub fn Group.report(edit self, report: Report, now: MonotonicTime) {
+  @health = @health.after_report(report, max(now, @last_asked))
+}

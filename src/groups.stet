@@ -106,10 +106,10 @@ pub fn Groups.era(self, name: Str) -> Era {
   @by_name[name].health.era
 }
 
-pub fn Groups.report(edit self, report: Report) {
+pub fn Groups.report(edit self, report: Report, now: MonotonicTime) {
   proved require @has(report.group)
 
-  @by_name[report.group].report(report)
+  @by_name[report.group].report(report, now)
 }
 
 pub fn Groups.status(self, name: Str, now: MonotonicTime) -> Status? {

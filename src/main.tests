@@ -655,6 +655,90 @@ test "a load is refused, naming the line, if its rule for suspending is wrong" w
   })
 }
 
+test "failures from any controller suspend a group, until staff unblock it" with scenarios {
+  with_server(routes: direct_and_backup(), () => {
+    for id in ["a", "b"] { expect route("east", id) == "TRY direct" }
+    expect route("west", "c") == "TRY direct"
+    expect ask("east", "NEXT a 41") == "TRY backup"
+    expect ask("east", "NEXT b 38") == "TRY backup"
+    expect ask("west", "END c 102") == "OK"
+    expect route("east", "d") == "TRY backup"
+    expect steps_of("a") == "direct:offered:41,backup:offered"
+    expect steps_of("d") == "direct:suspended,backup:offered"
+    expect_status("direct", "suspended used=3 limit=100 failures=3")
+    expect ask("ann", "STATUS") == "OK out=direct:suspended"
+
+    expect ask("ann", "UNBLOCK direct") == "OK"
+    expect route("east", "e") == "TRY direct"
+    expect_status("direct", "open used=4 limit=100 failures=0")
+  })
+}
+
+test "only failures in a row count, and a new FAILS waits for the next one" with scenarios {
+  with_server(routes: direct_and_backup(), () => {
+    for cause in ["41", "41", "34", "41", "", "41"] { call_and_end("direct", cause) }
+    expect_status("direct", "open used=6 limit=100 failures=2")
+    load_table([direct_and_backup("100 per 1h suspend 1 for 2s")])
+    expect_status("direct", "open used=6 limit=100 failures=2")
+    call_and_end("direct", "42")
+    expect_status("direct", "suspended used=7 limit=100 failures=3")
+  })
+}
+
+test "a report from before a suspension or a restoration counts for nothing" with scenarios {
+  with_server(routes: direct_and_backup(), () => {
+    for id in ["a", "b", "c", "d", "e"] { expect route("east", id) == "TRY direct" }
+    for id in ["a", "b", "c"] { expect ask("east", "END {id} 41") == "OK" }
+    expect ask("east", "END d 16") == "OK"
+    expect_status("direct", "suspended used=5 limit=100 failures=3")
+
+    wait(2s)
+    expect route("east", "t") == "TRY direct"
+    expect ask("east", "END t 16") == "OK"
+    expect ask("east", "NEXT e 41") == "TRY backup"
+    expect steps_of("e") == "direct:offered:41,backup:offered"
+    expect_status("direct", "open used=6 limit=100 failures=0")
+  })
+}
+
+fn expect_overflow(id: Str, reason: Str) {
+  expect route("east", id) == "TRY backup"
+  expect steps_of(id) == "direct:{reason},backup:offered"
+}
+
+test "a trial waits for room in the window, and a suspension follows each load" with scenarios {
+  with_server(routes: direct_and_backup("3 per 1h suspend 3 for 2s"), () => {
+    for _ in 0..3 { call_and_end("direct", "41") }
+    expect_overflow("a", "suspended")
+    wait(3s)
+    expect_overflow("b", "window_spent")
+
+    load_table([direct_and_backup("5 per 1h suspend 3 for 2s")])
+    expect_status("direct", "suspended used=3 limit=5 failures=3")
+    expect route("east", "c") == "TRY direct"
+    expect_overflow("d", "suspended")
+
+    load_table([direct_and_backup("5 per 1h suspend 3 for 1h")])
+    wait(3s)
+    expect_overflow("e", "suspended")
+
+    load_table([direct_and_backup("5 per 1h")])
+    expect_status("direct", "open used=4 limit=5 failures=0")
+  })
+}
+
+test "a restart forgets blocks, suspensions and failures, but not a limit of 0" with scenarios {
+  with_server(routes: direct_and_backup() + "\ngroup shut 0 per 1h", () => {
+    for _ in 0..3 { call_and_end("direct", "41") }
+    expect ask("ann", "BLOCK backup") == "OK"
+    expect ask("ann", "STATUS") == "OK out=backup:blocked,direct:suspended,shut:closed"
+    start(arguments.map(word => Text(word)) + ["--groups-idle"])
+    sign_in("ann-again", "staff", "ann")
+    expect ask("ann-again", "STATUS\nSTATUS direct")
+      == "OK out=shut:closed\nOK group=direct state=open used=0 limit=100 failures=0"
+  })
+}
+
 // The rest of this file compares the server with a plain model, which is written from README.md.
 type Trunk = a | b | c
 type Controller = east | west

@@ -186,11 +186,11 @@ pub fn Selector.begin_call(
 }
 
 // Tells the group of the call's latest offer how that went.
-fn Selector.report(edit self, key: CallKey, cause: CauseCode?) {
+fn Selector.report(edit self, key: CallKey, cause: CauseCode?, now: MonotonicTime) {
   code = cause else return
   edit calls = @calls.get(key.controller) else return
   edit open = calls.get(key.id) else return
-  if open.call.report(code) is some(report) { @groups.report(report) }
+  if open.call.report(code) is some(report) { @groups.report(report, now) }
 }
 
 pub fn Selector.continue_call(
@@ -214,7 +214,7 @@ pub fn Selector.continue_call(
 
   claim @keeps_other_calls(old self, key) and @has_asked_groups(old self, result, now)
 
-  @report(key, cause)
+  @report(key, cause, now)
   edit calls = @calls.get(key.controller) else return :unknown_call
   edit open = calls.get(key.id) else return :unknown_call
   open.last_asked = now
@@ -223,10 +223,10 @@ pub fn Selector.continue_call(
   :advanced(Progress { group, call: open.call, first_step })
 }
 
-pub fn Selector.end_call(edit self, key: CallKey, cause: CauseCode?) {
+pub fn Selector.end_call(edit self, key: CallKey, cause: CauseCode?, now: MonotonicTime) {
   claim @open_call(key) is none and @keeps_other_calls(old self, key)
 
-  @report(key, cause)
+  @report(key, cause, now)
   if edit @calls.get(key.controller) is some(calls) { calls.swap_remove(key.id) }
 }
 
