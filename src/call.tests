@@ -11,7 +11,7 @@ fn new_call() -> Call {
 fn groups_of_one_attempt() -> Groups {
   var all = Groups.new(MonotonicTime.distant_past())
   settings = GroupSettings { limit: WindowLimit { n: 1, per: 1s } }
-  for name in ["direct", "cheap", "backup"] { all.set(name, settings) }
+  for name in ["direct", "cheap", "backup"] { _ = all.set(name, settings) }
   all
 }
 

@@ -91,7 +91,8 @@ pub fn run(caller: Caller, request: Request) -> Text {
       announce(key, Shared.continue_call(key, cause, Clock.monotonic()))
     }
     :end(id, cause) => {
-      Shared.end_call(own_call(caller, id), cause, Clock.monotonic())
+      reported = Shared.end_call(own_call(caller, id), cause, Clock.monotonic())
+      if reported is some(change) { report.log_change(change) }
       "OK"
     }
     :look_up(digits, at) => {

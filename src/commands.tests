@@ -81,7 +81,7 @@ fn load_tables() {
   swapped = storm_table.replace("44", "x").replace("33", "44").replace("x", "33")
   for text in [swapped, storm_table, swapped] {
     _ = tasks.sleep(250ms * Sim.below(8))
-    Shared.load(Frozen.of(table_file.parse(text)))
+    _ = Shared.load(Frozen.of(table_file.parse(text)))
   }
 }
 
@@ -118,7 +118,7 @@ fn change_limits() {
   }
 
   for line in storm_table.lines()[3..] { text.add("{line}\n") }
-  Shared.load(Frozen.of(table_file.parse(text)))
+  _ = Shared.load(Frozen.of(table_file.parse(text)))
 }
 
 fn keep_changing_limits() {
@@ -154,7 +154,7 @@ fn new_call(id: Str) -> Text { ask("ROUTE {id} 44 2027-01-08T12:00:00Z") }
 // A scene's replies take 100 ms each, so this asks the commands directly.
 test "a suspended group gets one trial in each pause, to the millisecond" {
   sim.set_max_delay(0ms)
-  Shared.load(Frozen.of(table_file.parse("""
+  _ = Shared.load(Frozen.of(table_file.parse("""
     group direct 100 per 1h suspend 3 for 2s
     group backup 100 per 1h
     route default daily@00:00-24:00 direct backup

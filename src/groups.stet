@@ -3,11 +3,13 @@ must not panic
 
 import ./group { Group, State, Status, Verdict }
 import ./group_settings { GroupSettings }
-import ./health { Era, Report }
+import ./health { Change, Era, Report }
 
 // A group is never removed. Calls in progress may still need one that a new table leaves out, and
 // its attempts have to count if a later table brings it back.
 pub type Groups { pub readonly counted_since: MonotonicTime, by_name: Map<Text, Group> = Map() }
+
+pub data GroupChange { group: Text, change: Change }
 
 // Attempts from before `counted_since` are unknown, so each group takes none for one period after
 // it.
@@ -36,20 +38,24 @@ pub spec fn Groups.has_loaded(self, earlier: Groups, declared: Map<Text, GroupSe
 }
 
 // Adds a group, or changes its settings and keeps its count.
-pub fn Groups.set(edit self, name: Str, settings: GroupSettings) {
+pub fn Groups.set(edit self, name: Str, settings: GroupSettings) -> GroupChange? {
   claim every other: Text { @has(other) == (other == name or (old self).has(other)) }
   claim @has_set(old self, name, settings) and @counted_since == old @counted_since
   claim every other: Text {
     other == name or identical(@get(other), (old self).get(other))
   }
 
-  @by_name.get_or_insert(name, Group.new(settings, @counted_since)).load(settings)
+  edit group = @by_name.get_or_insert(name, Group.new(settings, @counted_since))
+  was = group.health
+  group.load(settings)
+  GroupChange { group: name, change: try group.health.change_since(was) }
 }
 
-pub fn Groups.load(edit self, declared: Map<Text, GroupSettings>) {
+pub fn Groups.load(edit self, declared: Map<Text, GroupSettings>) -> List<GroupChange> {
   claim every name: Text { @has(name) == (declared.has(name) or (old self).has(name)) }
   claim @has_loaded(old self, declared)
 
+  var changes = List<GroupChange>()
   for name, settings in declared {
     invariant every other: Text {
       if not _rest.has(other) and declared.get(other) is some(set) {
@@ -59,8 +65,10 @@ pub fn Groups.load(edit self, declared: Map<Text, GroupSettings>) {
       }
     }
 
-    @set(name, settings)
+    if @set(name, settings) is some(change) { changes.push(change) }
   }
+
+  changes
 }
 
 // What the group would say to a call at `now`.
@@ -106,10 +114,13 @@ pub fn Groups.era(self, name: Str) -> Era {
   @by_name[name].health.era
 }
 
-pub fn Groups.report(edit self, report: Report, now: MonotonicTime) {
+pub fn Groups.report(edit self, report: Report, now: MonotonicTime) -> GroupChange? {
   proved require @has(report.group)
 
-  @by_name[report.group].report(report, now)
+  edit group = @by_name[report.group]
+  was = group.health
+  group.report(report, now)
+  GroupChange { group: report.group, change: try group.health.change_since(was) }
 }
 
 pub fn Groups.status(self, name: Str, now: MonotonicTime) -> Status? {

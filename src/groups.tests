@@ -7,7 +7,7 @@ type Seconds = Int where 1 <= it <= 4
 type Step = attempt | pass(quarter_seconds: Small) | set_limit(attempts: Small, per: Seconds)
 
 fn Groups.set_limit(edit self, name: Str, limit: WindowLimit) {
-  @set(name, GroupSettings { limit })
+  _ = @set(name, GroupSettings { limit })
 }
 
 fn direct_with(limit: WindowLimit) -> Groups {

@@ -18,6 +18,8 @@ fn Era.next(self) -> Era { Era { number: @number +% 1 } }
 // What a call says about an offer that it was given in `era`.
 pub data Report { group: Text, era: Era, cause: CauseCode }
 
+pub type Change = suspended | restored
+
 pub type Health {
   pub readonly rule: SuspendRule?,
   pub readonly is_blocked: Bool = false,
@@ -34,6 +36,11 @@ pub fn Health.is_suspended(self) -> Bool { @paused_at is not none }
 // Whether the group is suspended, and no trial is due.
 pub fn Health.is_pausing(self, now: MonotonicTime) -> Bool {
   @paused_at is some(start) and @rule is some(rule) and now - start < rule.pause
+}
+
+pub fn Health.change_since(self, earlier: Health) -> Change? {
+  if @is_suspended() == earlier.is_suspended() { return none }
+  if @is_suspended() { :suspended } else { :restored }
 }
 
 fn Health.restored(self) -> Health {

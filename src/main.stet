@@ -9,6 +9,7 @@ import tasks
 import server/listener
 import ./access { Tokens }
 import ./commands
+import ./report
 import ./selector { Selector, Shared }
 import ./table_file
 import ./talk
@@ -54,5 +55,12 @@ fn forget_idle_calls() {
 
 // It doesn't watch the file, since a half-edited table could be a valid one.
 fn reload_on_sighup(path: Path) {
-  settings.on_reload([path], forever, _ => table_file.load(path), routes => Shared.load(routes))
+  settings.on_reload(
+    [path],
+    forever,
+    _ => table_file.load(path),
+    routes => {
+      for change in Shared.load(routes) { report.log_change(change) }
+    },
+  )
 }

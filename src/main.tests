@@ -739,6 +739,23 @@ test "a restart forgets blocks, suspensions and failures, but not a limit of 0" 
   })
 }
 
+test "a suspension and a restoration are each logged once" with scenarios {
+  with_server(routes: direct_and_backup("100 per 1h suspend 1 for 2s"), () => {
+    (command, reply) = each(("NEXT", "TRY backup"), ("END", "OK"))
+    since = checkpoint()
+    for (id, cause) in [("failure", 41), ("failed-trial", 41), ("trial", 16), ("again", 41)] {
+      expect route("east", id) == "TRY direct"
+      expect ask("east", "{command} {id} {cause}") == reply
+      wait(2s)
+    }
+
+    for _ in 0..2 { load_table([direct_and_backup("100 per 1h")]) }
+    (suspend, restore) = (`warn: suspend group="direct"`, `info: restore group="direct"`)
+    expect since.log_lines().filter(line => line.contains("suspend") or line.contains("restore"))
+      == [suspend, restore, suspend, restore]
+  })
+}
+
 // The rest of this file compares the server with a plain model, which is written from README.md.
 type Trunk = a | b | c
 type Controller = east | west

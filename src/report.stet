@@ -3,6 +3,7 @@
 import logging
 import ./call { Call }
 import ./group { State, Status }
+import ./groups { GroupChange }
 import ./protocol { Cause }
 import ./routing { Entry }
 import ./selector { CallKey, Progress }
@@ -47,8 +48,10 @@ pub fn list_states(groups: [(Text, State)]) -> Text {
   groups.map(((name, state)) => "{name}:{state.name}").join(",")
 }
 
-// Logs each group that this request overflowed from, and then its offer or its rejection.
+// Logs what this request's cause did, each group that it overflowed from, and then its offer or its
+// rejection.
 pub fn log_progress(key: CallKey, progress: Progress) {
+  if progress.reported is some(change) { log_change(change) }
   call = progress.call
   with Log = logging.ExtraFields { fields: key_fields(key) + call_fields(call) } {
     for at in progress.first_step..call.verdicts.size {
@@ -68,6 +71,13 @@ pub fn log_progress(key: CallKey, progress: Progress) {
 // For a call that's rejected before it has an entry.
 pub fn log_rejection(key: CallKey, cause: Cause) {
   logging.info("reject", [cause_field(cause)] + key_fields(key))
+}
+
+pub fn log_change(changed: GroupChange) {
+  match changed.change {
+    :suspended => logging.warn("suspend", [("group", "{changed.group}")])
+    :restored => logging.info("restore", [("group", "{changed.group}")])
+  }
 }
 
 pub fn log_block(group: Str, is_blocked: Bool, staff: Str) {

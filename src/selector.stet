@@ -4,7 +4,7 @@ must not panic
 
 import ./call { Call }
 import ./group { State, Status }
-import ./groups { Groups }
+import ./groups { GroupChange, Groups }
 import ./health { CauseCode }
 import ./routing { Digits, Entry, Table }
 import ./time_rule { LocalTime }
@@ -68,7 +68,8 @@ pub type Selector {
 pub data Progress {
   group: Text?,  // the group to try, or none if the list is exhausted
   call: Call,
-  first_step: Size,  // where this request's verdicts begin
+  first_step: Size,               // where this request's verdicts begin
+  reported: GroupChange? = none,  // what its cause did to the group of the offer before
 }
 
 pub type Decision = advanced(Progress) | no_route | too_many_calls | duplicate_call | unknown_call
@@ -108,20 +109,21 @@ pub fn Selector.new(
   claim result.groups.has_loaded(Groups.new(counted_since), routes.groups)
 
   var groups = Groups.new(counted_since)
-  groups.load(routes.groups)
+  _ = groups.load(routes.groups)
   Selector { routes, groups, max_calls }
 }
 
 // New calls use the new entries. The new limits apply to every call.
-pub fn Selector.load(edit self, take routes: Frozen<Table>) {
+pub fn Selector.load(edit self, take routes: Frozen<Table>) -> List<GroupChange> {
   // **Loading.** No call in progress is dropped or changed.
   claim identical(@calls, old @calls) and @max_calls == old @max_calls
 
   // The new entries and limits are in force, and every group keeps its count.
   claim identical(@routes, routes) and @groups.has_loaded(old @groups, routes.groups)
 
-  @groups.load(routes.groups)
+  changes = @groups.load(routes.groups)
   @routes = routes
+  changes
 }
 
 pub fn Selector.look_up(self, digits: Digits, at: LocalTime) -> Frozen<Entry>? {
@@ -186,11 +188,11 @@ pub fn Selector.begin_call(
 }
 
 // Tells the group of the call's latest offer how that went.
-fn Selector.report(edit self, key: CallKey, cause: CauseCode?, now: MonotonicTime) {
-  code = cause else return
-  edit calls = @calls.get(key.controller) else return
-  edit open = calls.get(key.id) else return
-  if open.call.report(code) is some(report) { @groups.report(report, now) }
+fn Selector.report(edit self, key: CallKey, cause: CauseCode?, now: MonotonicTime) -> GroupChange? {
+  code = try cause
+  edit calls = @calls.get(key.controller) else return none
+  edit open = calls.get(key.id) else return none
+  @groups.report(try open.call.report(code), now)
 }
 
 pub fn Selector.continue_call(
@@ -214,20 +216,26 @@ pub fn Selector.continue_call(
 
   claim @keeps_other_calls(old self, key) and @has_asked_groups(old self, result, now)
 
-  @report(key, cause, now)
+  reported = @report(key, cause, now)
   edit calls = @calls.get(key.controller) else return :unknown_call
   edit open = calls.get(key.id) else return :unknown_call
   open.last_asked = now
   first_step = open.call.verdicts.size
   group = open.call.next_group(edit @groups, now)
-  :advanced(Progress { group, call: open.call, first_step })
+  :advanced(Progress { group, call: open.call, first_step, reported })
 }
 
-pub fn Selector.end_call(edit self, key: CallKey, cause: CauseCode?, now: MonotonicTime) {
+pub fn Selector.end_call(
+  edit self,
+  key: CallKey,
+  cause: CauseCode?,
+  now: MonotonicTime,
+) -> GroupChange? {
   claim @open_call(key) is none and @keeps_other_calls(old self, key)
 
-  @report(key, cause, now)
+  reported = @report(key, cause, now)
   if edit @calls.get(key.controller) is some(calls) { calls.swap_remove(key.id) }
+  reported
 }
 
 // Forgets the calls that a controller has left without an END.
