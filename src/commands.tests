@@ -189,3 +189,40 @@ fn sleep_until(time: MonotonicTime) {
   _ = tasks.sleep(time - Clock.monotonic())
   expect Clock.monotonic() == time
 }
+
+// The call fails after a while, and two connections each report that.
+fn fail_call(id: Str) {
+  if new_call(id) == "TRY direct" {
+    FarNetworks.receive(Attempt { group: "direct", call: id, at: Clock.monotonic() })
+  }
+
+  _ = tasks.map(["NEXT", "END"], command => {
+    _ = tasks.sleep(200ms * Sim.below(8))
+    ask("{command} {id} 41")
+  })
+}
+
+fn load_dead_group(failures: Int) {
+  text = "group direct 100 per 1h suspend {failures} for 1s\nroute 44 daily@00:00-24:00 direct"
+  _ = Shared.load(Frozen.of(table_file.parse(text)))
+}
+
+test "in a call storm, a dead group gets one trial in each pause, and each counts once" {
+  load_dead_group(1)
+  expect new_call("first") == "TRY direct" and ask("END first 41") == "OK"
+  _ = always(
+    () => FarNetworks.busiest("direct", 1s) <= 1,
+    () => simulate(only: [], () => tasks.map_index(6, controller => {
+      for number in 0..6 {
+        fail_call("c{controller}-{number}")
+        load_dead_group(1 + Sim.below(9))
+        _ = tasks.sleep(400ms)
+      }
+    })),
+  )
+
+  offers = 1 + FarNetworks.all().size
+  expect offers > 2
+  expect ask_staff("STATUS direct")
+    .ends_with(" state=suspended used={offers} limit=100 failures={offers}")
+}
