@@ -38,7 +38,10 @@ pub spec fn Call.was_offered(self, group: Str) -> Bool {
 
 // Whether this is `earlier`, and has forgotten nothing that it was told.
 pub spec fn Call.follows(self, earlier: Call) -> Bool {
-  @entry == earlier.entry and @time == earlier.time and earlier.verdicts.is_prefix_of(@verdicts)
+  @entry == earlier.entry
+    and @time == earlier.time
+    and earlier.verdicts.is_prefix_of(@verdicts)
+    and earlier.causes.is_prefix_of(@causes)
 }
 
 // Whether the verdicts from `first_step` on are what `groups` say at `now`. They stop at the first
@@ -65,6 +68,12 @@ pub spec fn Call.has_asked(
     }
 }
 
+// Whether the offer that the call can report on is `offered`, in that group's present era.
+pub spec fn Call.awaits_report_on(self, groups: Groups, offered: Text?) -> Bool {
+  group = offered else return @offer_era is none
+  @offer_era is some(era) and groups.get(group)?.health.era == era
+}
+
 // Returns the next group that takes an attempt, or none once the list is exhausted.
 pub fn Call.next_group(edit self, edit groups: Groups, now: MonotonicTime) -> Text? {
   proved require every name in @entry.groups { groups.has(name) }
@@ -75,6 +84,10 @@ pub fn Call.next_group(edit self, edit groups: Groups, now: MonotonicTime) -> Te
 
   // The steps that it records are what the groups said.
   claim @has_asked(old groups, old @verdicts.size, result, now)
+
+  // A new offer can be reported, and a rejection leaves none that can.
+  claim @awaits_report_on(groups, result)
+  claim every step: Int { @cause_at(step) == (old self).cause_at(step) }
 
   // **No second offer.** The group is new to this call, and the call never forgets an offer.
   claim if result is some(group) { not (old self).was_offered(group) and @was_offered(group) }
@@ -120,8 +133,25 @@ pub fn Call.next_group(edit self, edit groups: Groups, now: MonotonicTime) -> Te
   none
 }
 
+// What `cause` would tell the group of the latest offer, if there's an offer to report on.
+pub spec fn Call.report_of(self, cause: CauseCode?) -> Report? {
+  Report { group: try @entry.groups.get(@verdicts.size - 1), era: try @offer_era, cause: try cause }
+}
+
+// Whether this has the causes of `earlier`, and also `cause` if it had an offer to report on.
+pub spec fn Call.has_recorded(self, earlier: Call, cause: CauseCode?) -> Bool {
+  every step: Int {
+    is_reported = earlier.offer_era is not none and step == earlier.verdicts.size - 1
+    @cause_at(step) == (if is_reported { cause } else { earlier.cause_at(step) })
+  }
+}
+
 // Records how the latest offer went, and returns what to tell its group.
 pub fn Call.report(edit self, cause: CauseCode) -> Report? {
+  // **Counted once.** The report is about the latest offer, which can't be reported again.
+  claim result == (old self).report_of(cause) and @offer_era is none
+  claim @has_recorded(old self, cause) and @follows(old self) and @verdicts == old @verdicts
+
   era = try @offer_era.take()
   step = @verdicts.size - 1
   @causes.grow_to(step, none)

@@ -36,6 +36,17 @@ pub fn run(caller: Caller, request: Request) -> Text {
       }
   }
 
+  // Only staff can block or unblock a group, and they get OK exactly when it was done.
+  claim before Shared.set_blocked(name, is_blocked) {
+    caller.role is :staff
+      and if is_blocked { request == :block(name) } else { request == :unblock(name) }
+  }
+
+  claim if caller.role is :staff and request is :block(_) | :unblock(_) {
+    last Shared.set_blocked returned is_known
+      and result == (if is_known { "OK" } else { "ERR unknown_group" })
+  }
+
   // A controller only reaches its own calls, with the digits and time that it sent. Attempts are
   // timed by the steady clock.
   claim before Shared.begin_call(key, digits, at, now, has_memory) {

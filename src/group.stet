@@ -45,6 +45,9 @@ pub type Group {
   claim @history.times == @older.times + @recent and @history.is_in_order_until(@last_asked)
   claim min(@history.times.size, exact_attempts) <= @recent.size < 2 * exact_attempts
   claim @older.merged_at <= @last_asked
+  claim if @health.paused_at is some(start) {
+    every at in @history.times { at <= start }
+  }
 
 pub fn Group.new(settings: GroupSettings, counted_since: MonotonicTime) -> Group {
   claim result.is_new(settings, counted_since)
@@ -168,6 +171,23 @@ pub fn Group.admit(edit self, now: MonotonicTime) -> Verdict {
       and now < @counted_since + @limit.per
       and now < @counted_since + @first_period)
 
+  // **The block.** Nothing gets past it, not even a trial.
+  claim (result is :blocked) == (old @health).is_blocked
+
+  // **One trial in a pause.** A suspended group is only offered if it has had no attempt for a
+  // whole pause, as long as that now is.
+  claim if result is :offered and (old @health).paused_at is not none {
+    @health.rule is some(rule) and every at in (old @history).times { time - at >= rule.pause }
+  }
+
+  // Once its pause has passed, only its window can refuse the trial.
+  claim if result is :suspended | :window_spent | :offered {
+    (result is :suspended)
+      == ((old @health).paused_at is some(start)
+        and @health.rule is some(rule)
+        and time - start < rule.pause)
+  }
+
   match @state(now) {
     :blocked => return :blocked
     :closed => return :closed
@@ -196,10 +216,32 @@ pub fn Group.admit(edit self, now: MonotonicTime) -> Verdict {
   :offered
 }
 
+// Whether this is `earlier` with this health, and with the same limit, count and wait.
+pub spec fn Group.has_set_health(self, earlier: Group, health: Health) -> Bool {
+  @health == health
+    and @limit == earlier.limit
+    and @keeps_count_of(earlier)
+    and @keeps_wait_of(earlier)
+    and @latest() == earlier.latest()
+}
+
+pub spec fn Group.has_set_blocked(self, earlier: Group, is_blocked: Bool) -> Bool {
+  was = earlier.health
+  @has_set_health(earlier, if is_blocked { was.after_block() } else { was.after_unblock() })
+}
+
 pub fn Group.set_blocked(edit self, is_blocked: Bool) {
+  claim @has_set_blocked(old self, is_blocked)
+
   @health = if is_blocked { @health.after_block() } else { @health.after_unblock() }
 }
 
+pub spec fn Group.has_heard(self, earlier: Group, report: Report, now: MonotonicTime) -> Bool {
+  @has_set_health(earlier, earlier.health.after_report(report, earlier.time_of(now)))
+}
+
 pub fn Group.report(edit self, report: Report, now: MonotonicTime) {
+  claim @has_heard(old self, report, now)
+
   @health = @health.after_report(report, max(now, @last_asked))
 }

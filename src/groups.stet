@@ -101,8 +101,25 @@ pub fn Groups.admit(edit self, name: Str, now: MonotonicTime) -> Verdict {
   @by_name[name].admit(now)
 }
 
+// Whether this has the same groups as `earlier`, and all but this one are as they were.
+pub spec fn Groups.keeps_others(self, earlier: Groups, name: Str) -> Bool {
+  @counted_since == earlier.counted_since and every other: Text {
+    @has(other) == earlier.has(other)
+      and (other == name or identical(@get(other), earlier.get(other)))
+  }
+}
+
+pub spec fn Groups.has_set_blocked(self, earlier: Groups, name: Str, is_blocked: Bool) -> Bool {
+  @keeps_others(earlier, name)
+    and if earlier.get(name) is some(was) {
+      @get(name) is some(group) and group.has_set_blocked(was, is_blocked)
+    }
+}
+
 // Returns false if there's no such group.
 pub fn Groups.set_blocked(edit self, name: Str, is_blocked: Bool) -> Bool {
+  claim result == @has(name) and @has_set_blocked(old self, name, is_blocked)
+
   edit group = @by_name.get(name) else return false
   group.set_blocked(is_blocked)
   true
@@ -114,8 +131,16 @@ pub fn Groups.era(self, name: Str) -> Era {
   @by_name[name].health.era
 }
 
+pub spec fn Groups.has_heard(self, earlier: Groups, report: Report, now: MonotonicTime) -> Bool {
+  @keeps_others(earlier, report.group)
+    and earlier.get(report.group) is some(was)
+    and @get(report.group) is some(group)
+    and group.has_heard(was, report, now)
+}
+
 pub fn Groups.report(edit self, report: Report, now: MonotonicTime) -> GroupChange? {
   proved require @has(report.group)
+  claim @has_heard(old self, report, now)
 
   edit group = @by_name[report.group]
   was = group.health

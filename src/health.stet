@@ -27,9 +27,19 @@ pub type Health {
   pub readonly paused_at: MonotonicTime? = none,  // when a suspended group's current pause began
   pub readonly era: Era = Era { number: 0 },
 }
-  claim if @paused_at is not none { @rule is not none }
+  claim @failures >= 0 and if @paused_at is not none { @rule is not none }
 
-pub fn Health.new(rule: SuspendRule?) -> Health { Health { rule } }
+pub fn Health.new(rule: SuspendRule?) -> Health {
+  claim result.rule == rule and result.is_clear() and not result.is_blocked
+
+  Health { rule }
+}
+
+spec fn Health.is_clear(self) -> Bool { @failures == 0 and @paused_at is none }
+
+spec fn Health.is_in_era_after(self, earlier: Health) -> Bool {
+  @era.number == earlier.era.number +% 1
+}
 
 pub fn Health.is_suspended(self) -> Bool { @paused_at is not none }
 
@@ -48,6 +58,14 @@ fn Health.restored(self) -> Health {
 }
 
 pub fn Health.after_load(self, rule: SuspendRule?) -> Health {
+  // A load changes only the rule, except that dropping it restores a suspended group.
+  claim result.rule == rule and result.is_blocked == @is_blocked
+  claim if rule is none and @paused_at is not none {
+    result.is_clear() and result.is_in_era_after(self)
+  } else {
+    result.failures == @failures and result.paused_at == @paused_at and result.era == @era
+  }
+
   if rule is none and @is_suspended() {
     Health { ..@restored(), rule }
   } else {
@@ -55,17 +73,65 @@ pub fn Health.after_load(self, rule: SuspendRule?) -> Health {
   }
 }
 
-pub fn Health.after_block(self) -> Health { Health { ..self, is_blocked: true } }
+pub fn Health.after_block(self) -> Health {
+  claim result.is_blocked and result.rule == @rule
+  claim result.failures == @failures and result.paused_at == @paused_at and result.era == @era
 
-pub fn Health.after_unblock(self) -> Health { Health { ..@restored(), is_blocked: false } }
+  Health { ..self, is_blocked: true }
+}
+
+pub fn Health.after_unblock(self) -> Health {
+  claim not result.is_blocked and result.rule == @rule
+  claim result.is_clear() and result.is_in_era_after(self)
+
+  Health { ..@restored(), is_blocked: false }
+}
 
 // An offer of a suspended group is a trial, and begins its pause again.
 pub fn Health.after_offer(self, now: MonotonicTime) -> Health {
+  claim result.paused_at == (if @paused_at is none { none } else { some(now) })
+  claim result.is_blocked == @is_blocked and result.rule == @rule
+  claim result.failures == @failures and result.era == @era
+
   if @is_suspended() { Health { ..self, paused_at: now } } else { self }
 }
 
 // While a group is suspended, the only offers of its era are trials.
 pub fn Health.after_report(self, report: Report, now: MonotonicTime) -> Health {
+  spec has_failed =
+    report.cause == 38 or report.cause == 41 or report.cause == 42 or report.cause == 102
+
+  claim result.is_blocked == @is_blocked and result.rule == @rule
+  claim if report.era != @era {
+    result == self
+  } else if has_failed {
+    result.failures == min(@failures + 1, Int.max_value())
+      and (result.paused_at is not none)
+        == (@paused_at is not none or (@rule is some(rule) and result.failures >= rule.failures))
+  } else {
+    result.is_clear()
+  }
+
+  // **No needless suspension.** It takes a failure that counts, with the rest of FAILS before it.
+  claim if @paused_at is none and result.paused_at is some(start) {
+    report.era == @era
+      and has_failed
+      and @rule is some(rule)
+      and @failures + 1 >= rule.failures
+      and start == now
+  }
+
+  // No report moves a pause that has begun. A suspension or a restoration voids earlier offers.
+  claim if @paused_at is not none and result.paused_at is not none {
+    result.paused_at == @paused_at
+  }
+
+  claim if (result.paused_at is none) == (@paused_at is none) {
+    result.era == @era
+  } else {
+    result.is_in_era_after(self)
+  }
+
   if report.era != @era { return self }
   if not is_failure(report.cause) {
     return if @is_suspended() { @restored() } else { Health { ..self, failures: 0 } }

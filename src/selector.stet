@@ -55,6 +55,17 @@ pub type Selector {
     identical(@groups, old @groups)
   }
 
+  // **Blocks.** Whatever else happens, a blocked group stays blocked and takes no attempt.
+  claim every method except [set_blocked] {
+    every name: Text {
+      if (old @groups).get(name) is some(was) and was.health.is_blocked {
+        @groups.get(name) is some(group)
+          and group.health.is_blocked
+          and group.history.times == was.history.times
+      }
+    }
+  }
+
   // While a call is open, it keeps its list and remembers every offer.
   claim every method except [end_call, forget_idle_calls] {
     every key: CallKey {
@@ -74,17 +85,34 @@ pub data Progress {
 
 pub type Decision = advanced(Progress) | no_route | too_many_calls | duplicate_call | unknown_call
 
-// Whether the decision's steps are what the groups of `earlier` said, and its offer is the only
-// attempt that has been counted since.
+// Whether the decision's steps are what the `earlier` groups said, and its offer is the only
+// attempt that has been counted since, and the only one that the call can report on.
 spec fn Selector.has_asked_groups(
   self,
-  earlier: Selector,
+  earlier: Groups,
   decision: Decision,
   now: MonotonicTime,
 ) -> Bool {
-  :advanced(progress) = decision else return identical(@groups, earlier.groups)
-  progress.call.has_asked(earlier.groups, progress.first_step, progress.group, now)
-    and @groups.has_counted(earlier.groups, progress.group, now)
+  :advanced(progress) = decision else return identical(@groups, earlier)
+  progress.call.has_asked(earlier, progress.first_step, progress.group, now)
+    and @groups.has_counted(earlier, progress.group, now)
+    and progress.call.awaits_report_on(@groups, progress.group)
+}
+
+// Whether `later` are these groups once they've heard of `cause`. Only the group of the call's
+// latest offer does, and only if that hasn't been reported.
+spec fn Selector.reports_to(
+  self,
+  later: Groups,
+  key: CallKey,
+  cause: CauseCode?,
+  now: MonotonicTime,
+) -> Bool {
+  if @find_call(key) is some(call) and call.report_of(cause) is some(report) {
+    later.has_heard(@groups, report, now)
+  } else {
+    identical(later, @groups)
+  }
 }
 
 spec fn Selector.open_call(self, key: CallKey) -> OpenCall? {
@@ -175,7 +203,10 @@ pub fn Selector.begin_call(
     @open_call(key) == (old self).open_call(key)
   }
 
-  claim @keeps_other_calls(old self, key) and @has_asked_groups(old self, result, now)
+  claim @keeps_other_calls(old self, key) and @has_asked_groups(old @groups, result, now)
+  claim if result is :advanced(progress) {
+    every step: Int { progress.call.cause_at(step) is none }
+  }
 
   if @calls.get(key.controller)?.has(key.id) == true { return :duplicate_call }
   entry = @routes.choose(digits, at) else return :no_route
@@ -189,6 +220,15 @@ pub fn Selector.begin_call(
 
 // Tells the group of the call's latest offer how that went.
 fn Selector.report(edit self, key: CallKey, cause: CauseCode?, now: MonotonicTime) -> GroupChange? {
+  claim (old self).reports_to(@groups, key, cause, now) and @keeps_other_calls(old self, key)
+  claim if (old self).find_call(key) is some(earlier) {
+    @find_call(key) is some(call)
+      and call.has_recorded(earlier, cause)
+      and call.verdicts == earlier.verdicts
+  } else {
+    @open_call(key) is none
+  }
+
   code = try cause
   edit calls = @calls.get(key.controller) else return none
   edit open = calls.get(key.id) else return none
@@ -206,6 +246,7 @@ pub fn Selector.continue_call(
     result is :advanced(progress)
       and @open_call(key) == OpenCall { call: progress.call, last_asked: now }
       and progress.call.follows(earlier)
+      and progress.call.has_recorded(earlier, cause)
       and progress.first_step == earlier.verdicts.size
       and if progress.group is some(group) {
         not earlier.was_offered(group) and progress.call.was_offered(group)
@@ -214,7 +255,11 @@ pub fn Selector.continue_call(
     result is :unknown_call and @open_call(key) is none
   }
 
-  claim @keeps_other_calls(old self, key) and @has_asked_groups(old self, result, now)
+  // The cause is reported, and then the groups are asked.
+  claim @keeps_other_calls(old self, key)
+  claim any told: Groups {
+    (old self).reports_to(told, key, cause, now) and @has_asked_groups(told, result, now)
+  }
 
   reported = @report(key, cause, now)
   edit calls = @calls.get(key.controller) else return :unknown_call
@@ -232,6 +277,7 @@ pub fn Selector.end_call(
   now: MonotonicTime,
 ) -> GroupChange? {
   claim @open_call(key) is none and @keeps_other_calls(old self, key)
+  claim (old self).reports_to(@groups, key, cause, now)
 
   reported = @report(key, cause, now)
   if edit @calls.get(key.controller) is some(calls) { calls.swap_remove(key.id) }
@@ -256,6 +302,9 @@ pub fn Selector.forget_idle_calls(edit self, now: MonotonicTime) {
 
 // Blocks or unblocks a group. Returns false if no table has declared it.
 pub fn Selector.set_blocked(edit self, name: Str, is_blocked: Bool) -> Bool {
+  claim result == @groups.has(name) and @groups.has_set_blocked(old @groups, name, is_blocked)
+  claim identical(@calls, old @calls)
+
   @groups.set_blocked(name, is_blocked)
 }
 
