@@ -63,6 +63,13 @@ pub fn Archive.nth_latest(self, n: Int) -> MonotonicTime? {
 // How many attempts are less than `span` old at `now`. The last run that it counts may hold a few
 // that are a little older.
 pub fn Archive.younger_than(self, span: Duration, now: MonotonicTime) -> Int {
+  proved require 0s < span <= max_period and now >= @merged_at
+  claim 0 <= result <= min(@times.size, max_attempts)
+  claim if result > 0 { now - @times[@times.size - result] < span + leeway_at(span) }
+  claim if result < min(@times.size, max_attempts) {
+    now - @times[@times.size - result - 1] >= span
+  }
+
   young = @runs.partition_point(run => now - run.latest < span)
   if young == 0 { 0 } else { @runs[young - 1].through }
 }

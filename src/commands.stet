@@ -47,6 +47,34 @@ pub fn run(caller: Caller, request: Request) -> Text {
       and result == (if is_known { "OK" } else { "ERR unknown_group" })
   }
 
+  // Only staff can see how the groups stand, and they're shown that as it is now.
+  claim before Shared.status(name, now) {
+    caller.role is :staff
+      and request == :status(name)
+      and last Clock.monotonic returned time
+      and now == time
+  }
+
+  claim before Shared.out_of_service(now) {
+    caller.role is :staff
+      and request is :out_of_service
+      and last Clock.monotonic returned time
+      and now == time
+  }
+
+  claim if caller.role is :staff and request is :status(name) {
+    last Shared.status returned found
+      and if found is some(status) {
+        result == "OK {report.describe_status(name, status)}"
+      } else {
+        result == "ERR unknown_group"
+      }
+  }
+
+  claim if caller.role is :staff and request is :out_of_service {
+    last Shared.out_of_service returned out and result == "OK out={report.list_states(out)}"
+  }
+
   // A controller only reaches its own calls, with the digits and time that it sent. Attempts are
   // timed by the steady clock.
   claim before Shared.begin_call(key, digits, at, now, has_memory) {

@@ -99,6 +99,19 @@ fn Group.is_spent(self, now: MonotonicTime) -> Bool {
 }
 
 pub fn Group.state(self, now: MonotonicTime) -> State {
+  // The first that applies. A suspended group stays so while its trial is due.
+  spec is_waiting = now < @counted_since + @limit.per and now < @counted_since + @first_period
+
+  claim match result {
+    :blocked => @health.is_blocked
+    :closed => not @health.is_blocked and @limit.n == 0
+    :starting => not @health.is_blocked and @limit.n > 0 and is_waiting
+    :suspended | :open => not @health.is_blocked
+      and @limit.n > 0
+      and not is_waiting
+      and (result is :open) == (@health.paused_at is none)
+  }
+
   if @health.is_blocked { return :blocked }
   if @limit.n == 0 { return :closed }
   if now < @opens_at() { return :starting }
@@ -106,14 +119,35 @@ pub fn Group.state(self, now: MonotonicTime) -> State {
 }
 
 pub fn Group.status(self, now: MonotonicTime) -> Status {
+  claim result.state == @state(now) and result.used == @used(now)
+  claim result.limit == @limit.n and result.failures == @health.failures
+
   Status { state: @state(now), used: @used(now), limit: @limit.n, failures: @health.failures }
 }
 
 // The attempts in the last period.
 fn Group.used(self, now: MonotonicTime) -> Int {
+  spec exact = @history.younger_than(@limit.per, @time_of(now))
+  spec with_leeway = @limit.per + @limit.per / 4096 + 1ms
+
+  claim if result <= 4096 { result == exact }
+  claim min(exact, 1_000_000_000) <= result <= @history.younger_than(with_leeway, @time_of(now))
+
   at = max(now, @last_asked)
   aged = @recent.partition_point(attempt => at - attempt >= @limit.per)
-  if aged > 0 { @recent.size - aged } else { @recent.size + @older.younger_than(@limit.per, at) }
+  used = if aged > 0 {
+    @recent.size - aged
+  } else {
+    @recent.size + @older.younger_than(@limit.per, at)
+  }
+
+  if used > 0 {
+    proof nth_latest_decides(@history, used, @limit.per, at)
+    proof nth_latest_decides(@history, used, with_leeway, at)
+  }
+
+  proof nth_latest_decides(@history, used + 1, @limit.per, at)
+  used
 }
 
 // Whether this is `earlier` with the same count, though perhaps under another limit.

@@ -149,11 +149,18 @@ pub fn Groups.report(edit self, report: Report, now: MonotonicTime) -> GroupChan
 }
 
 pub fn Groups.status(self, name: Str, now: MonotonicTime) -> Status? {
+  claim result == @get(name)?.status(now)
+
   (try @by_name.get(name)).status(now)
 }
 
 // The groups whose state isn't `open`, in byte order of name.
 pub fn Groups.out_of_service(self, now: MonotonicTime) -> List<(Text, State)> {
+  claim every item in result { item.1 is not :open and @get(item.0)?.state(now) == item.1 }
+  claim every name, group in @by_name {
+    group.state(now) is :open or result.has((name, group.state(now)))
+  }
+
   var out = List<(Text, State)>()
   for name, group in @by_name {
     state = group.state(now)

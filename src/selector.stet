@@ -308,8 +308,14 @@ pub fn Selector.set_blocked(edit self, name: Str, is_blocked: Bool) -> Bool {
   @groups.set_blocked(name, is_blocked)
 }
 
-pub fn Selector.status(self, name: Str, now: MonotonicTime) -> Status? { @groups.status(name, now) }
+pub fn Selector.status(self, name: Str, now: MonotonicTime) -> Status? {
+  claim result == @groups.get(name)?.status(now)
+
+  @groups.status(name, now)
+}
 
 pub fn Selector.out_of_service(self, now: MonotonicTime) -> List<(Text, State)> {
+  claim result == @groups.out_of_service(now)
+
   @groups.out_of_service(now)
 }

@@ -9,9 +9,13 @@ spec fn held_by(runs: [Run], count: Int) -> Int {
 // Whether the run's attempts, which follow the `held` latest, lie between its slot's start and its
 // time. A run that's further back than any limit looks is empty.
 spec fn is_true(run: Run, held: Int, times: [MonotonicTime], now: MonotonicTime) -> Bool {
-  if held == max_attempts { return run.through == held <= times.size }
-  0 <= held < run.through <= times.size
-    and times[times.size - 1 - held] <= run.latest
+  is_empty = held == max_attempts
+  run.through <= times.size
+    and (if is_empty {
+      run.through == held
+    } else {
+      0 <= held < run.through and times[times.size - 1 - held] <= run.latest
+    })
     and slot_of(run.latest, now) <= times[times.size - run.through]
 }
 
