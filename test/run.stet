@@ -23,6 +23,8 @@ fn main() {
   lengthen_a_busy_period()
   survive_a_shortage_of_memory()
   load_a_table_while_starting()
+  suspend_a_dead_group()
+  list_a_million_groups()
 }
 
 // A hundred connections open 200,000 calls on a million prefixes, and then the table is replaced.
@@ -98,6 +100,32 @@ fn load_a_table_while_starting() {
   stop_server(server)
 }
 
+// The most failures that a rule can ask for suspend a group, and the calls after them pass it by.
+fn suspend_a_dead_group() {
+  rules = "group dead 5000 per 1h suspend 1000 for 24h\nroute default daily@00:00-24:00 dead fiber"
+  io.save("routes.txt", "{groups}{rules}")
+  server = start_server("100M")
+  replies = ask_all(
+    List
+      .filled_by(10_000, call => ["ROUTE {call} 44 {noon}", "END {call} 41"])
+      .flat_map(pair => pair)
+  )
+  if replies.count(reply => reply == "TRY dead") != 1000 { panic("a dead group wasn't suspended") }
+  expect_staff_reply(
+    "STATUS dead",
+    "OK group=dead state=suspended used=1000 limit=5000 failures=1000",
+  )
+  stop_server(server)
+}
+
+fn list_a_million_groups() {
+  names = List.filled_by(1_000_000, number => "g{number}")
+  io.save("routes.txt", names.map(name => "group {name} 0 per 1h\n").join(""))
+  server = start_server("1G")
+  expect_staff_reply("STATUS", "OK out={names.sorted().map(name => "{name}:closed").join(",")}")
+  stop_server(server)
+}
+
 fn save_table(prefixes: Size, list: Str) {
   var text = Text(groups)
   for offset in 0..prefixes {
@@ -111,9 +139,9 @@ fn server_port() -> net.Port { settings.port("PORT") else panic("PORT isn't set"
 
 fn start_server(memory: Str, shell_setup: Str = "") -> exec.Child {
   program = Env.get("PROGRAM") else panic("PROGRAM isn't set")
-  script =
-    "{shell_setup}CONTROLLER_TOKENS=east:secret-token-of-east STET_MEMORY={memory} exec \"$0\" "
-      + "--listen 127.0.0.1:{server_port()} --table routes.txt --groups-idle 2>server.log"
+  script = "{shell_setup}CONTROLLER_TOKENS=east:secret-token-of-east "
+    + "STAFF_TOKENS=ann:secret-token-of-ann STET_MEMORY={memory} exec \"$0\" "
+    + "--listen 127.0.0.1:{server_port()} --table routes.txt --groups-idle 2>server.log"
   command = exec.any_program("/bin/sh", ["-c", script, copy Str(program)])
   :started(server) =
     exec.start(command, exec.Start { output: :pipe }) else panic("the server didn't start")
@@ -140,14 +168,14 @@ fn stop_server(server: exec.Child) {
 }
 
 // Signs in on a new connection, and sends the requests a hundred at a time.
-fn ask_all(requests: [Text]) -> List<Text> {
+fn ask_all(requests: [Text], sign_in: Str = "controller secret-token-of-east") -> List<Text> {
   socket = net.connect("127.0.0.1", server_port())
   var connection = listener.wrap_outgoing(socket.id(), 60s), replies = List<Text>()
-  connection.send("HELLO controller secret-token-of-east\n")
+  connection.send("HELLO {sign_in}\n")
   if connection.read_line(100) != "OK".bytes { panic("the token was refused") }
   for batch in requests.chunks(100) {
     connection.send("{batch.join("\n")}\n")
-    for _ in batch { replies.push(connection.read_line(100).utf8_lossy()) }
+    for _ in batch { replies.push(connection.read_line(16 << 20).utf8_lossy()) }
   }
 
   replies
@@ -156,4 +184,9 @@ fn ask_all(requests: [Text]) -> List<Text> {
 fn expect_reply(request: Str, expected: Str) {
   reply = ask_all([request])[0]
   if reply != expected { panic("{request} got {reply}") }
+}
+
+fn expect_staff_reply(request: Str, expected: Str) {
+  reply = ask_all([request], "staff secret-token-of-ann")[0]
+  if reply != expected { panic("{request} got {reply.first_bytes(200)}") }
 }
