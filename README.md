@@ -1,6 +1,6 @@
 # Trunk group route selector
 
-A TCP signaling server that tells call controllers which trunk group to try. It chooses a list of groups by the longest dialed prefix whose time rule covers the call, overflows past groups that have spent their allowance, and never offers one call the same group twice.
+A TCP signaling server that tells call controllers which trunk group to try. It chooses a list of groups by the longest dialed prefix whose time rule covers the call, overflows past groups that have spent their allowance, keep failing or are blocked, and never offers one call the same group twice.
 
 ## Running it
 
@@ -12,12 +12,14 @@ Each variable holds `name:token` pairs, separated by commas. Keep spaces out of 
 
 Counts and calls are kept in memory. So that a restart can't flood a group, **each group takes no attempts for one of its periods after a start.** `--groups-idle` skips that wait, and is only safe if no group has had an attempt in its last period, as at the first start. The wait is the period in force or the group's first period since the start, whichever is shorter. **A period that's made longer after a start counts only the attempts since that start,** so it can hold more than its limit until a whole new period has passed since the start.
 
+**A restart forgets every block, suspension and count of failures.** To keep a group out of service across one, give it a limit of 0 in the table, which outlasts a restart.
+
 `--max-calls` is how many calls each controller may have open, a million by default.
 
 ## The table
 
-    # group NAME ATTEMPTS per PERIOD
-    group direct 30 per 1s
+    # group NAME ATTEMPTS per PERIOD [suspend FAILS for PAUSE]
+    group direct 30 per 1s suspend 5 for 30s
     group night 100 per 10s
     group backup 5 per 1s
 
@@ -28,6 +30,7 @@ Counts and calls are kept in memory. So that a restart can't flood a group, **ea
 
 - A group takes at most ATTEMPTS in any PERIOD, which is from `1ms` to `24h`. A limit of 0 closes it. Declare it above the routes that list it.
 - **Set each limit below the lease's.** An attempt is timed when it's offered, with no margin for delay, so attempts can reach the far network closer together than they were counted.
+- A group's line may end with `suspend FAILS for PAUSE`, and only such a group is ever [suspended](#failing-groups). FAILS is from 1 to 1,000, and PAUSE is written and bounded like a period.
 - A prefix is made of `0-9 * #`, and may begin with `+`. `default` matches every number.
 - DAYS is `daily`, or days and ranges such as `mon-wed,sat`. A rule covers its start and stops just before its end. Its days are tested against the call's own day, so `fri@22:00-06:00` covers none of Saturday.
 
@@ -46,18 +49,22 @@ Each request is a line, and gets a line in reply, in order. Requests may be sent
 |-|-|-|
 | anyone, first | `HELLO controller TOKEN` or `HELLO staff TOKEN` | `OK` |
 | a controller | `ROUTE CALL DIGITS TIME` begins a call | `TRY GROUP` or `REJECT CODE CAUSE` |
-| a controller | `NEXT CALL`, when that group failed | the same |
-| a controller | `END CALL`, when it needs no more groups | `OK` |
+| a controller | `NEXT CALL [CAUSE]`, when that group failed | the same |
+| a controller | `END CALL [CAUSE]`, when it needs no more groups | `OK` |
 | staff | `WHY CONTROLLER CALL` | `OK`, an open call's entry, and what each group said |
 | staff | `LOOKUP DIGITS TIME`, which spends no attempt | `OK`, and the entry or `no_route` |
+| staff | `BLOCK GROUP`, to take it out of service, even for calls in progress | `OK` |
+| staff | `UNBLOCK GROUP`, to lift any block and suspension, and zero its failures | `OK` |
+| staff | `STATUS GROUP` | `OK group=direct state=open used=3 limit=100 failures=0` |
+| staff | `STATUS`, for the groups that aren't `open`, in byte order | `OK out=backup:blocked,direct:suspended` or `OK out=none` |
 
-CALL is an id of the controller's choosing. TIME is RFC 3339 with the call's local offset. A call stays open until its `END`, or for ten minutes after its last `ROUTE` or `NEXT`, and any of its controller's connections can continue it.
+CALL is an id of the controller's choosing. TIME is RFC 3339 with the call's local offset. CAUSE is optional, and says how the call's latest offer went, as a Q.850 number from 1 to 127. A call stays open until its `END`, or for ten minutes after its last `ROUTE` or `NEXT`, and any of its controller's connections can continue it.
 
     > HELLO controller replace-this-east-token
     OK
     > ROUTE c1 442079460000 2027-01-08T12:00:00+01:00
     TRY direct
-    > NEXT c1
+    > NEXT c1 41
     TRY backup
     > NEXT c1
     REJECT 34 exhausted
@@ -67,11 +74,23 @@ On another connection:
     > HELLO staff replace-this-ann-token
     OK
     > WHY east c1
-    OK table=e6c28ccc line=7 prefix=4420 rule=mon,tue,wed,thu,fri@06:00-22:00 groups=direct,backup local_time=fri@12:00 steps=direct:offered,backup:offered
+    OK table=700ecbdd line=7 prefix=4420 rule=mon,tue,wed,thu,fri@06:00-22:00 groups=direct,backup local_time=fri@12:00 steps=direct:offered:41,backup:offered
 
-`table` is the start of the file's SHA-256 hash. Each offer, overflow and rejection is also logged to standard error, with the table, line, prefix and rule if an entry was chosen. A group overflows because it's `window_spent`, `closed` or `starting`.
+`table` is the start of the file's SHA-256 hash. Each offer, overflow and rejection is also logged to standard error, with the table, line, prefix and rule if an entry was chosen. So is each suspension and restoration, and each `BLOCK` and `UNBLOCK` with who sent it.
 
-The causes are Q.850's: `3 no_route`, `34 exhausted`, and `42 congestion` when the server has no room for another call. Any other refusal is `ERR` and one of `duplicate_call`, `unknown_call`, `bad_call_id`, `bad_digits`, `bad_time`, `denied`, `try_later`, `bad_request` or `full`. The last three close the connection, and so does a failed `HELLO`. A request that's still waiting when the server begins to shut down gets `try_later`.
+A group overflows for the first that applies of `blocked`, `closed`, `starting`, `suspended` and `window_spent`. Its state is the first that applies of the same list, leaving out `window_spent`, or else `open`. `used` is its attempts in the last period, and past 4,096 it may include some that are older by up to 1/4,096 of the period plus 1 ms.
+
+A rejection's causes are Q.850's: `3 no_route`, `34 exhausted`, and `42 congestion` when the server has no room for another call. Any other refusal is `ERR` and one of `duplicate_call`, `unknown_call`, `unknown_group`, `bad_call_id`, `bad_digits`, `bad_time`, `bad_cause`, `denied`, `try_later`, `bad_request` or `full`. The last three close the connection, and so does a failed `HELLO`. A request that's still waiting when the server begins to shut down gets `try_later`.
+
+## Failing groups
+
+Causes 38, 41, 42 and 102 each add one to a group's failures, and any other zeroes them. **Send a cause when a call works too,** as in `END c1 16`, since a request without one reports nothing. A rejected call has no offer to report on, so its cause is ignored.
+
+- A failure that leaves a group with FAILS or more suspends it. Calls then overflow past it, and spend no attempt.
+- Once PAUSE has passed, the next call to reach it is offered it as a trial, and the pause begins again. A trial is an ordinary attempt, so it stays due until the window has room. Meanwhile the state is still `suspended`.
+- A trial that works restores the group. One that fails only adds to the failures.
+- A report counts for nothing if the group has been suspended, restored or unblocked since that offer. `WHY` still shows it.
+- A load keeps blocks, suspensions and failures. A new PAUSE applies at once, from when the current pause began, and a new FAILS is first tested at the next failure. Dropping `suspend` from a suspended group's line restores it, with no failures.
 
 ## What's proved
 
@@ -85,20 +104,27 @@ The proofs begin with a table and a request that have already been read, and end
 **Calls**
 - An open call is never offered a group twice. It's kept from its first reply, it remembers every offer, and a repeated `ROUTE` can't begin it again.
 - A call asks its groups in order, is offered the first that takes the attempt, and is exhausted only when none is left.
-- The steps that `WHY` shows are what each group said when the call reached it.
+- The steps that `WHY` shows are what each group said when the call reached it, with the cause that was reported for each offer.
 - A request changes no call but its own. While the server runs, a call only goes away at its `END`, or once it has been idle for ten minutes.
-- Nothing is carried out before a sign-in. A controller reaches only its own calls, and only staff can use `WHY` and `LOOKUP`.
+- Nothing is carried out before a sign-in. A controller reaches only its own calls, and only staff can use `WHY`, `LOOKUP`, `STATUS`, `BLOCK` and `UNBLOCK`.
 
 **Windows**
-- Each `TRY` is counted once against its group, and no period holds more attempts than the group's limit. This covers the attempts since the server started.
+- Each `TRY` is counted once against its group, and no period holds more attempts than the group's limit. This covers the attempts since the server started, including trials, and `UNBLOCK` refunds none.
 - A group is only offered when its last period has room under the limit in force. That counts every attempt since the server started, whatever the limit's size and whatever loads came between.
 - A group only says `window_spent` if it has taken its whole limit in the last period, whatever was loaded. For a limit over 4,096, that may look back further, by 1/4,096 of the period plus 1 ms.
-- A group that isn't closed says `starting`, and takes no attempt, exactly until its wait has passed, whatever is loaded meanwhile. That the wait runs from the server's start, unless `--groups-idle` is given, is only tested.
+- A group that isn't blocked or closed says `starting`, and takes no attempt, exactly until its wait has passed, whatever is loaded meanwhile. That the wait runs from the server's start, unless `--groups-idle` is given, is only tested.
 - No request is carried out once a shutdown has begun, so a server can't spend its successor's allowance.
 - The counts rest on a steady clock that never runs backward. They time an attempt when it's offered, and not when it reaches the far network.
 
+**Blocks and suspensions**
+- `BLOCK` blocks a group, and it then takes no attempt until `UNBLOCK`, whatever is reported or loaded. `UNBLOCK` also lifts its suspension and zeroes its failures.
+- A suspended group is only offered once it has had no attempt for a whole PAUSE, as that's now set. It says `suspended` only until PAUSE has passed since its suspension or its last trial.
+- A group is suspended exactly when its line has `suspend`, and a failure that counts leaves it with FAILS or more in a row. The suspension only ends by a trial that works, an `UNBLOCK`, or a load that drops `suspend`.
+- A cause only reaches the group of the call's latest offer, and each offer counts at most once. It counts for nothing after a rejection, or if the group has since been suspended, restored or unblocked. That takes a group to go through fewer than 2^64 of those during one call.
+- `STATUS` changes nothing. It finds a group's state, limit and failures, and lists the groups that aren't open and no others. `used` is exact if it's 4,096 or less. Above that it has a large limit's leeway, and is never too low until it reaches a billion.
+
 **Loads**
-- Loading a table changes no open call. Its entries and limits are then in force, every group keeps its count, and a group that it leaves out is untouched.
+- Loading a table changes no open call. Its entries and settings are then in force, and a group that it leaves out is untouched. Every group keeps its count and its block, and also its suspension and failures unless dropping `suspend` restores it.
 
 The code that holds the calls and counts can't panic, short of running out of memory.
 
@@ -110,6 +136,7 @@ The code that holds the calls and counts can't panic, short of running out of me
 
 - The window limit across a restart. Groups are compared with a plain list of attempts, through drawn loads, bursts and pauses of up to a day, and are watched throughout simulated call storms whose loads change lists, limits and periods.
 - Reading tables, requests and times, ties between entries, and that SIGHUP loads a good table, even during a start, and a bad one changes nothing.
-- Checking tokens, sending each reply, how an entry is worded, and how soon idle calls are cleared away. The running server is also compared with a plain model, on generated requests and loads.
+- Checking tokens, sending each reply, how an entry and a status are worded, the order of `STATUS`'s list, and how soon idle calls are cleared away. The running server is also compared with a plain model, on generated requests, causes, blocks and loads.
+- That a restart forgets blocks, suspensions and failures.
 - What's logged, and that it holds no token or dialed number.
-- Size: a script opens 200,000 calls over 100 connections on a million prefixes, and runs the server short of memory. A table of that size takes about 450 MB, and over twice that while it's being replaced. A group's count takes about 1.1 MB after the busiest possible day, and a quiet group's takes a few dozen bytes for each attempt that it remembers.
+- Size: a script opens 200,000 calls over 100 connections on a million prefixes, and runs the server short of memory. A table of that size takes about 450 MB, and over twice that while it's being replaced. A group's count takes about 1.1 MB after the busiest possible day, and a quiet group's takes a few dozen bytes for each attempt that it remembers. `STATUS` holds up routing for about 0.3 s if it lists a million groups, and closes its connection if the list doesn't fit in memory.

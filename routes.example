@@ -1,5 +1,5 @@
-# group NAME ATTEMPTS per PERIOD
-group direct 30 per 1s
+# group NAME ATTEMPTS per PERIOD [suspend FAILS for PAUSE]
+group direct 30 per 1s suspend 5 for 30s
 group night 100 per 10s
 group backup 5 per 1s
 
