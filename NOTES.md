@@ -1,13 +1,13 @@
 # Notes
 
 ## Open questions about the spec
-None.
+- The ticket for `+shorter` doesn't say what happens when two of a call's entries list the same group. SPEC.md says that a call never revisits a group, so it's only asked at the first of those entries, whether it was offered or overflowed there. Later listings are passed over with no step and no log line, though `LOOKUP` and `WHY` show them in `groups=`. Should staff see a step for them?
 
 ## Rules that must always hold
-1. A call goes by the entry with the longest matching prefix, among those whose time rule covers its local time.
+1. A call begins at the entry with the longest matching prefix, among those whose time rule covers its local time.
 2. A time rule that spans midnight covers exactly the minutes at or after its start, or before its end.
-3. No call is offered the same group twice.
-4. A call is offered its groups in order, skips only those that refuse it, and gets a reject cause when none is left.
+3. No call is offered the same group twice, even if several of its entries list it.
+4. A call is offered its groups in order, skips only those that refuse it or that it has already asked, and gets a reject cause when none is left.
 5. No group receives more attempts in any period than its window allows. It's only offered when its last period has room under the limit in force, counting every attempt since the server started, whatever the limit's size and whatever was loaded.
 6. Loading a table drops no call in progress, and a bad table changes nothing.
 7. A group that has room isn't refused as spent, beyond the leeway below.
@@ -15,12 +15,16 @@ None.
 9. A blocked group is offered to no call. A suspended one is offered to at most one call in each pause, whatever is reported or loaded, until it's restored or unblocked.
 10. A group is only suspended by FAILS counted failures in a row, and each offer counts at most once.
 11. No trial or unblocking takes a group over its window, or offers it twice to one call.
+12. A call only reaches a shorter prefix's groups once it has been through the entry before, and only if that ends with `+shorter`.
+13. A call never passes over an entry that matches its digits and covers its time, and whose prefix is shorter than the one that it leaves and longer than the one that it goes on to.
+14. All of a call's entries come from the table that was in force at its `ROUTE`.
 
 ## Other rules
 - A rule's days are tested against the call's own day. `fri@22:00-06:00` covers Friday until 06:00 and Friday from 22:00, and none of Saturday.
 - Local time is the controller's: rules read the call's clock as it's written. A controller that sends `Z` is routed by UTC.
 - Of two entries with the same prefix that both cover a call, the earlier line wins.
-- An exhausted list doesn't fall back to a shorter prefix.
+- An exhausted list only falls back to a shorter prefix if its line ends with `+shorter`, and never to another line with the same prefix.
+- An entry whose groups have all been asked already still decides whether the call goes further.
 - Counts are only kept in memory. A period that's made longer after a start counts only the attempts since that start.
 - Windows have no margin for delay. If a controller reads its replies late, two periods' offers can reach the far network together.
 - An attempt is counted when the group is offered, on the server's steady clock. The call's own time never affects a window, and an offer that goes unused isn't refunded.
@@ -28,7 +32,7 @@ None.
 - Only this server's offers are counted, so two servers mustn't share a group.
 - A limit of up to 4,096 is counted exactly. A larger one has leeway: it may count an attempt for up to 1/4,096 of the period in force plus 1 ms too long, and never too briefly. The owner allows a further second and a hundredth of the period for attempts from before the period was made longer, which the program doesn't use.
 - A group takes up to about 1 MB, however busy it is. A quiet one stays small.
-- A call doesn't go back to a group that it overflowed from, even if that group has room again.
+- A call doesn't go back to a group that it overflowed from, even if that group has room again and a later entry lists it.
 - `NEXT` always moves on. If a reply is lost and the controller asks again, the call misses one group, and a cause that it repeats is counted against the group that it missed.
 - A cause is written in digits, with no sign. A word after it makes the line a `bad_request`. The cause on an `END` for a call that isn't open is ignored.
 - A `NEXT` or `END` with no cause reports nothing, and nor does a call that's forgotten. A trial that gets no report leaves its group suspended.
@@ -45,5 +49,5 @@ None.
 - Digits are matched as they're sent, so `+44` and `44` are different prefixes. Dialed numbers aren't logged.
 - Routing goes on if the log's reader falls behind or its disk is full, and lines may then be lost.
 - A table is refused if a route lists a group twice, lists none, or has a rule that starts and ends at the same time. A whole day is `00:00-24:00`. A comment takes a line of its own, and lines end with LF or CR LF.
-- The largest sizes are 256 MiB for a table, 64 groups in a list, 32 bytes for a group's name, a billion attempts, 64 digits, 256 bytes of printable ASCII for a call's id, and 1,024 bytes for a request.
+- The largest sizes are 256 MiB for a table, 64 groups in a line (not counting `+shorter`, and with no limit on a call's total), 32 bytes for a group's name, a billion attempts, 64 digits, 256 bytes of printable ASCII for a call's id, and 1,024 bytes for a request.
 - A connection is closed after 30 seconds of silence before its `HELLO` or partway through a request, and otherwise after 24 hours.
