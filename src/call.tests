@@ -4,7 +4,15 @@ import ./window_limit { WindowLimit }
 
 fn new_call() -> Call {
   rule = TimeRule { days: [:mon], start: 0, end: 60 }
-  entry = Entry { prefix: "44", rule, groups: ["direct", "cheap", "backup"], table_id: 0, line: 1 }
+  entry = Entry {
+    prefix: "44",
+    rule,
+    groups: ["direct", "cheap", "backup"],
+    goes_on: false,
+    table_id: 0,
+    line: 1,
+  }
+
   Call.new(Frozen.of(entry), LocalTime { day: :mon, minute: 0 })
 }
 

@@ -20,8 +20,8 @@ pub fn run(caller: Caller, request: Request) -> Text {
 
   claim if caller.role is :staff and request is :look_up(_, _) {
     last Shared.look_up returned found
-      and if found is some(entry) {
-        result == "OK {report.describe_entry(entry.value)}"
+      and if found is some(chain) {
+        result == "OK {report.describe_chain(chain)}"
       } else {
         result == "OK no_route"
       }
@@ -135,8 +135,8 @@ pub fn run(caller: Caller, request: Request) -> Text {
       "OK"
     }
     :look_up(digits, at) => {
-      entry = Shared.look_up(digits, at) else return "OK no_route"
-      "OK {report.describe_entry(entry.value)}"
+      chain = Shared.look_up(digits, at) else return "OK no_route"
+      "OK {report.describe_chain(chain)}"
     }
     :why(controller, id) => {
       call = Shared.find_call(CallKey { controller, id }) else return "ERR unknown_call"

@@ -759,6 +759,52 @@ test "a suspension and a restoration are each logged once" with scenarios {
   })
 }
 
+const city_table = """
+  group city 1 per 1h
+  group national 100 per 1h
+  group night 100 per 1h
+  group backup 100 per 1h
+  route 4420 daily@00:00-24:00 city +shorter
+  route 442 daily@22:00-06:00 night
+  route 44 daily@00:00-24:00 national +shorter
+  route default daily@00:00-24:00 backup
+  """
+
+const city_id = "d723b6ea"  // as sha256sum prints it
+
+const city_entries = "line=5 prefix=4420 rule=daily@00:00-24:00 groups=city "
+  + "then line=7 prefix=44 rule=daily@00:00-24:00 groups=national "
+  + "then line=8 prefix=default rule=daily@00:00-24:00 groups=backup"
+
+test "a lookup shows every entry that a call could go on to" with scenarios {
+  with_server(routes: city_table, () => {
+    expect ask("ann", "LOOKUP 442079460000 {noon}") == "OK table={city_id} {city_entries}"
+    expect ask("ann", "LOOKUP 33140000000 {noon}")
+      == "OK table={city_id} line=8 prefix=default rule=daily@00:00-24:00 groups=backup"
+  })
+}
+
+test "a load is refused, naming the line, if `+shorter` isn't last or follows no group"
+    with scenarios {
+  with_server(routes: city_table, () => {
+    since = checkpoint()
+    list = each("+shorter", "+shorter city", "city +shorter night", "city +shorter +shorter")
+    load_table([city_table.replace("city +shorter", list)])
+    expect since.was_logged("line 5: `+shorter` has to be")
+    expect ask("ann", "LOOKUP 442079460000 {noon}") == "OK table={city_id} {city_entries}"
+  })
+}
+
+test "`default` may end with `+shorter`, and has nowhere to go on to" with scenarios {
+  with_server(routes: city_table, () => {
+    since = checkpoint()
+    load_table(["{city_table} +shorter"])
+    expect since.was_logged("reload: done")
+    expect route("east", "a", "33140000000") == "TRY backup"
+    expect ask("east", "NEXT a") == "REJECT 34 exhausted"
+  })
+}
+
 // The rest of this file compares the server with a plain model, which is written from README.md.
 type Trunk = a | b | c
 type Controller = east | west

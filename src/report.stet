@@ -5,20 +5,24 @@ import ./call { Call }
 import ./group { State, Status }
 import ./groups { GroupChange }
 import ./protocol { Cause }
-import ./routing { Entry }
+import ./routing { Chain, Entry }
 import ./selector { CallKey, Progress }
 
-pub fn describe_entry(entry: Entry) -> Text {
-  "table={entry.table_id.hex(8)} line={entry.line} prefix={entry.prefix_text()} "
-    + "rule={entry.rule.text()} groups={entry.groups.join(",")}"
+pub fn describe_chain(chain: Chain) -> Text {
+  "table={chain[0].table_id.hex(8)} {chain.map(entry => describe_entry(entry.value)).join(" then ")}"
+}
+
+fn describe_entry(entry: Entry) -> Text {
+  "line={entry.line} prefix={entry.prefix_text()} rule={entry.rule.text()} "
+    + "groups={entry.groups.join(",")}"
 }
 
 pub fn describe_call(call: Call) -> Text {
-  claim result.starts_with(describe_entry(call.entry.value))
+  claim result.starts_with(describe_chain([call.entry]))
   claim result.ends_with(" steps=".bytes + describe_steps(call).join(",").bytes)
 
   steps = describe_steps(call).join(",")
-  "{describe_entry(call.entry.value)} local_time={call.time.text()} steps={steps}"
+  "{describe_chain([call.entry])} local_time={call.time.text()} steps={steps}"
 }
 
 fn describe_steps(call: Call) -> List<Text> {

@@ -1,4 +1,4 @@
-// The routing table, and the choice of an entry for a call.
+// The routing table, and the choice of entries for a call.
 must not panic
 
 import ./group_settings { GroupSettings }
@@ -29,6 +29,7 @@ pub data Entry {
   prefix: Digits,
   rule: TimeRule,
   groups: GroupList,  // in order of preference
+  goes_on: Bool,      // to a shorter prefix's entry, once a call has been through the groups
   table_id: u32,      // the start of the SHA-256 hash of the file that it came from
   line: Int,          // where it is in that file
 }
@@ -40,6 +41,9 @@ pub fn Entry.prefix_text(self) -> Str {
 pub fn Entry.applies(self, digits: Digits, at: LocalTime) -> Bool {
   digits.starts_with(@prefix) and @rule.covers(at)
 }
+
+// The entry that a call begins at, and then each that it could go on to.
+pub type Chain = List<Frozen<Entry>> where 1 <= it.size <= max_digits + 1
 
 pub type Table {
   pub readonly groups: Map<Text, GroupSettings> = Map(),  // by name
@@ -69,20 +73,23 @@ pub fn Table.add_entry(edit self, take entry: Entry) {
   @by_prefix.get_or_insert(entry.prefix, []).push(Frozen.of(entry))
 }
 
-// If several entries with the longest prefix apply, it returns the first that was added.
-pub fn Table.choose(self, digits: Digits, at: LocalTime) -> Frozen<Entry>? {
-  claim if result is some(chosen) { @has(chosen.value) and chosen.applies(digits, at) }
+// Only looks at prefixes of fewer than `shorter_than` digits. If several entries with the longest
+// prefix apply, it returns the first that was added.
+fn Table.longest(self, digits: Digits, at: LocalTime, shorter_than: Size) -> Frozen<Entry>? {
+  claim if result is some(chosen) {
+    @has(chosen.value) and chosen.applies(digits, at) and chosen.prefix.size < shorter_than
+  }
 
-  // **Longest prefix.** If any entry applies, one is chosen, and none that applies is longer.
+  // If any entry applies, one is chosen, and none that applies is longer.
   claim every entry: Entry {
-    if @has(entry) and entry.applies(digits, at) {
+    if @has(entry) and entry.applies(digits, at) and entry.prefix.size < shorter_than {
       result is some(chosen) and chosen.prefix.size >= entry.prefix.size
     }
   }
 
-  for size in reverse 0..digits.size + 1 {
+  for size in reverse 0..shorter_than {
     invariant every entry: Entry {
-      if @has(entry) and entry.applies(digits, at) { entry.prefix.size < size }
+      if @has(entry) and entry.applies(digits, at) { not size <= entry.prefix.size < shorter_than }
     }
 
     prefix = digits.slice(0, size) else continue
@@ -91,4 +98,22 @@ pub fn Table.choose(self, digits: Digits, at: LocalTime) -> Frozen<Entry>? {
   }
 
   none
+}
+
+pub fn Table.choose(self, digits: Digits, at: LocalTime) -> Chain? {
+  claim if result is some(chain) { @has(chain[0].value) and chain[0].applies(digits, at) }
+
+  // **Longest prefix.** If any entry applies, one comes first, and none that applies is longer.
+  claim every entry: Entry {
+    if @has(entry) and entry.applies(digits, at) {
+      result is some(chain) and chain[0].prefix.size >= entry.prefix.size
+    }
+  }
+
+  var chain: List<Frozen<Entry>> = [try @longest(digits, at, digits.size + 1)]
+  while chain.last() is some(last) and last.goes_on {
+    chain.push(@longest(digits, at, last.prefix.size) else break)
+  }
+
+  chain
 }

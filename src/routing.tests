@@ -3,7 +3,7 @@ import ./table_file
 // With two keys and a few hours, generated entries often overlap.
 type Hour = Int where 0 <= it <= 3
 type Keys = List<Bool> where it.size <= 3
-data Row { prefix: Keys, is_weekend: Bool, start: Hour, end: Hour }
+data Row { prefix: Keys, is_weekend: Bool, start: Hour, end: Hour, goes_on: Bool }
 
 fn dialed(keys: [Bool]) -> Text {
   keys.map(is_one => if is_one { "1" } else { "2" }).join("")
@@ -27,21 +27,36 @@ test "a table's file chooses as a scan of every line does" (
 ) {
   is_weekend = each(false, true)
   rows = drawn.filter(row => row.start != row.end)
-  var text = "group direct 1 per 1s\n", best_line: Int? = none, best_size = -1
-  for index, row in rows {
+  var text = "group direct 1 per 1s\n"
+  for row in rows {
     prefix = if row.prefix.is_empty() { "default" } else { dialed(row.prefix) }
     days = if row.is_weekend { "sat,sun" } else { "mon-fri" }
-    text.add("route {prefix} {days}@0{row.start}:00-0{row.end}:00 direct\n")
+    ending = if row.goes_on { " +shorter" } else { "" }
+    text.add("route {prefix} {days}@0{row.start}:00-0{row.end}:00 direct{ending}\n")
+  }
 
-    is_match = number.first_items(row.prefix.size) == row.prefix[..]
-    if is_match and model_covers(row, is_weekend, hour) and row.prefix.size > best_size {
-      best_line = index + 2
-      best_size = row.prefix.size
+  var lines = List<Int>(), too_long = number.size + 1
+  loop {
+    var best: Int? = none, best_size = -1
+    for index, row in rows {
+      is_match = number.first_items(row.prefix.size) == row.prefix[..]
+      if is_match
+          and model_covers(row, is_weekend, hour)
+          and best_size < row.prefix.size < too_long {
+        best = index
+        best_size = row.prefix.size
+      }
     }
+
+    chosen = best else break
+    lines.push(chosen + 2)
+    if not rows[chosen].goes_on { break }
+    too_long = best_size
   }
 
   at = LocalTime { day: if is_weekend { :sun } else { :tue }, minute: hour * 60 }
-  expect table_file.parse(text).choose(dialed(number), at)?.line == best_line
+  chain = table_file.parse(text).choose(dialed(number), at)
+  expect (chain?.map(entry => entry.line) else []) == lines
 }
 
 expect parse_digits(each("0", "+4420", "*21#", "9".repeat(64))) is not none

@@ -6,7 +6,7 @@ import ./call { Call }
 import ./group { State, Status }
 import ./groups { GroupChange, Groups }
 import ./health { CauseCode }
-import ./routing { Digits, Entry, Table }
+import ./routing { Chain, Digits, Table }
 import ./time_rule { LocalTime }
 
 // It's well over the three minutes that a group may ring before it fails.
@@ -154,7 +154,7 @@ pub fn Selector.load(edit self, take routes: Frozen<Table>) -> List<GroupChange>
   changes
 }
 
-pub fn Selector.look_up(self, digits: Digits, at: LocalTime) -> Frozen<Entry>? {
+pub fn Selector.look_up(self, digits: Digits, at: LocalTime) -> Chain? {
   claim result == @routes.choose(digits, at)
 
   @routes.choose(digits, at)
@@ -185,7 +185,7 @@ pub fn Selector.begin_call(
 
   claim (result is :no_route) == ((old self).find_call(key) is none and chosen is none)
   claim if result is :advanced(progress) {
-    chosen == progress.call.entry and progress.first_step == 0
+    chosen is some(chain) and chain[0] == progress.call.entry and progress.first_step == 0
   }
 
   // A new call that has an entry is opened, unless memory is short or its controller has too many.
@@ -209,10 +209,10 @@ pub fn Selector.begin_call(
   }
 
   if @calls.get(key.controller)?.has(key.id) == true { return :duplicate_call }
-  entry = @routes.choose(digits, at) else return :no_route
+  chain = @routes.choose(digits, at) else return :no_route
   edit calls = @calls.get_or_insert(key.controller, Map())
   if not has_memory or calls.size >= @max_calls { return :too_many_calls }
-  var call = Call.new(entry, at)
+  var call = Call.new(chain[0], at)
   group = call.next_group(edit @groups, now)
   calls[key.id] = OpenCall { call, last_asked: now }
   :advanced(Progress { group, call, first_step: 0 })

@@ -16,6 +16,7 @@ import ./window_limit { WindowLimit, max_attempts, max_period }
 const max_file_size = 256 << 20
 const max_name_size = 32
 const max_groups_per_entry = 64
+const shorter_word = "+shorter"
 
 const name_bytes = ascii_set_where(c => c is 'a'..='z' | 'A'..='Z' | '0'..='9' | '-' | '_' | '.')
 
@@ -31,6 +32,7 @@ table Problem      | explanation: Literal {
   bad_rule         | "a time rule is like `mon-fri,sun@22:00-06:00`, and its two times differ"
   undeclared_group | "a group has to be declared above the routes that list it"
   listed_twice     | "a route can't list a group twice"
+  bad_shorter      | "`+shorter` has to be a route's last word, and follow at least one group"
   too_many_groups  | "a route can list up to 64 groups"
 }
 
@@ -80,10 +82,12 @@ fn add_line(edit routes: Table, words: [Str], table_id: u32, line: Int) {
       routes.add_group(name, GroupSettings { limit, suspend: parse_suspend(words[5..]) })
     }
     ["route", prefix, rule, _, ..] => {
+      goes_on = words.size > 4 and words.last() == shorter_word
       entry = Entry {
         prefix: parse_prefix(prefix),
         rule: TimeRule.parse(rule) else fail Problem.bad_rule,
-        groups: parse_groups(routes, words[3..]),
+        groups: parse_groups(routes, if goes_on { words[3..words.size - 1] } else { words[3..] }),
+        goes_on,
         table_id,
         line,
       }
@@ -121,6 +125,7 @@ fn parse_prefix(word: Str) -> routing.Digits {
 }
 
 fn parse_groups(routes: Table, names: [Str]) -> GroupList {
+  if names.has(shorter_word) { fail Problem.bad_shorter }
   if names.size > max_groups_per_entry { fail Problem.too_many_groups }
   if not names.all(name => routes.groups.has(name)) { fail Problem.undeclared_group }
   GroupList.of(names.map(name => Text(name))) else fail Problem.listed_twice

@@ -25,6 +25,21 @@ expect problem_with("route 44 daily@00:00-24:00 direct cheap") == :undeclared_gr
 expect problem_with("route 44 daily@00:00-24:00 direct direct") == :listed_twice
 expect problem_with("route 44 daily@00:00-24:00{" direct".repeat(65)}") == :too_many_groups
 
+expect problem_with("route 44 daily@00:00-24:00 direct\t+shorter ") is none
+expect problem_with("route 44 daily@00:00-24:00 direct +Shorter") == :undeclared_group
+expect problem_with("group cheap 1 per 1s +shorter") == :unknown_line
+expect problem_with("route 44 daily@00:00-24:00 +shorter {each("", "+shorter")}") == :bad_shorter
+
+test "`+shorter` doesn't count toward a line's 64 groups" {
+  names = List.filled_by(65, number => "g{number}")
+  start = names.map(name => "group {name} 1 per 1s\n").join("") + "route 44 daily@00:00-24:00"
+  _ = parse("{start} {names[..64].join(" ")} +shorter")
+  expect parse("{start} {names.join(" ")} +shorter") fails BadLine {
+    number: 66,
+    problem: :too_many_groups,
+  }
+}
+
 expect problem_with("# London\rroute 4420 daily@00:00-24:00 direct") == :bad_line_ending
 
 test "a group's limit is read" {
