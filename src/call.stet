@@ -1,19 +1,24 @@
-// One call's way down its list of trunk groups.
+// One call's way down its entries' lists of trunk groups.
 must not panic
 
 import ./group { Verdict }
 import ./groups { Groups }
 import ./health { CauseCode, Era, Report }
-import ./routing { Entry }
+import ./routing { Chain }
 import ./time_rule { LocalTime }
 
+// Where a chain lists a group: in which entry, and where in that entry's list.
+pub data Place { entry: u8, choice: u8 }
+
+pub data Step { place: Place, verdict: Verdict }
+
 pub type Call {
-  // The call keeps the entry that it began with, whatever tables are loaded later.
-  pub readonly entry: Frozen<Entry>,
+  // The call keeps the entries that it began with, whatever tables are loaded later.
+  pub readonly chain: Chain,
   pub readonly time: LocalTime,
 
-  // One for each of the entry's groups that the call has reached, in the same order.
-  pub readonly verdicts: List<Verdict> = [],
+  // One for each group that the call has reached, in order.
+  pub readonly steps: List<Step> = [],
 
   // What was reported of each of those steps. It stops at the last step that has a cause.
   causes: List<CauseCode?> = [],
@@ -21,31 +26,46 @@ pub type Call {
   // Its group's era when the latest offer was made. It's none once there's no offer to report on.
   pub readonly offer_era: Era? = none,
 }
-  claim @causes.size <= @verdicts.size <= @entry.groups.size
+  claim @causes.size <= @steps.size
   claim if @offer_era is not none {
-    @causes.size < @verdicts.size and @verdicts.last() == :offered
+    @causes.size < @steps.size and @steps.last()?.verdict == :offered
+  }
+  claim every step in @steps {
+    step.place.entry < @chain.size and step.place.choice < @chain[step.place.entry].groups.size
   }
 
-pub fn Call.new(take entry: Frozen<Entry>, time: LocalTime) -> Call { Call { entry, time } }
+pub fn Call.new(take chain: Chain, time: LocalTime) -> Call { Call { chain, time } }
 
 pub fn Call.cause_at(self, step: Int) -> CauseCode? { try @causes.get(step) }
 
+pub fn Call.group_at(self, place: Place) -> Str {
+  proved require place.entry < @chain.size and place.choice < @chain[place.entry].groups.size
+
+  @chain[place.entry].groups[place.choice]
+}
+
+fn Call.has_reached(self, group: Str) -> Bool { @steps.any(step => @group_at(step.place) == group) }
+
 pub spec fn Call.was_offered(self, group: Str) -> Bool {
-  any at in 0..min(@verdicts.size, @entry.groups.size) {
-    @entry.groups[at] == group and @verdicts[at] is :offered
+  any step in @steps { @group_at(step.place) == group and step.verdict is :offered }
+}
+
+pub spec fn Call.is_exhausted(self) -> Bool {
+  every entry in @chain {
+    every group in entry.groups { @has_reached(group) }
   }
 }
 
 // Whether this is `earlier`, and has forgotten nothing that it was told.
 pub spec fn Call.follows(self, earlier: Call) -> Bool {
-  @entry == earlier.entry
+  @chain == earlier.chain
     and @time == earlier.time
-    and earlier.verdicts.is_prefix_of(@verdicts)
+    and earlier.steps.is_prefix_of(@steps)
     and earlier.causes.is_prefix_of(@causes)
 }
 
 // Whether the verdicts from `first_step` on are what `groups` say at `now`. They stop at the first
-// offer, which is `offered`, or else at the end of the list.
+// offer, which is `offered`, or else when no group is left.
 pub spec fn Call.has_asked(
   self,
   groups: Groups,
@@ -53,18 +73,18 @@ pub spec fn Call.has_asked(
   offered: Text?,
   now: MonotonicTime,
 ) -> Bool {
-  reached = min(@verdicts.size, @entry.groups.size)
+  reached = @steps.size
   if not 0 <= first_step <= reached { return false }
   are_true = every at in first_step..reached {
-    groups.verdict(@entry.groups[at], now) == @verdicts[at]
-      and (@verdicts[at] is :offered) == (offered == @entry.groups[at])
+    groups.verdict(@group_at(@steps[at].place), now) == @steps[at].verdict
+      and (@steps[at].verdict is :offered) == (offered == @group_at(@steps[at].place))
   }
 
   are_true
     and if offered is some(group) {
-      first_step < reached and @entry.groups[reached - 1] == group
+      first_step < reached and @group_at(@steps[reached - 1].place) == group
     } else {
-      reached == @entry.groups.size
+      @is_exhausted()
     }
 }
 
@@ -74,16 +94,44 @@ pub spec fn Call.awaits_report_on(self, groups: Groups, offered: Text?) -> Bool 
   @offer_era is some(era) and groups.get(group)?.health.era == era
 }
 
-// Returns the next group that takes an attempt, or none once the list is exhausted.
+// The first place whose group the call hasn't reached.
+fn Call.next_place(self) -> Place? {
+  var entry = 0, choice = 0
+  if @steps.last() is some(last) {
+    entry = last.place.entry
+    choice = last.place.choice + 1
+  }
+
+  while @chain.get(entry) is some(listing) {
+    while listing.groups.get(choice) is some(group) {
+      // A line lists a group once, so only a later entry can repeat one.
+      if entry == 0 or not @has_reached(group) {
+        return Place { entry: u8(entry), choice: u8(choice) }
+      }
+
+      choice += 1
+    }
+
+    entry += 1
+    choice = 0
+  }
+
+  none
+}
+
+// Returns the next group that takes an attempt, or none once every entry is exhausted.
 pub fn Call.next_group(edit self, edit groups: Groups, now: MonotonicTime) -> Text? {
-  proved require every name in @entry.groups { groups.has(name) }
+  proved require every entry in @chain {
+    every name in entry.groups { groups.has(name) }
+  }
+
   claim every name: Text { groups.has(name) == (old groups).has(name) }
 
   // **Counted.** The offer is counted against its group, and nothing else is.
   claim groups.has_counted(old groups, result, now)
 
   // The steps that it records are what the groups said.
-  claim @has_asked(old groups, old @verdicts.size, result, now)
+  claim @has_asked(old groups, old @steps.size, result, now)
 
   // A new offer can be reported, and a rejection leaves none that can.
   claim @awaits_report_on(groups, result)
@@ -97,33 +145,26 @@ pub fn Call.next_group(edit self, edit groups: Groups, now: MonotonicTime) -> Te
 
   // **In order.** It asks the groups that the call hasn't reached, one after another. It stops at
   // the first that takes the attempt, and gives up only when all have refused.
-  spec reached = old @verdicts.size
+  spec reached = old @steps.size
 
   claim @follows(old self)
-  claim before Groups.admit(_, group, _) {
-    group == (old @entry).groups[reached + Groups.admit.calls.size]
+  claim every Groups.admit(_, group, _) returned verdict {
+    any step in @steps[reached..] { @group_at(step.place) == group and step.verdict == verdict }
   }
 
-  claim @verdicts.size == reached + Groups.admit.calls.size
+  claim @steps.size == reached + Groups.admit.calls.size
   claim every Groups.admit(_, group, _) returned verdict {
     (verdict is :offered) == (result == group)
   }
 
   claim if result is some(group) { last Groups.admit(name: group) returned :offered }
-  claim if result is none { @verdicts.size == @entry.groups.size }
+  claim if result is none { @is_exhausted() }
 
   @offer_era = none
-  while @entry.groups.get(@verdicts.size) is some(group) {
-    invariant every Groups.admit(_, asked, _) returned said {
-      said is not :offered and @entry.groups[..@verdicts.size].has(asked)
-    }
-
-    invariant every at in @verdicts.size..@entry.groups.size {
-      identical(groups.get(@entry.groups[at]), (old groups).get(@entry.groups[at]))
-    }
-
+  while @next_place() is some(place) {
+    group = @chain[place.entry].groups[place.choice]
     verdict = groups.admit(group, now)
-    @verdicts.push(verdict)
+    @steps.push(Step { place, verdict })
     if verdict is :offered {
       @offer_era = groups.era(group)
       return group
@@ -135,13 +176,13 @@ pub fn Call.next_group(edit self, edit groups: Groups, now: MonotonicTime) -> Te
 
 // What `cause` would tell the group of the latest offer, if there's an offer to report on.
 pub spec fn Call.report_of(self, cause: CauseCode?) -> Report? {
-  Report { group: try @entry.groups.get(@verdicts.size - 1), era: try @offer_era, cause: try cause }
+  Report { group: @group_at((try @steps.last()).place), era: try @offer_era, cause: try cause }
 }
 
 // Whether this has the causes of `earlier`, and also `cause` if it had an offer to report on.
 pub spec fn Call.has_recorded(self, earlier: Call, cause: CauseCode?) -> Bool {
   every step: Int {
-    is_reported = earlier.offer_era is not none and step == earlier.verdicts.size - 1
+    is_reported = earlier.offer_era is not none and step == earlier.steps.size - 1
     @cause_at(step) == (if is_reported { cause } else { earlier.cause_at(step) })
   }
 }
@@ -150,11 +191,11 @@ pub spec fn Call.has_recorded(self, earlier: Call, cause: CauseCode?) -> Bool {
 pub fn Call.report(edit self, cause: CauseCode) -> Report? {
   // **Counted once.** The report is about the latest offer, which can't be reported again.
   claim result == (old self).report_of(cause) and @offer_era is none
-  claim @has_recorded(old self, cause) and @follows(old self) and @verdicts == old @verdicts
+  claim @has_recorded(old self, cause) and @follows(old self) and @steps == old @steps
 
   era = try @offer_era.take()
-  step = @verdicts.size - 1
+  step = @steps.size - 1
   @causes.grow_to(step, none)
   @causes.push(cause)
-  Report { group: @entry.groups[step], era, cause }
+  Report { group: @group_at(@steps[step].place), era, cause }
 }

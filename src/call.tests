@@ -1,4 +1,5 @@
 import ./group_settings { GroupSettings }
+import ./routing { Entry }
 import ./time_rule { TimeRule }
 import ./window_limit { WindowLimit }
 
@@ -13,7 +14,7 @@ fn new_call() -> Call {
     line: 1,
   }
 
-  Call.new(Frozen.of(entry), LocalTime { day: :mon, minute: 0 })
+  Call.new([Frozen.of(entry)], LocalTime { day: :mon, minute: 0 })
 }
 
 fn groups_of_one_attempt() -> Groups {
@@ -40,7 +41,7 @@ test "a call overflows past a spent group, and doesn't go back to it" {
   expect second.next_group(edit all, now) == "cheap"
   expect second.next_group(edit all, now + 1m) == "backup"
   expect second.next_group(edit all, now + 1m) is none
-  expect second.verdicts == [:window_spent, :offered, :offered]
+  expect second.steps.map(step => step.verdict) == [:window_spent, :offered, :offered]
 }
 
 test "an offer is reported once, and a rejected call has none to report" {

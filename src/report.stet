@@ -2,7 +2,7 @@
 // replies.
 import logging
 import ./call { Call }
-import ./group { State, Status }
+import ./group { State, Status, Verdict }
 import ./groups { GroupChange }
 import ./protocol { Cause }
 import ./routing { Chain, Entry }
@@ -18,26 +18,26 @@ fn describe_entry(entry: Entry) -> Text {
 }
 
 pub fn describe_call(call: Call) -> Text {
-  claim result.starts_with(describe_chain([call.entry]))
+  claim result.starts_with(describe_chain(call.chain))
   claim result.ends_with(" steps=".bytes + describe_steps(call).join(",").bytes)
 
   steps = describe_steps(call).join(",")
-  "{describe_chain([call.entry])} local_time={call.time.text()} steps={steps}"
+  "{describe_chain(call.chain)} local_time={call.time.text()} steps={steps}"
 }
 
 fn describe_steps(call: Call) -> List<Text> {
   // Every verdict is shown, in order, beside the group that gave it, and then any cause.
-  claim result.size == call.verdicts.size
-  claim every at, verdict in call.verdicts {
+  claim result.size == call.steps.size
+  claim every at, step in call.steps {
     if call.cause_at(at) is some(cause) {
-      result[at] == "{call.entry.groups[at]}:{verdict.name}:{cause}"
+      result[at] == "{call.group_at(step.place)}:{step.verdict.name}:{cause}"
     } else {
-      result[at] == "{call.entry.groups[at]}:{verdict.name}"
+      result[at] == "{call.group_at(step.place)}:{step.verdict.name}"
     }
   }
 
-  List.filled_by(call.verdicts.size, at => {
-    step = "{call.entry.groups[at]}:{call.verdicts[at].name}"
+  List.filled_by(call.steps.size, at => {
+    step = "{call.group_at(call.steps[at].place)}:{call.steps[at].verdict.name}"
     if call.cause_at(at) is some(cause) { "{step}:{cause}" } else { step }
   })
 }
@@ -53,22 +53,30 @@ pub fn list_states(groups: [(Text, State)]) -> Text {
 }
 
 // Logs what this request's cause did, each group that it overflowed from, and then its offer or its
-// rejection.
+// rejection. A group is logged with the entry that listed it, and a rejection with the first.
 pub fn log_progress(key: CallKey, progress: Progress) {
   if progress.reported is some(change) { log_change(change) }
   call = progress.call
-  with Log = logging.ExtraFields { fields: key_fields(key) + call_fields(call) } {
-    for at in progress.first_step..call.verdicts.size {
-      group = call.entry.groups[at]
-      verdict = call.verdicts[at]
-      if verdict is :offered {
-        logging.info("offer", [("group", "{group}")])
-      } else {
-        logging.info("overflow", [("group", "{group}"), ("reason", "{verdict.name}")])
-      }
+  first_entry = entry_fields(key, call, 0)
+  for step in call.steps[progress.first_step..] {
+    group = call.group_at(step.place)
+    if step.place.entry == 0 {
+      with Log = first_entry { log_step(group, step.verdict) }
+    } else {
+      with Log = entry_fields(key, call, step.place.entry) { log_step(group, step.verdict) }
     }
+  }
 
-    if progress.group is none { logging.info("reject", [cause_field(:exhausted)]) }
+  if progress.group is none {
+    with Log = first_entry { logging.info("reject", [cause_field(:exhausted)]) }
+  }
+}
+
+fn log_step(group: Str, verdict: Verdict) {
+  if verdict is :offered {
+    logging.info("offer", [("group", "{group}")])
+  } else {
+    logging.info("overflow", [("group", "{group}"), ("reason", "{verdict.name}")])
   }
 }
 
@@ -95,12 +103,15 @@ fn key_fields(key: CallKey) -> List<(LogLine, LogLine)> {
   [("controller", "{key.controller}"), ("call", "{key.id}")]
 }
 
-fn call_fields(call: Call) -> List<(LogLine, LogLine)> {
-  [
+fn entry_fields(key: CallKey, call: Call, position: Size) -> logging.ExtraFields {
+  entry = call.chain[position]
+  fields: List<(LogLine, LogLine)> = [
     ("local_time", "{call.time.text()}"),
-    ("table", "{call.entry.table_id.hex(8)}"),
-    ("line", "{call.entry.line}"),
-    ("prefix", "{call.entry.prefix_text()}"),
-    ("rule", "{call.entry.rule.text()}"),
+    ("table", "{entry.table_id.hex(8)}"),
+    ("line", "{entry.line}"),
+    ("prefix", "{entry.prefix_text()}"),
+    ("rule", "{entry.rule.text()}"),
   ]
+
+  logging.ExtraFields { fields: key_fields(key) + fields }
 }

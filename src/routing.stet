@@ -5,6 +5,7 @@ import ./group_settings { GroupSettings }
 import ./time_rule { LocalTime, TimeRule }
 
 pub const max_digits = 64
+pub const max_groups_per_entry = 64
 
 // A dialed number, or the start of one. The empty prefix matches every number.
 pub type Digits = Text where it.size <= max_digits
@@ -17,7 +18,7 @@ pub fn parse_digits(text: Str) -> Digits? {
   Digits.of(text)
 }
 
-pub type GroupList = List<Text> where has_no_repeats(it)
+pub type GroupList = List<Text> where it.size <= max_groups_per_entry and has_no_repeats(it)
 
 pub fn has_no_repeats(names: [Text]) -> Bool {
   every later in 0..names.size {

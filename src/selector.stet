@@ -40,7 +40,9 @@ pub type Selector {
   claim every name, _ in @routes.groups { @groups.has(name) }
   claim every _, calls in @calls {
     every _, open in calls {
-      every name in open.call.entry.groups { @groups.has(name) }
+      every entry in open.call.chain {
+        every name in entry.groups { @groups.has(name) }
+      }
     }
   }
 
@@ -66,7 +68,7 @@ pub type Selector {
     }
   }
 
-  // While a call is open, it keeps its list and remembers every offer.
+  // While a call is open, it keeps its entries and remembers every offer.
   claim every method except [end_call, forget_idle_calls] {
     every key: CallKey {
       if (old self).find_call(key) is some(earlier) {
@@ -77,9 +79,9 @@ pub type Selector {
 
 // What one request did to a call.
 pub data Progress {
-  group: Text?,  // the group to try, or none if the list is exhausted
+  group: Text?,  // the group to try, or none if the entries are exhausted
   call: Call,
-  first_step: Size,               // where this request's verdicts begin
+  first_step: Size,               // where this request's steps begin
   reported: GroupChange? = none,  // what its cause did to the group of the offer before
 }
 
@@ -180,12 +182,12 @@ pub fn Selector.begin_call(
     result is :duplicate_call and identical(self, old self)
   }
 
-  // A new call starts at the top of the entry that the table chooses, which a lookup shows.
+  // A new call starts at the top of the entries that the table chooses, which a lookup shows.
   spec chosen = (old self).look_up(digits, at)
 
   claim (result is :no_route) == ((old self).find_call(key) is none and chosen is none)
   claim if result is :advanced(progress) {
-    chosen is some(chain) and chain[0] == progress.call.entry and progress.first_step == 0
+    chosen == progress.call.chain and progress.first_step == 0
   }
 
   // A new call that has an entry is opened, unless memory is short or its controller has too many.
@@ -212,7 +214,7 @@ pub fn Selector.begin_call(
   chain = @routes.choose(digits, at) else return :no_route
   edit calls = @calls.get_or_insert(key.controller, Map())
   if not has_memory or calls.size >= @max_calls { return :too_many_calls }
-  var call = Call.new(chain[0], at)
+  var call = Call.new(chain, at)
   group = call.next_group(edit @groups, now)
   calls[key.id] = OpenCall { call, last_asked: now }
   :advanced(Progress { group, call, first_step: 0 })
@@ -224,7 +226,7 @@ fn Selector.report(edit self, key: CallKey, cause: CauseCode?, now: MonotonicTim
   claim if (old self).find_call(key) is some(earlier) {
     @find_call(key) is some(call)
       and call.has_recorded(earlier, cause)
-      and call.verdicts == earlier.verdicts
+      and call.steps == earlier.steps
   } else {
     @open_call(key) is none
   }
@@ -247,7 +249,7 @@ pub fn Selector.continue_call(
       and @open_call(key) == OpenCall { call: progress.call, last_asked: now }
       and progress.call.follows(earlier)
       and progress.call.has_recorded(earlier, cause)
-      and progress.first_step == earlier.verdicts.size
+      and progress.first_step == earlier.steps.size
       and if progress.group is some(group) {
         not earlier.was_offered(group) and progress.call.was_offered(group)
       }
@@ -265,7 +267,7 @@ pub fn Selector.continue_call(
   edit calls = @calls.get(key.controller) else return :unknown_call
   edit open = calls.get(key.id) else return :unknown_call
   open.last_asked = now
-  first_step = open.call.verdicts.size
+  first_step = open.call.steps.size
   group = open.call.next_group(edit @groups, now)
   :advanced(Progress { group, call: open.call, first_step, reported })
 }

@@ -9,13 +9,12 @@ import sha256
 import tasks
 import time
 import ./group_settings { GroupSettings, SuspendRule, max_failures }
-import ./routing { Entry, GroupList, Table }
+import ./routing { Entry, GroupList, Table, max_groups_per_entry }
 import ./time_rule { TimeRule }
 import ./window_limit { WindowLimit, max_attempts, max_period }
 
 const max_file_size = 256 << 20
 const max_name_size = 32
-const max_groups_per_entry = 64
 const shorter_word = "+shorter"
 
 const name_bytes = ascii_set_where(c => c is 'a'..='z' | 'A'..='Z' | '0'..='9' | '-' | '_' | '.')
