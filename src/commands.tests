@@ -76,10 +76,14 @@ fn place_call(id: Str) {
   expect reply == "REJECT 34 exhausted"
 }
 
-// Staff swap the two lists, and swap them back.
+// Staff swap the two lists, let both go on to one that repeats their groups, and swap them back.
 fn load_tables() {
   swapped = storm_table.replace("44", "x").replace("33", "44").replace("x", "33")
-  for text in [swapped, storm_table, swapped] {
+  chained = storm_table
+      .replace("cheap backup", "+shorter")
+      .replace("backup direct", "backup +shorter")
+    + "\nroute default daily@00:00-24:00 backup cheap direct"
+  for text in [swapped, chained, storm_table, chained, swapped] {
     _ = tasks.sleep(250ms * Sim.below(8))
     _ = Shared.load(Frozen.of(table_file.parse(text)))
   }

@@ -920,6 +920,7 @@ data Rule { failures: OneOrTwo, turns: OneOrTwo }
 
 table Number | digits: Str {
   london     | "4420"
+  cardiff    | "4429"
   leeds      | "44113"
   paris      | "331"
 }
@@ -935,7 +936,7 @@ type Action =
   | route(Who, Number)
   | next(Who, Outcome)
   | end(Who, Outcome)
-  | load(limits: [Allowance; 3], rules: [Rule?; 3], first: Trunk)
+  | load(limits: [Allowance; 3], rules: [Rule?; 3], first: Trunk, goes_on: [Bool; 2])
   | set_blocked(Trunk, Bool)
   | pass_time
 
@@ -951,7 +952,8 @@ data ModelGroup { is_blocked: Bool = false, failures: Int = 0, pause_began: Int?
 type Model {
   limits: [Allowance; 3] = [2, 1, 1],
   rules: [Rule?; 3] = [Rule { failures: 1, turns: 1 }, Rule { failures: 2, turns: 1 }, none],
-  first: Trunk = :a,  // where the lists begin
+  first: Trunk = :a,                  // where the lists begin
+  goes_on: [Bool; 2] = [true, true],  // whether the lines for 44 and 4420 end with `+shorter`
   turn: Int = 0,
   attempts: List<(Trunk, Int)> = [],
   calls: Map<Who, ModelCall> = Map(),
@@ -959,8 +961,20 @@ type Model {
   trials_that_worked: Int = 0,
 }
 
-fn Model.list(self, size: Size) -> List<Trunk> {
-  List.filled_by(size, at => Trunk.all[(Int(@first) + at) % 3])
+data ModelRoute { prefix: Text, list: List<Trunk>, goes_on: Bool }
+
+fn Model.list(self, offsets: [Int]) -> List<Trunk> {
+  offsets.map(offset => Trunk.all[(Int(@first) + offset) % 3])
+}
+
+// The lists overlap, so a call that goes on meets groups that it has already asked.
+fn Model.routes(self) -> List<ModelRoute> {
+  [
+    ModelRoute { prefix: "4", list: @list([2, 0]), goes_on: true },
+    ModelRoute { prefix: "44", list: @list([0, 1]), goes_on: @goes_on[0] },
+    ModelRoute { prefix: "4420", list: @list([1]), goes_on: @goes_on[1] },
+    ModelRoute { prefix: "4429", list: @list([0, 1, 2]), goes_on: false },
+  ]
 }
 
 fn names(list: [Trunk], separator: Str) -> Text { list.map(trunk => trunk.name).join(separator) }
@@ -972,22 +986,28 @@ fn Model.group_line(self, trunk: Trunk) -> Text {
 }
 
 fn Model.table(self) -> List<Text> {
-  Trunk.all.map(trunk => @group_line(trunk)) + [
-    "route 44 daily@00:00-24:00 {names(@list(2), " ")}",
-    "route 442 daily@00:00-24:00 {names(@list(3), " ")}",
-  ]
+  Trunk.all.map(trunk => @group_line(trunk)) + @routes().map(line => {
+    ending = if line.goes_on { " +shorter" } else { "" }
+    "route {line.prefix} daily@00:00-24:00 {names(line.list, " ")}{ending}"
+  })
 }
 
 fn Model.new_call(self, number: Number) -> ModelCall? {
-  (line, prefix, list) = match number {
-    :london => (5, "442", @list(3))
-    :leeds => (4, "44", @list(2))
-    :paris => return none
+  var entries = List<Text>(), list = List<Trunk>()
+  for at, line in reverse @routes() {
+    if not number.digits.starts_with(line.prefix) { continue }
+    groups = names(line.list, ",")
+    entries.push("line={4 + at} prefix={line.prefix} rule=daily@00:00-24:00 groups={groups}")
+    for trunk in line.list {
+      if not list.has(trunk) { list.push(trunk) }
+    }
+
+    if not line.goes_on { break }
   }
 
+  if entries.is_empty() { return none }
   id = codec.hex(sha256.sha256(@table().join("\n"))).first_bytes(8)
-  entry = "table={id} line={line} prefix={prefix} rule=daily@00:00-24:00 groups={names(list, ",")}"
-  ModelCall { entry, list }
+  ModelCall { entry: "table={id} {entries.join(" then ")}", list }
 }
 
 fn Model.used(self, trunk: Trunk) -> Int {
@@ -1106,8 +1126,8 @@ fn compare_with_model(
         model.report(who, outcome)
         model.calls.swap_remove(who)
       }
-      :load(limits, rules, first) => {
-        model = Model { ..model, limits, rules, first }
+      :load(limits, rules, first, goes_on) => {
+        model = Model { ..model, limits, rules, first, goes_on }
         for at, trunk in Trunk.all {
           if rules[at] is none and model.groups[at].pause_began is not none { model.restore(trunk) }
         }
@@ -1158,13 +1178,13 @@ fn draw_action(edit rng: random.Rng) -> Action {
         }
       }
 
-      :load(limits, rules, trunk)
+      :load(limits, rules, trunk, [rng.below(3) > 0, rng.below(3) > 0])
     }
     1 | 2 => :set_blocked(trunk, rng.below(3) == 0)
     3..=7 => :pass_time
     8..=14 => :next(who, outcome)
     15..=26 => :end(who, outcome)
-    else => :route(who, :london)
+    else => :route(who, Number.all[rng.below(3)])
   }
 }
 
