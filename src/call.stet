@@ -4,11 +4,15 @@ must not panic
 import ./group { Verdict }
 import ./groups { Groups }
 import ./health { CauseCode, Era, Report }
-import ./routing { Chain }
+import ./routing { Chain, max_groups_per_entry }
 import ./time_rule { LocalTime }
 
 // Where a chain lists a group: in which entry, and where in that entry's list.
 pub data Place { entry: u8, choice: u8 }
+
+spec fn Place.is_before(self, other: Place) -> Bool {
+  @entry < other.entry or (@entry == other.entry and @choice < other.choice)
+}
 
 pub data Step { place: Place, verdict: Verdict }
 
@@ -34,6 +38,18 @@ pub type Call {
     step.place.entry < @chain.size and step.place.choice < @chain[step.place.entry].groups.size
   }
 
+  // **No revisit.** A group is asked once, however many of the call's entries list it.
+  claim every later in 0..@steps.size {
+    every earlier in 0..later {
+      @group_at(@steps[earlier].place) != @group_at(@steps[later].place)
+        and @steps[earlier].place.is_before(@steps[later].place)
+    }
+  }
+
+  // **In order.** Before each step, the call has asked every group of the entries before that one,
+  // and every group that its own entry prefers.
+  claim every at, step in @steps { @has_been_through(step.place, at) }
+
 pub fn Call.new(take chain: Chain, time: LocalTime) -> Call { Call { chain, time } }
 
 pub fn Call.cause_at(self, step: Int) -> CauseCode? { try @causes.get(step) }
@@ -44,7 +60,21 @@ pub fn Call.group_at(self, place: Place) -> Str {
   @chain[place.entry].groups[place.choice]
 }
 
-fn Call.has_reached(self, group: Str) -> Bool { @steps.any(step => @group_at(step.place) == group) }
+// Whether one of the first `count` steps asked the group.
+spec fn Call.has_reached(self, group: Str, count: Int) -> Bool {
+  any at in 0..min(count, @steps.size) { @group_at(@steps[at].place) == group }
+}
+
+// Whether the first `count` steps have asked every group that's listed before `place`.
+spec fn Call.has_been_through(self, place: Place, count: Int) -> Bool {
+  every entry, listing in @chain {
+    every choice, group in listing.groups {
+      if entry < place.entry or (entry == place.entry and choice < place.choice) {
+        @has_reached(group, count)
+      }
+    }
+  }
+}
 
 pub spec fn Call.was_offered(self, group: Str) -> Bool {
   any step in @steps { @group_at(step.place) == group and step.verdict is :offered }
@@ -52,7 +82,7 @@ pub spec fn Call.was_offered(self, group: Str) -> Bool {
 
 pub spec fn Call.is_exhausted(self) -> Bool {
   every entry in @chain {
-    every group in entry.groups { @has_reached(group) }
+    every group in entry.groups { @has_reached(group, @steps.size) }
   }
 }
 
@@ -94,20 +124,57 @@ pub spec fn Call.awaits_report_on(self, groups: Groups, offered: Text?) -> Bool 
   @offer_era is some(era) and groups.get(group)?.health.era == era
 }
 
+fn Call.is_new(self, group: Str) -> Bool {
+  claim result == not @has_reached(group, @steps.size)
+
+  for step in @steps {
+    if @group_at(step.place) == group { return false }
+  }
+
+  true
+}
+
 // The first place whose group the call hasn't reached.
 fn Call.next_place(self) -> Place? {
+  claim if result is some(place) {
+    place.entry < @chain.size
+      and place.choice < @chain[place.entry].groups.size
+      and not @has_reached(@group_at(place), @steps.size)
+      and @has_been_through(place, @steps.size)
+      and every step in @steps { step.place.is_before(place) }
+  } else {
+    @is_exhausted()
+  }
+
   var entry = 0, choice = 0
   if @steps.last() is some(last) {
     entry = last.place.entry
     choice = last.place.choice + 1
   }
 
+  prove every step in @steps {
+    step.place.is_before(Place { entry: u8(entry), choice: u8(choice) })
+  }
+
   while @chain.get(entry) is some(listing) {
+    invariant choice <= max_groups_per_entry
+    invariant @has_been_through(Place { entry: u8(entry), choice: u8(choice) }, @steps.size)
+
     while listing.groups.get(choice) is some(group) {
-      // A line lists a group once, so only a later entry can repeat one.
-      if entry == 0 or not @has_reached(group) {
-        return Place { entry: u8(entry), choice: u8(choice) }
+      invariant @has_been_through(Place { entry: u8(entry), choice: u8(choice) }, @steps.size)
+
+      prove if entry == 0 {
+        every at in 0..@steps.size {
+          @steps[at].place.entry == 0
+            and @steps[at].place.choice < choice
+            and @group_at(@steps[at].place) == listing.groups[@steps[at].place.choice]
+        }
       }
+
+      prove every earlier in 0..choice { listing.groups[earlier] != listing.groups[choice] }
+
+      // A line lists a group once, so only a later entry can repeat one.
+      if entry == 0 or @is_new(group) { return Place { entry: u8(entry), choice: u8(choice) } }
 
       choice += 1
     }
@@ -116,6 +183,7 @@ fn Call.next_place(self) -> Place? {
     choice = 0
   }
 
+  prove @has_been_through(Place { entry: u8(@chain.size), choice: 0 }, @steps.size)
   none
 }
 
@@ -162,7 +230,13 @@ pub fn Call.next_group(edit self, edit groups: Groups, now: MonotonicTime) -> Te
 
   @offer_era = none
   while @next_place() is some(place) {
+    invariant every step in @steps[reached..] { step.verdict is not :offered }
+    invariant every name: Text {
+      @has_reached(name, @steps.size) or identical(groups.get(name), (old groups).get(name))
+    }
+
     group = @chain[place.entry].groups[place.choice]
+    prove every at in 0..@steps.size { @group_at(@steps[at].place) != group }
     verdict = groups.admit(group, now)
     @steps.push(Step { place, verdict })
     if verdict is :offered {

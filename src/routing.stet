@@ -101,8 +101,18 @@ fn Table.longest(self, digits: Digits, at: LocalTime, shorter_than: Size) -> Fro
   none
 }
 
+spec fn Table.goes_on_to(self, left: Entry, next: Entry, digits: Digits, at: LocalTime) -> Bool {
+  left.goes_on and next.prefix.size < left.prefix.size and every other: Entry {
+    if @has(other) and other.applies(digits, at) {
+      not next.prefix.size < other.prefix.size < left.prefix.size
+    }
+  }
+}
+
 pub fn Table.choose(self, digits: Digits, at: LocalTime) -> Chain? {
-  claim if result is some(chain) { @has(chain[0].value) and chain[0].applies(digits, at) }
+  claim if result is some(chain) {
+    every entry in chain { @has(entry.value) and entry.applies(digits, at) }
+  }
 
   // **Longest prefix.** If any entry applies, one comes first, and none that applies is longer.
   claim every entry: Entry {
@@ -111,8 +121,24 @@ pub fn Table.choose(self, digits: Digits, at: LocalTime) -> Chain? {
     }
   }
 
+  // **Going on.** A shorter prefix only follows an entry that goes on, and none is passed over.
+  claim if result is some(chain) {
+    every next in 1..chain.size {
+      @goes_on_to(chain[next - 1].value, chain[next].value, digits, at)
+    }
+  }
+
+  // It only stops at an entry that doesn't go on, or when no shorter prefix applies.
+  claim if result is some(chain) and chain.last() is some(last) and last.goes_on {
+    every entry: Entry {
+      if @has(entry) and entry.applies(digits, at) { entry.prefix.size >= last.prefix.size }
+    }
+  }
+
   var chain: List<Frozen<Entry>> = [try @longest(digits, at, digits.size + 1)]
   while chain.last() is some(last) and last.goes_on {
+    invariant chain.size >= 1 and chain.size + chain[chain.size - 1].prefix.size <= max_digits + 1
+
     chain.push(@longest(digits, at, last.prefix.size) else break)
   }
 
