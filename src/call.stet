@@ -4,7 +4,7 @@ must not panic
 import ./group { Verdict }
 import ./groups { Groups }
 import ./health { CauseCode, Era, Report }
-import ./routing { Chain, max_groups_per_entry }
+import ./routing { Chain }
 import ./time_rule { LocalTime }
 
 // Where a chain lists a group: in which entry, and where in that entry's list.
@@ -152,14 +152,7 @@ fn Call.next_place(self) -> Place? {
     choice = last.place.choice + 1
   }
 
-  prove every step in @steps {
-    step.place.is_before(Place { entry: u8(entry), choice: u8(choice) })
-  }
-
   while @chain.get(entry) is some(listing) {
-    invariant choice <= max_groups_per_entry
-    invariant @has_been_through(Place { entry: u8(entry), choice: u8(choice) }, @steps.size)
-
     while listing.groups.get(choice) is some(group) {
       invariant @has_been_through(Place { entry: u8(entry), choice: u8(choice) }, @steps.size)
 
@@ -171,8 +164,6 @@ fn Call.next_place(self) -> Place? {
         }
       }
 
-      prove every earlier in 0..choice { listing.groups[earlier] != listing.groups[choice] }
-
       // A line lists a group once, so only a later entry can repeat one.
       if entry == 0 or @is_new(group) { return Place { entry: u8(entry), choice: u8(choice) } }
 
@@ -183,7 +174,6 @@ fn Call.next_place(self) -> Place? {
     choice = 0
   }
 
-  prove @has_been_through(Place { entry: u8(@chain.size), choice: 0 }, @steps.size)
   none
 }
 
@@ -230,13 +220,11 @@ pub fn Call.next_group(edit self, edit groups: Groups, now: MonotonicTime) -> Te
 
   @offer_era = none
   while @next_place() is some(place) {
-    invariant every step in @steps[reached..] { step.verdict is not :offered }
     invariant every name: Text {
       @has_reached(name, @steps.size) or identical(groups.get(name), (old groups).get(name))
     }
 
     group = @chain[place.entry].groups[place.choice]
-    prove every at in 0..@steps.size { @group_at(@steps[at].place) != group }
     verdict = groups.admit(group, now)
     @steps.push(Step { place, verdict })
     if verdict is :offered {

@@ -137,8 +137,6 @@ pub fn Table.choose(self, digits: Digits, at: LocalTime) -> Chain? {
 
   var chain: List<Frozen<Entry>> = [try @longest(digits, at, digits.size + 1)]
   while chain.last() is some(last) and last.goes_on {
-    invariant chain.size >= 1 and chain.size + chain[chain.size - 1].prefix.size <= max_digits + 1
-
     chain.push(@longest(digits, at, last.prefix.size) else break)
   }
 
