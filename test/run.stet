@@ -1,10 +1,12 @@
 // Tries the built server with what a simulation can't show: real sockets, signals, size and memory.
 //
 // It starts in an empty folder, with the program's path in PROGRAM and a free port in PORT.
+import codec
 import exec
 import io
 import net
 import settings
+import sha256
 import tasks
 import server/listener
 
@@ -25,6 +27,7 @@ fn main() {
   load_a_table_while_starting()
   suspend_a_dead_group()
   list_a_million_groups()
+  go_through_every_shorter_prefix()
 }
 
 // A hundred connections open 200,000 calls on a million prefixes, and then the table is replaced.
@@ -123,6 +126,37 @@ fn list_a_million_groups() {
   io.save("routes.txt", names.map(name => "group {name} 0 per 1h\n").join(""))
   server = start_server("1G")
   expect_staff_reply("STATUS", "OK out={names.sorted().map(name => "{name}:closed").join(",")}")
+  stop_server(server)
+}
+
+// The longest number has 65 entries, each with 64 groups of its own that take one attempt.
+fn go_through_every_shorter_prefix() {
+  digits = "1".repeat(64)
+  names = List.filled_by(65 * 64, number => number.zero_pad(32))
+  var text = names.map(name => "group {name} 1 per 24h\n").join(""), entries = List<Text>()
+  for at, list in names.chunks(64) {
+    prefix = if at == 64 { "default" } else { digits[at..] }
+    text.add("route {prefix} daily@00:00-24:00 {list.join(" ")} +shorter\n")
+    entries.push(
+      "line={names.size + 1 + at} prefix={prefix} rule=daily@00:00-24:00 groups={list.join(",")}"
+    )
+  }
+
+  io.save("routes.txt", text)
+  server = start_server("100M")
+  replies = ask_all(["ROUTE a {digits} {noon}"] + List.filled(names.size, Text("NEXT a 41")))
+  if replies != names.map(name => "TRY {name}") + ["REJECT 34 exhausted"] {
+    panic("a call wasn't offered every entry's groups in order")
+  }
+
+  expect_reply("ROUTE b {digits} {noon}", "REJECT 34 exhausted")
+  found = "OK table={codec.hex(sha256.sha256(text)).first_bytes(8)} {entries.join(" then ")}"
+  expect_staff_reply("LOOKUP {digits} {noon}", found)
+  for (id, verdict) in [("a", "offered:41"), ("b", "window_spent")] {
+    steps = names.map(name => "{name}:{verdict}").join(",")
+    expect_staff_reply("WHY east {id}", "{found} local_time=fri@12:00 steps={steps}")
+  }
+
   stop_server(server)
 }
 
