@@ -1,6 +1,6 @@
 # Trunk group route selector
 
-A TCP signaling server that tells call controllers which trunk group to try. It chooses a list of groups by the longest dialed prefix whose time rule covers the call, overflows past groups that have spent their allowance, keep failing or are blocked, and never offers one call the same group twice.
+A TCP signaling server that tells call controllers which trunk group to try. It chooses a list of groups by the longest dialed prefix whose time rule covers the call, overflows past groups that have spent their allowance, keep failing or are blocked, goes on to a shorter prefix's groups if the route says so, and never offers one call the same group twice.
 
 ## Running it
 
@@ -23,7 +23,7 @@ Counts and calls are kept in memory. So that a restart can't flood a group, **ea
     group night 100 per 10s
     group backup 5 per 1s
 
-    # route PREFIX DAYS@START-END GROUP...
+    # route PREFIX DAYS@START-END GROUP... [+shorter]
     route 4420 mon-fri@06:00-22:00 direct backup
     route 44 daily@22:00-06:00 night direct backup
     route default daily@00:00-24:00 backup
@@ -39,7 +39,20 @@ A Friday night that runs into Saturday takes two lines:
     route 44 fri@22:00-24:00 night
     route 44 sat@00:00-06:00 night
 
-To load a new table, write it to another file in the same folder, **rename the finished file over the old one,** and send the server SIGHUP. Don't write it in place, since a table that's cut short can still be valid. The log says `reload: done`, or else which line is wrong, and then the old table stays. Calls in progress finish the list that they began with, under the new limits.
+A route that ends with `+shorter` goes on to a shorter prefix's groups, so a city's line needn't copy its country's:
+
+    route 4420 daily@00:00-24:00 direct +shorter
+    route 44 daily@22:00-06:00 night +shorter
+    route default daily@00:00-24:00 backup
+
+A call to 4420 asks direct, night and backup at night, and direct and backup by day.
+
+- The next entry has the longest prefix that's shorter than this one's, among those that match the call's digits and cover its time. The earlier line wins a tie, and `default` is the shortest.
+- A call that runs out of groups is exhausted if its entry doesn't end with `+shorter`, or if there's no next entry.
+- A group that several of a call's entries list is only asked at the first, even if it overflowed there. It has one step in `WHY`.
+- `+shorter` has to be the line's last word, and follow at least one group. It doesn't count toward a line's 64 groups.
+
+To load a new table, write it to another file in the same folder, **rename the finished file over the old one,** and send the server SIGHUP. Don't write it in place, since a table that's cut short can still be valid. The log says `reload: done`, or else which line is wrong, and then the old table stays. Calls in progress keep all the entries that they began with, under the new limits.
 
 ## The protocol
 
@@ -51,8 +64,8 @@ Each request is a line, and gets a line in reply, in order. Requests may be sent
 | a controller | `ROUTE CALL DIGITS TIME` begins a call | `TRY GROUP` or `REJECT CODE CAUSE` |
 | a controller | `NEXT CALL [CAUSE]`, when that group failed | the same |
 | a controller | `END CALL [CAUSE]`, when it needs no more groups | `OK` |
-| staff | `WHY CONTROLLER CALL` | `OK`, an open call's entry, and what each group said |
-| staff | `LOOKUP DIGITS TIME`, which spends no attempt | `OK`, and the entry or `no_route` |
+| staff | `WHY CONTROLLER CALL` | `OK`, an open call's entries, and what each group said |
+| staff | `LOOKUP DIGITS TIME`, which spends no attempt | `OK`, and the entries or `no_route` |
 | staff | `BLOCK GROUP`, to take it out of service, even for calls in progress | `OK` |
 | staff | `UNBLOCK GROUP`, to lift any block and suspension, and zero its failures | `OK` |
 | staff | `STATUS GROUP` | `OK group=direct state=open used=3 limit=100 failures=0` |
@@ -74,9 +87,13 @@ On another connection:
     > HELLO staff replace-this-ann-token
     OK
     > WHY east c1
-    OK table=700ecbdd line=7 prefix=4420 rule=mon,tue,wed,thu,fri@06:00-22:00 groups=direct,backup local_time=fri@12:00 steps=direct:offered:41,backup:offered
+    OK table=6d95654f line=7 prefix=4420 rule=mon,tue,wed,thu,fri@06:00-22:00 groups=direct,backup local_time=fri@12:00 steps=direct:offered:41,backup:offered
 
-`table` is the start of the file's SHA-256 hash. Each offer, overflow and rejection is also logged to standard error, with the table, line, prefix and rule if an entry was chosen. So is each suspension and restoration, and each `BLOCK` and `UNBLOCK` with who sent it.
+`LOOKUP` and `WHY` show each entry that the call could go on to straight after the first one's `groups=`, and `steps=` stays one list:
+
+    ... groups=direct then line=9 prefix=default rule=daily@00:00-24:00 groups=backup
+
+`table` is the start of the file's SHA-256 hash. Each offer, overflow and rejection is also logged to standard error, with the table, line, prefix and rule if an entry was chosen. That's the entry that listed the group, or for a rejection the call's first. The log also has each suspension and restoration, and each `BLOCK` and `UNBLOCK` with who sent it.
 
 A group overflows for the first that applies of `blocked`, `closed`, `starting`, `suspended` and `window_spent`. Its state is the first that applies of the same list, leaving out `window_spent`, or else `open`. `used` is its attempts in the last period, and past 4,096 it may include some that are older by up to 1/4,096 of the period plus 1 ms.
 
@@ -96,14 +113,17 @@ Causes 38, 41, 42 and 102 each add one to a group's failures, and any other zero
 
 The proofs begin with a table and a request that have already been read, and end with the text of the reply.
 
-**Choosing an entry**
-- A new call that there's room for gets an entry whose prefix matches and whose rule covers it, and no such entry has a longer prefix. It gets `no_route` only if there's none.
+**Choosing entries**
+- A new call that there's room for begins at an entry whose prefix matches and whose rule covers it, and no such entry has a longer prefix. It gets `no_route` only if there's none.
+- An entry is followed by another exactly when it ends with `+shorter`, and an entry with a shorter prefix matches the digits and covers the time. The next one is such an entry, and none with a longer prefix is passed over.
+- All of a call's entries come from the table in force at its `ROUTE`, and never change.
 - A rule that spans midnight covers, on its days, exactly the minutes at or after its start or before its end.
-- `LOOKUP` finds the entry that `ROUTE` would choose, and spends no attempt.
+- `LOOKUP` finds the entries that `ROUTE` would choose, and spends no attempt.
 
 **Calls**
 - An open call is never offered a group twice. It's kept from its first reply, it remembers every offer, and a repeated `ROUTE` can't begin it again.
-- A call asks its groups in order, is offered the first that takes the attempt, and is exhausted only when none is left.
+- A call asks its groups in order, and each only once, however many of its entries list it. It only reaches an entry's groups once it has asked every group of the entries before.
+- A call is offered the first group that takes the attempt, and is exhausted only when it has asked every group of every entry.
 - The steps that `WHY` shows are what each group said when the call reached it, with the cause that was reported for each offer.
 - A request changes no call but its own. While the server runs, a call only goes away at its `END`, or once it has been idle for ten minutes.
 - Nothing is carried out before a sign-in. A controller reaches only its own calls, and only staff can use `WHY`, `LOOKUP`, `STATUS`, `BLOCK` and `UNBLOCK`.
@@ -130,13 +150,13 @@ The code that holds the calls and counts can't panic, short of running out of me
 
 ## What's checked at run time
 
-- That no route lists a group twice, or one that isn't declared. A table that does is refused as it's read, and the proofs rely on that.
+- That no route lists a group twice, more than 64, or one that isn't declared. A table that does is refused as it's read, and the proofs rely on that.
 
 ## What's only tested
 
 - The window limit across a restart. Groups are compared with a plain list of attempts, through drawn loads, bursts and pauses of up to a day, and are watched throughout simulated call storms whose loads change lists, limits and periods.
 - Reading tables, requests and times, ties between entries, and that SIGHUP loads a good table, even during a start, and a bad one changes nothing.
-- Checking tokens, sending each reply, how an entry and a status are worded, the order of `STATUS`'s list, and how soon idle calls are cleared away. The running server is also compared with a plain model, on generated requests, causes, blocks and loads.
+- Checking tokens, sending each reply, how entries and a status are worded, the order of `STATUS`'s list, and how soon idle calls are cleared away. The running server is also compared with a plain model, on generated requests, causes, blocks and loads.
 - That a restart forgets blocks, suspensions and failures.
-- What's logged, and that it holds no token or dialed number.
-- Size: a script opens 200,000 calls over 100 connections on a million prefixes, and runs the server short of memory. A table of that size takes about 450 MB, and over twice that while it's being replaced. A group's count takes about 1.1 MB after the busiest possible day, and a quiet group's takes a few dozen bytes for each attempt that it remembers. `STATUS` holds up routing for about 0.3 s if it lists a million groups, and closes its connection if the list doesn't fit in memory.
+- What's logged and with which entry, and that it holds no token or dialed number.
+- Size: a script opens 200,000 calls over 100 connections on a million prefixes, and runs the server short of memory. A table of that size takes about 450 MB, and over twice that while it's being replaced. A group's count takes about 1.1 MB after the busiest possible day, and a quiet group's takes a few dozen bytes for each attempt that it remembers. `STATUS` holds up routing for about 0.3 s if it lists a million groups, and closes its connection if the list doesn't fit in memory. The script also takes calls through the longest possible chain, of 65 entries with 64 different groups each. A request that overflows from all 4,160 holds up routing for about 40 ms.
