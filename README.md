@@ -111,42 +111,45 @@ Causes 38, 41, 42 and 102 each add one to a group's failures, and any other zero
 
 ## What's proved
 
-The proofs begin with a table and a request that have already been read, and end with the text of the reply.
+The proofs begin with a table and a request that have already been read, and end with the text of the reply. They cover one run of one server.
+
+**They assume that memory doesn't run out.** Near its limit, a `NEXT` for an open call can have its connection reset, and a load can leave the server answering nobody. REVIEWS.md has both cases.
 
 **Choosing entries**
 - A new call that there's room for begins at an entry whose prefix matches and whose rule covers it, and no such entry has a longer prefix. It gets `no_route` only if there's none.
-- An entry is followed by another exactly when it ends with `+shorter`, and an entry with a shorter prefix matches the digits and covers the time. The next one is such an entry, and none with a longer prefix is passed over.
+- After an entry that ends with `+shorter` comes a shorter one that matches the digits and covers the time, if there is one. It has the longest prefix of all such entries. Nothing comes after an entry without `+shorter`.
 - All of a call's entries come from the table in force at its `ROUTE`, and never change.
 - A rule that spans midnight covers, on its days, exactly the minutes at or after its start or before its end.
 - `LOOKUP` finds the entries that `ROUTE` would choose, and spends no attempt.
 
 **Calls**
-- An open call is never offered a group twice. It's kept from its first reply, it remembers every offer, and a repeated `ROUTE` can't begin it again.
+- An open call is never offered a group twice, and a repeated `ROUTE` can't begin it again.
 - A call asks its groups in order, and each only once, however many of its entries list it. It only reaches an entry's groups once it has asked every group of the entries before.
 - A call is offered the first group that takes the attempt, and is exhausted only when it has asked every group of every entry.
 - The steps that `WHY` shows are what each group said when the call reached it, with the cause that was reported for each offer.
-- A request changes no call but its own. While the server runs, a call only goes away at its `END`, or once it has been idle for ten minutes.
+- A request changes no call but its own. A call only goes away at its `END`, or once it has been idle for ten minutes.
 - Nothing is carried out before a sign-in. A controller reaches only its own calls, and only staff can use `WHY`, `LOOKUP`, `STATUS`, `BLOCK` and `UNBLOCK`.
 
 **Windows**
-- Each `TRY` is counted once against its group, and no period holds more attempts than the group's limit. This covers the attempts since the server started, including trials, and `UNBLOCK` refunds none.
+- Each `TRY` is counted once against its group, even a trial, and `UNBLOCK` refunds none.
 - A group is only offered when its last period has room under the limit in force. That counts every attempt since the server started, whatever the limit's size and whatever loads came between.
+- No period holds more attempts than the group's limit, while that limit and period stay the same. After a load changes them, the attempts already made may be over the new limit.
 - A group only says `window_spent` if it has taken its whole limit in the last period, whatever was loaded. For a limit over 4,096, that may look back further, by 1/4,096 of the period plus 1 ms.
-- A group that isn't blocked or closed says `starting`, and takes no attempt, exactly until its wait has passed, whatever is loaded meanwhile. That the wait runs from the server's start, unless `--groups-idle` is given, is only tested.
-- No request is carried out once a shutdown has begun, so a server can't spend its successor's allowance.
+- A group takes no attempt until its wait after a start has passed, whatever is loaded meanwhile. Unless it's blocked or closed, it says `starting` for exactly that long. That the wait runs from the server's start, unless `--groups-idle` is given, is only tested.
+- No request is carried out once a shutdown has begun.
 - The counts rest on a steady clock that never runs backward. They time an attempt when it's offered, and not when it reaches the far network.
 
 **Blocks and suspensions**
 - `BLOCK` blocks a group, and it then takes no attempt until `UNBLOCK`, whatever is reported or loaded. `UNBLOCK` also lifts its suspension and zeroes its failures.
-- A suspended group is only offered once it has had no attempt for a whole PAUSE, as that's now set. It says `suspended` only until PAUSE has passed since its suspension or its last trial.
-- A group is suspended exactly when its line has `suspend`, and a failure that counts leaves it with FAILS or more in a row. The suspension only ends by a trial that works, an `UNBLOCK`, or a load that drops `suspend`.
-- A cause only reaches the group of the call's latest offer, and each offer counts at most once. It counts for nothing after a rejection, or if the group has since been suspended, restored or unblocked. That takes a group to go through fewer than 2^64 of those during one call.
-- `STATUS` changes nothing. It finds a group's state, limit and failures, and lists the groups that aren't open and no others. `used` is exact if it's 4,096 or less. Above that it has a large limit's leeway, and is never too low until it reaches a billion.
+- A suspended group is only offered once it has had no attempt for a whole PAUSE, as that's now set. Calls overflow from it as `suspended` only until PAUSE has passed since its suspension or its last trial.
+- A group whose line has `suspend` is suspended when a failure that counts leaves it with FAILS or more in a row, and nothing else suspends a group. The suspension only ends by a trial that works, an `UNBLOCK`, or a load that drops `suspend`.
+- A cause only reaches the group of the call's latest offer, and each offer counts at most once. It counts for nothing after a rejection, or if the group has since been suspended, restored or unblocked.
+- `STATUS` changes nothing. It finds a group's state, limit and failures, and lists the groups that aren't open and no others. `used` is exact if it's 4,096 or less. Above that it may include attempts that are older than the period, by up to 1/4,096 of it plus 1 ms. It's never too low until it reaches a billion.
 
 **Loads**
 - Loading a table changes no open call. Its entries and settings are then in force, and a group that it leaves out is untouched. Every group keeps its count and its block, and also its suspension and failures unless dropping `suspend` restores it.
 
-The code that holds the calls and counts can't panic, short of running out of memory.
+The code that holds the calls and counts can't panic.
 
 ## What's checked at run time
 
