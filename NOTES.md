@@ -1,7 +1,7 @@
 # Notes
 
 ## Open questions about the spec
-- The ticket for `+shorter` doesn't say what happens when two of a call's entries list the same group. SPEC.md says that a call never revisits a group, so it's only asked at the first of those entries, whether it was offered or overflowed there. Later listings are passed over with no step and no log line, though `LOOKUP` and `WHY` show them in `groups=`. Should staff see a step for them?
+None.
 
 ## Rules that must always hold
 1. A call begins at the entry with the longest matching prefix, among those whose time rule covers its local time.
@@ -24,6 +24,7 @@
 - Local time is the controller's: rules read the call's clock as it's written. A controller that sends `Z` is routed by UTC.
 - Of two entries with the same prefix that both cover a call, the earlier line wins.
 - An exhausted list only falls back to a shorter prefix if its line ends with `+shorter`, and never to another line with the same prefix.
+- A group that several of a call's entries list is only asked at its first listing. A later one has no step and no log line, though `LOOKUP` and `WHY` show it in `groups=`.
 - An entry whose groups have all been asked already still decides whether the call goes further.
 - Counts are only kept in memory. A period that's made longer after a start counts only the attempts since that start.
 - Windows have no margin for delay. If a controller reads its replies late, two periods' offers can reach the far network together.

@@ -909,6 +909,24 @@ test "a group that a later entry lists again isn't asked again, even if it has r
   })
 }
 
+test "a group's later listing has no step and no log line" with scenarios {
+  routes = """
+    group a 1 per 1h
+    group b 9 per 1h
+    route 44 daily@00:00-24:00 a +shorter
+    route default daily@00:00-24:00 a b
+    """
+  with_server(routes: routes, () => {
+    expect route("east", "x", "44") == "TRY a"
+    since = checkpoint()
+    expect route("east", "y", "44") == "TRY b"
+    expect ask("ann", "WHY east y")
+      .ends_with(" groups=a,b local_time=fri@12:00 steps=a:window_spent,b:offered")
+    overflows = since.log_lines().filter(line => line.contains("overflow"))
+    expect overflows.size == 1 and overflows[0].contains(" line=3 ")
+  })
+}
+
 // The rest of this file compares the server with a plain model, which is written from README.md.
 type Trunk = a | b | c
 type Controller = east | west
