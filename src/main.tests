@@ -80,6 +80,23 @@ test "a call that can't be routed is told why, and the connection carries on" wi
   })
 }
 
+test "a lone plus is a prefix, but not a number" with scenarios {
+  routes = """
+    group a 9 per 1h
+    group b 9 per 1h
+    group c 9 per 1h
+    route default daily@00:00-24:00 a b c
+    route + daily@00:00-24:00 b
+    """
+  with_server(routes: routes, () => {
+    expect route("east", "p", "+") == "ERR bad_digits"
+    expect ask("ann", "LOOKUP + {noon}") == "ERR bad_digits"
+    expect ask("ann", "STATUS b") == "OK group=b state=open used=0 limit=9 failures=0"
+    expect ask("east", "NEXT p") == "ERR unknown_call"
+    expect route("east", "p", "+44") == "TRY b"
+  })
+}
+
 test "a spent group overflows until its window has moved on" with scenarios {
   with_server(() => {
     expect route("east", "c1") == "TRY direct"
