@@ -33,6 +33,11 @@ pub fn Request.role(self) -> Role {
 pub type Mistake = bad_request | bad_call_id | bad_digits | bad_time | bad_cause
 
 pub fn parse(line: Str) -> Request {
+  // No number is routed or looked up unless a key was dialed.
+  claim if succeeds and result is :route(_, digits, _) | :look_up(digits, _) {
+    digits.bytes.any(key => key is '0'..='9' | '*' | '#')
+  }
+
   match line.words().list() {
     ["ROUTE", id, digits, time] => :route(parse_id(id), parse_digits(digits), parse_time(time))
     ["NEXT", id] => :next(parse_id(id), none)
