@@ -31,7 +31,7 @@ Counts and calls are kept in memory. So that a restart can't flood a group, **ea
 - A group takes at most ATTEMPTS in any PERIOD, which is from `1ms` to `24h`. A limit of 0 closes it. Declare it above the routes that list it.
 - **Set each limit below the lease's.** An attempt is timed when it's offered, with no margin for delay, so attempts can reach the far network closer together than they were counted.
 - A group's line may end with `suspend FAILS for PAUSE`, and only such a group is ever [suspended](#failing-groups). FAILS is from 1 to 1,000, and PAUSE is written and bounded like a period.
-- A prefix is made of `0-9 * #`, and may begin with `+`. `default` matches every number.
+- A prefix is made of `0-9 * #`, and may begin with `+`. A lone `+` matches every number that begins with one, and `default` matches every number.
 - DAYS is `daily`, or days and ranges such as `mon-wed,sat`. A rule covers its start and stops just before its end. Its days are tested against the call's own day, so `fri@22:00-06:00` covers none of Saturday.
 
 A Friday night that runs into Saturday takes two lines:
@@ -71,7 +71,7 @@ Each request is a line, and gets a line in reply, in order. Requests may be sent
 | staff | `STATUS GROUP` | `OK group=direct state=open used=3 limit=100 failures=0` |
 | staff | `STATUS`, for the groups that aren't `open`, in byte order | `OK out=backup:blocked,direct:suspended` or `OK out=none` |
 
-CALL is an id of the controller's choosing. TIME is RFC 3339 with the call's local offset. CAUSE is optional, and says how the call's latest offer went, as a Q.850 number from 1 to 127. A call stays open until its `END`, or for ten minutes after its last `ROUTE` or `NEXT`, and any of its controller's connections can continue it.
+CALL is an id of the controller's choosing. DIGITS is at least one of `0-9 * #`, with an optional `+` first. TIME is RFC 3339 with the call's local offset. CAUSE is optional, and says how the call's latest offer went, as a Q.850 number from 1 to 127. A call stays open until its `END`, or for ten minutes after its last `ROUTE` or `NEXT`, and any of its controller's connections can continue it.
 
     > HELLO controller replace-this-east-token
     OK
@@ -120,6 +120,7 @@ The proofs begin with a table and a request that have already been read, and end
 - After an entry that ends with `+shorter` comes a shorter one that matches the digits and covers the time, if there is one. It has the longest prefix of all such entries. Nothing comes after an entry without `+shorter`.
 - All of a call's entries come from the table in force at its `ROUTE`, and never change.
 - A rule that spans midnight covers, on its days, exactly the minutes at or after its start or before its end.
+- A number with no dialed key in it is never read as one to route or look up.
 - `LOOKUP` finds the entries that `ROUTE` would choose, and spends no attempt.
 
 **Calls**
