@@ -1,16 +1,11 @@
 // Tries the built server with what a simulation can't show: real sockets, signals, size and memory.
-//
-// It starts in an empty folder, with the program's path in PROGRAM and a free port in PORT.
 import codec
-import exec
 import io
-import net
-import settings
 import sha256
 import tasks
-import server/listener
-
-const noon = "2027-01-08T12:00:00Z"
+import ./driver {
+  ask_all, await_log, expect_reply, expect_staff_reply, noon, reload, start_server, stop_server,
+}
 
 const groups = """
   group direct 5000 per 24h
@@ -167,60 +162,4 @@ fn save_table(prefixes: Size, list: Str) {
   }
 
   io.save("routes.txt", text)
-}
-
-fn server_port() -> net.Port { settings.port("PORT") else panic("PORT isn't set") }
-
-fn start_server(memory: Str, shell_setup: Str = "") -> exec.Child {
-  program = Env.get("PROGRAM") else panic("PROGRAM isn't set")
-  script = "{shell_setup}CONTROLLER_TOKENS=east:secret-token-of-east "
-    + "STAFF_TOKENS=ann:secret-token-of-ann STET_MEMORY={memory} exec \"$0\" "
-    + "--listen 127.0.0.1:{server_port()} --table routes.txt --groups-idle 2>server.log"
-  command = exec.any_program("/bin/sh", ["-c", script, copy Str(program)])
-  :started(server) =
-    exec.start(command, exec.Start { output: :pipe }) else panic("the server didn't start")
-  if Exec.stream(server, :output)?.next() is none { panic("the server didn't start") }
-  server
-}
-
-fn reload(server: exec.Child, awaited_log: Str) {
-  if Exec.signal(server, :hup, false) is not :done { panic("the server is gone") }
-  await_log(awaited_log)
-}
-
-fn await_log(awaited_log: Str) {
-  for _ in 0..120 {
-    _ = tasks.sleep(500ms)
-    if io.read("server.log").contains(awaited_log) { return }
-  }
-
-  panic("the server never logged {awaited_log}")
-}
-
-fn stop_server(server: exec.Child) {
-  if exec.stop(server, :term, 10s) is not :exited(0) { panic("the server didn't stop cleanly") }
-}
-
-// Signs in on a new connection, and sends the requests a hundred at a time.
-fn ask_all(requests: [Text], sign_in: Str = "controller secret-token-of-east") -> List<Text> {
-  socket = net.connect("127.0.0.1", server_port())
-  var connection = listener.wrap_outgoing(socket.id(), 60s), replies = List<Text>()
-  connection.send("HELLO {sign_in}\n")
-  if connection.read_line(100) != "OK".bytes { panic("the token was refused") }
-  for batch in requests.chunks(100) {
-    connection.send("{batch.join("\n")}\n")
-    for _ in batch { replies.push(connection.read_line(16 << 20).utf8_lossy()) }
-  }
-
-  replies
-}
-
-fn expect_reply(request: Str, expected: Str) {
-  reply = ask_all([request])[0]
-  if reply != expected { panic("{request} got {reply}") }
-}
-
-fn expect_staff_reply(request: Str, expected: Str) {
-  reply = ask_all([request], "staff secret-token-of-ann")[0]
-  if reply != expected { panic("{request} got {reply.first_bytes(200)}") }
 }

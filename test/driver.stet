@@ -1,0 +1,101 @@
+// Runs the built server for the scripts in this folder, and talks to it.
+//
+// A script starts in an empty folder, with the program's path in PROGRAM and a free port in PORT.
+import exec
+import io
+import net
+import settings
+import tasks
+import server/listener
+
+pub const noon = "2027-01-08T12:00:00Z"
+
+pub const controllers: List<Text> = ["east", "west", "north", "south", "central"]
+
+fn server_port() -> net.Port { settings.port("PORT") else panic("PORT isn't set") }
+
+pub fn start_server(memory: Str, shell_setup: Str = "") -> exec.Child {
+  program = Env.get("PROGRAM") else panic("PROGRAM isn't set")
+  tokens = controllers.map(name => "{name}:secret-token-of-{name}").join(",")
+  script = "{shell_setup}CONTROLLER_TOKENS={tokens} "
+    + "STAFF_TOKENS=ann:secret-token-of-ann STET_MEMORY={memory} exec \"$0\" "
+    + "--listen 127.0.0.1:{server_port()} --table routes.txt --groups-idle 2>server.log"
+  command = exec.any_program("/bin/sh", ["-c", script, copy Str(program)])
+  :started(server) =
+    exec.start(command, exec.Start { output: :pipe }) else panic("the server didn't start")
+  if Exec.stream(server, :output)?.next() is none { panic("the server didn't start") }
+  server
+}
+
+pub fn reload(server: exec.Child, awaited_log: Str) {
+  if Exec.signal(server, :hup, false) is not :done { panic("the server is gone") }
+  await_log(awaited_log)
+}
+
+pub fn await_log(awaited_log: Str) {
+  for _ in 0..120 {
+    _ = tasks.sleep(500ms)
+    if io.read("server.log").contains(awaited_log) { return }
+  }
+
+  panic("the server never logged {awaited_log}")
+}
+
+pub fn stop_server(server: exec.Child) {
+  if exec.stop(server, :term, 10s) is not :exited(0) { panic("the server didn't stop cleanly") }
+}
+
+// A connection, which is closed when this is dropped.
+pub unique type Client { socket: net.Conn, connection: listener.Connection }
+
+pub fn connect() -> Client {
+  socket = net.connect("127.0.0.1", server_port())
+  connection = listener.wrap_outgoing(socket.id(), 60s)
+  Client { socket, connection }
+}
+
+// Ann is staff, and everyone else is a controller.
+pub fn Client.hello(edit self, name: Str) -> Text {
+  @ask("HELLO {if name == "ann" { "staff" } else { "controller" }} secret-token-of-{name}")
+}
+
+pub fn sign_in(name: Str) -> Client {
+  var client = connect()
+  reply = client.hello(name)
+  if reply != "OK" { panic("{name}'s HELLO got {reply}") }
+  client
+}
+
+// Sends the requests a hundred at a time.
+pub fn Client.ask_all(edit self, requests: [Text]) -> List<Text> {
+  var replies = List<Text>()
+  for batch in requests.chunks(100) {
+    @connection.send("{batch.join("\n")}\n")
+    for _ in batch { replies.push(@connection.read_line(16 << 20).utf8_lossy()) }
+  }
+
+  replies
+}
+
+pub fn Client.ask(edit self, request: Str) -> Text { @ask_all([request])[0] }
+
+pub fn Client.expect_replies(edit self, requests: [Text], expected: Str) {
+  for at, reply in @ask_all(requests) {
+    if reply != expected {
+      panic("request {at}, {requests[at]}, got {reply.first_bytes(200)}")
+    }
+  }
+}
+
+// These each use a new connection.
+pub fn ask_all(requests: [Text]) -> List<Text> {
+  var east = sign_in("east")
+  east.ask_all(requests)
+}
+
+pub fn expect_reply(request: Str, expected: Str, name: Str = "east") {
+  var client = sign_in(name)
+  client.expect_replies([request], expected)
+}
+
+pub fn expect_staff_reply(request: Str, expected: Str) { expect_reply(request, expected, "ann") }
