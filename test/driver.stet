@@ -12,6 +12,14 @@ pub const noon = "2027-01-08T12:00:00Z"
 
 pub const controllers: List<Text> = ["east", "west", "north", "south", "central"]
 
+pub const small_table = """
+  group a 1000000000 per 1s
+  group b 1000000000 per 1s
+  group c 1000000000 per 1s
+  route default daily@00:00-24:00 a b c
+
+  """
+
 fn server_port() -> net.Port { settings.port("PORT") else panic("PORT isn't set") }
 
 pub fn start_server(memory: Str, shell_setup: Str = "") -> exec.Child {
