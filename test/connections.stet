@@ -1,5 +1,6 @@
 // Tries the built server with controllers that leak connections.
 import io
+import random
 import tasks
 import ./driver {
   Client, expect_staff_reply, noon, sign_in, small_table, start_server, stop_server,
@@ -8,6 +9,7 @@ import ./driver {
 fn main() {
   io.save("routes.txt", small_table)
   outlast_two_leaks()
+  for descriptors in [32, 67, 256] { outlast_drawn_leaks(descriptors) }
 }
 
 // Signs in on one connection after another, until the server is full.
@@ -35,5 +37,33 @@ fn outlast_two_leaks() {
   east.clear()
   _ = tasks.sleep(500ms)
   _ = sign_in("east")
+  stop_server(server)
+}
+
+// Drawn controllers leak on several connections at once, or close all that they hold. Whatever they
+// hold, staff can sign in, and so can a controller that only has one other to compete with.
+fn outlast_drawn_leaks(descriptors: Int) {
+  server = start_server("1G", "ulimit -n {descriptors}; ")
+  names = driver.controllers[..3]
+  var rng = random.new(descriptors), held = names.map(_ => List<Client>())
+  for _ in 0..20 {
+    who = rng.below(names.size)
+    if rng.below(2) == 0 {
+      held[who].clear()
+    } else {
+      for clients in take tasks.map_index(3, _ => leak(names[who])) { held[who].append(clients) }
+      if held[who].is_empty() and held.count(clients => not clients.is_empty()) < 2 {
+        panic("one controller shut out {names[who]}")
+      }
+    }
+
+    // The server takes a moment to see that a connection has closed.
+    _ = tasks.sleep(100ms)
+    expect_staff_reply("BLOCK a", "OK")
+    for edit clients in held {
+      for edit client in clients { client.expect_replies(["END c"], "OK") }
+    }
+  }
+
   stop_server(server)
 }
