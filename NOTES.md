@@ -18,6 +18,7 @@ None.
 12. A call only reaches a shorter prefix's groups once it has been through the entry before, and only if that ends with `+shorter`.
 13. A call never passes over an entry that matches its digits and covers its time, and whose prefix is shorter than the one that it leaves and longer than the one that it goes on to.
 14. All of a call's entries come from the table that was in force at its `ROUTE`.
+15. No controller can keep staff from signing in by holding connections, and one controller alone never shuts out another.
 
 ## Other rules
 - A rule's days are tested against the call's own day. `fri@22:00-06:00` covers Friday until 06:00 and Friday from 22:00, and none of Saturday.
@@ -51,4 +52,5 @@ None.
 - Routing goes on if the log's reader falls behind or its disk is full, and lines may then be lost.
 - A table is refused if a route lists a group twice, lists none, or has a rule that starts and ends at the same time. A whole day is `00:00-24:00`. A comment takes a line of its own, and lines end with LF or CR LF.
 - The largest sizes are 256 MiB for a table, 64 groups in a line (not counting `+shorter`, and with no limit on a call's total), 32 bytes for a group's name, a billion attempts, 64 digits, 256 bytes of printable ASCII for a call's id, and 1,024 bytes for a request.
+- A controller's connections are counted by its name, whichever token it uses. Two controllers that both leak can shut out a third. Staff have no limit but the server's own.
 - A connection is closed after 30 seconds of silence before its `HELLO` or partway through a request, and otherwise after 24 hours.

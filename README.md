@@ -16,6 +16,8 @@ Counts and calls are kept in memory. So that a restart can't flood a group, **ea
 
 `--max-calls` is how many calls each controller may have open, a million by default.
 
+**One controller may hold half of the server's connections,** rounded up, and all controllers together seven eighths, rounded down. The rest are left for staff. A controller's `HELLO` over either limit gets `ERR full`, and no signed-in connection is closed to make room. The server has 160 connections with 256 file descriptors, and 704 with 1,024.
+
 ## The table
 
     # group NAME ATTEMPTS per PERIOD [suspend FAILS for PAUSE]
@@ -150,6 +152,10 @@ The proofs begin with a table and a request that have already been read, and end
 **Loads**
 - Loading a table changes no open call. Its entries and settings are then in force, and a group that it leaves out is untouched. Every group keeps its count and its block, and also its suspension and failures unless dropping `suspend` restores it.
 
+**Connections**
+- A controller's requests are only carried out on a connection that was counted as one of its own. Staff's connections are never counted or refused by these limits.
+- The counts never pass half of the connections for one controller, or seven eighths for all, and a controller is only refused at one of those limits. On a server with four connections or more, one controller alone can't keep another from its first.
+
 The code that holds the calls and counts can't panic.
 
 ## What's checked at run time
@@ -161,6 +167,7 @@ The code that holds the calls and counts can't panic.
 - The window limit across a restart. Groups are compared with a plain list of attempts, through drawn loads, bursts and pauses of up to a day, and are watched throughout simulated call storms whose loads change lists, limits and periods.
 - Reading tables, requests and times, ties between entries, and that SIGHUP loads a good table, even during a start, and a bad one changes nothing.
 - Checking tokens, sending each reply, how entries and a status are worded, the order of `STATUS`'s list, and how soon idle calls are cleared away. The running server is also compared with a plain model, on generated requests, causes, blocks and loads.
+- That a connection is counted until it ends, and that staff and a second controller get in while drawn controllers leak connections.
 - That a restart forgets blocks, suspensions and failures.
 - What's logged and with which entry, and that it holds no token or dialed number.
 - Size: a script opens 200,000 calls over 100 connections on a million prefixes, and runs the server short of memory. A table of that size takes about 450 MB, and over twice that while it's being replaced. A group's count takes about 1.1 MB after the busiest possible day, and a quiet group's takes a few dozen bytes for each attempt that it remembers. `STATUS` holds up routing for about 0.3 s if it lists a million groups, and closes its connection if the list doesn't fit in memory. The script also takes calls through the longest possible chain, of 65 entries with 64 different groups each. A request that overflows from all 4,160 holds up routing for about 40 ms.

@@ -10,6 +10,7 @@ import server/listener
 import ./access { Tokens }
 import ./commands
 import ./report
+import ./seats { Seating, Seats }
 import ./selector { Selector, Shared }
 import ./table_file
 import ./talk
@@ -35,7 +36,9 @@ fn main() {
   table_path = options.table.path()
   routes = table_file.load(table_path)
   counted_since = if options.groups_idle { MonotonicTime.distant_past() } else { Clock.monotonic() }
-  with Shared = Selector.new(routes, options.max_calls, counted_since) {
+  connections = Size(talk.options.effective_max_connections())
+  with Shared = Selector.new(routes, options.max_calls, counted_since),
+      Seats = Seating.new(connections) {
     has_listened = listener.serve(
       options.listen.host,
       options.listen.port,

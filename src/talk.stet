@@ -4,6 +4,7 @@ import server/listener
 import ./access { Tokens }
 import ./commands
 import ./protocol
+import ./seats { Seats }
 
 // A controller keeps its connection through a quiet night.
 const signed_in_idle_timeout = 24h
@@ -25,9 +26,22 @@ pub fn handle_connection(edit connection: listener.Connection, tokens: Tokens) {
       and after read_request returned _ { listener.is_stopping called }
   }
 
+  // A controller needs a seat, and staff never do.
+  claim before commands.run(who, _) {
+    who.role is :staff
+      or any Seats.admit(name) returned seat { name == who.name and seat is not none }
+  }
+
+  claim before Seats.admit(_) { last Tokens.sign_in returned who and who.role is :controller }
+
   greeting = read_request(edit connection)
   caller = tokens.sign_in(connection.socket, greeting) catch refusal {
     return connection.send("ERR {refusal.name}\n")
+  }
+
+  _seat = match caller.role {
+    :controller => some(Seats.admit(caller.name) else return connection.send("ERR full\n"))
+    :staff => none
   }
 
   connection.idle_timeout = signed_in_idle_timeout
