@@ -25,9 +25,13 @@ fn server_port() -> net.Port { settings.port("PORT") else panic("PORT isn't set"
 pub fn start_server(memory: Str, shell_setup: Str = "") -> exec.Child {
   program = Env.get("PROGRAM") else panic("PROGRAM isn't set")
   tokens = controllers.map(name => "{name}:secret-token-of-{name}").join(",")
-  script = "{shell_setup}CONTROLLER_TOKENS={tokens} "
+
+  // Each call's own lines are left out of the log, since they'd fill a gigabyte.
+  script = "rm -f log.pipe; mkfifo log.pipe; : >server.log; "
+    + "grep -v -E --line-buffered '^info: (offer|overflow|reject) ' <log.pipe >>server.log & "
+    + "{shell_setup}CONTROLLER_TOKENS={tokens} "
     + "STAFF_TOKENS=ann:secret-token-of-ann STET_MEMORY={memory} exec \"$0\" "
-    + "--listen 127.0.0.1:{server_port()} --table routes.txt --groups-idle 2>server.log"
+    + "--listen 127.0.0.1:{server_port()} --table routes.txt --groups-idle 2>log.pipe"
   command = exec.any_program("/bin/sh", ["-c", script, copy Str(program)])
   :started(server) =
     exec.start(command, exec.Start { output: :pipe }) else panic("the server didn't start")
@@ -38,6 +42,25 @@ pub fn start_server(memory: Str, shell_setup: Str = "") -> exec.Child {
 pub fn reload(server: exec.Child, awaited_log: Str) {
   if Exec.signal(server, :hup, false) is not :done { panic("the server is gone") }
   await_log(awaited_log)
+}
+
+// Returns whether the table was loaded, or else refused with a line in the log.
+pub fn load(server: exec.Child, text: Str) -> Bool {
+  io.save("routes.txt", text)
+  logged = io.read("server.log").size
+  if Exec.signal(server, :hup, false) is not :done { panic("the server is gone") }
+  for _ in 0..1200 {
+    _ = tasks.sleep(50ms)
+    log = io.read("server.log")
+    if log[logged..].contains("reload: done") { return true }
+    if log[logged..].contains("reload: failed") { return false }
+  }
+
+  panic("the server never logged how the load went")
+}
+
+pub fn more_routes(count: Size) -> Text {
+  List.filled_by(count, at => "route {100_000 + at} daily@00:00-24:00 a b\n").join("")
 }
 
 pub fn await_log(awaited_log: Str) {
@@ -93,6 +116,28 @@ pub fn Client.expect_replies(edit self, requests: [Text], expected: Str) {
       panic("request {at}, {requests[at]}, got {reply.first_bytes(200)}")
     }
   }
+}
+
+pub fn route_each(ids: [Text]) -> List<Text> { ids.map(id => "ROUTE {id} 44 {noon}") }
+
+pub fn Client.end_each(edit self, ids: [Text]) { @expect_replies(ids.map(id => "END {id}"), "OK") }
+
+// Opens calls until one is rejected as congestion, and returns the ids of those that were opened.
+pub fn Client.fill(edit self, id_size: Size = 8) -> List<Text> {
+  var opened = List<Text>(), sent = 0
+  while opened.size == sent {
+    ids = List.filled_by(100, at => (sent + at).zero_pad(id_size))
+    sent += ids.size
+    for at, reply in @ask_all(route_each(ids)) {
+      if reply == "TRY a" {
+        opened.push(ids[at])
+      } else if reply != "REJECT 42 congestion" {
+        panic("a new call got {reply}")
+      }
+    }
+  }
+
+  opened
 }
 
 // These each use a new connection.

@@ -1,0 +1,49 @@
+// Tries whether the built server gets back the memory of calls that have ended.
+import exec
+import io
+import tasks
+import ./driver {
+  controllers, load, more_routes, route_each, sign_in, small_table, start_server, stop_server,
+}
+
+fn main() {
+  io.save("routes.txt", small_table)
+  take_turns()
+  load_after_two_peaks()
+}
+
+fn take_turns() {
+  server = start_server("100M")
+  ids = List.filled_by(100_000, call => "c{call}")
+  for name in controllers {
+    var client = sign_in(name)
+    client.expect_replies(route_each(ids), "TRY a")
+    client.end_each(ids)
+  }
+
+  for name in controllers { driver.expect_reply(route_each(["last"])[0], "TRY a", name) }
+  stop_server(server)
+}
+
+fn load_after_two_peaks() {
+  server = start_server("100M")
+  larger = small_table + more_routes(60_000)
+  if not load(server, larger) or not load(server, small_table) { panic("a table was refused") }
+
+  var east = sign_in("east"), west = sign_in("west")
+  first = east.fill()
+  east.end_each(first)
+  second = west.fill()
+  west.end_each(second)
+  if 10 * second.size < 9 * first.size { panic("west had less room than east") }
+  load_within_a_minute(server, larger)
+  stop_server(server)
+}
+
+fn load_within_a_minute(server: exec.Child, text: Str) {
+  deadline = Clock.monotonic() + 1m
+  while not load(server, text) {
+    if Clock.monotonic() > deadline { panic("ended calls kept a table from loading") }
+    _ = tasks.sleep(2s)
+  }
+}
