@@ -59,6 +59,14 @@ pub fn load(server: exec.Child, text: Str) -> Bool {
   panic("the server never logged how the load went")
 }
 
+pub fn load_within_a_minute(server: exec.Child, text: Str) {
+  deadline = Clock.monotonic() + 1m
+  while not load(server, text) {
+    if Clock.monotonic() > deadline { panic("ended calls kept a table from loading") }
+    _ = tasks.sleep(2s)
+  }
+}
+
 pub fn more_routes(count: Size) -> Text {
   List.filled_by(count, at => "route {100_000 + at} daily@00:00-24:00 a b\n").join("")
 }

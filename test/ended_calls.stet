@@ -1,7 +1,5 @@
 // Tries whether the built server gets back the memory of calls that have ended.
-import exec
 import io
-import tasks
 import ./driver {
   controllers, load, more_routes, route_each, sign_in, small_table, start_server, stop_server,
 }
@@ -36,14 +34,6 @@ fn load_after_two_peaks() {
   second = west.fill()
   west.end_each(second)
   if 10 * second.size < 9 * first.size { panic("west had less room than east") }
-  load_within_a_minute(server, larger)
+  driver.load_within_a_minute(server, larger)
   stop_server(server)
-}
-
-fn load_within_a_minute(server: exec.Child, text: Str) {
-  deadline = Clock.monotonic() + 1m
-  while not load(server, text) {
-    if Clock.monotonic() > deadline { panic("ended calls kept a table from loading") }
-    _ = tasks.sleep(2s)
-  }
 }
