@@ -18,6 +18,13 @@ Counts and calls are kept in memory. So that a restart can't flood a group, **ea
 
 **One controller may hold half of the server's connections,** rounded up, and all controllers together seven eighths, rounded down. The rest are left for staff. A controller's `HELLO` over either limit gets `ERR full`, and no signed-in connection is closed to make room. The server has 160 connections with 256 file descriptors, and 704 with 1,024.
 
+## Memory
+
+The limit is `STET_MEMORY`, or else the container's or the machine's. `STET_MEMORY=100M` holds about 200,000 calls with a small table.
+
+- **A new call** gets `REJECT 42 congestion` if it would bring memory to 70% of the limit, counting each open call one and a half times.
+- **A call that has ended or been forgotten** leaves its room to any controller's new calls at once, so long as memory is under 75%. Every 30 seconds, if a quarter of the calls have gone and there's room to copy the rest, the server packs them together, and a load can then use the room too. That holds up routing for about 50 ms for each 100,000 calls.
+
 ## The table
 
     # group NAME ATTEMPTS per PERIOD [suspend FAILS for PAUSE]
@@ -130,6 +137,7 @@ The proofs begin with a table and a request that have already been read, and end
 - A call asks its groups in order, and each only once, however many of its entries list it. It only reaches an entry's groups once it has asked every group of the entries before.
 - A call is offered the first group that takes the attempt, and is exhausted only when it has asked every group of every entry.
 - The steps that `WHY` shows are what each group said when the call reached it, with the cause that was reported for each offer.
+- Only open calls count toward `--max-calls` and toward the room that calls take. A new call that fits in the room that others have left is only turned away by `--max-calls`, or if memory is 75% full.
 - A request changes no call but its own. A call only goes away at its `END`, or once it has been idle for ten minutes.
 - Nothing is carried out before a sign-in. A controller reaches only its own calls, and only staff can use `WHY`, `LOOKUP`, `STATUS`, `BLOCK` and `UNBLOCK`.
 

@@ -1,6 +1,6 @@
 // Carries out a request, and words its reply.
-import server/config
 import ./access { Caller }
+import ./memory { Memory }
 import ./protocol { Cause, Request }
 import ./report
 import ./selector { CallKey, Decision, Shared }
@@ -77,14 +77,14 @@ pub fn run(caller: Caller, request: Request) -> Text {
 
   // A controller only reaches its own calls, with the digits and time that it sent. Attempts are
   // timed by the steady clock.
-  claim before Shared.begin_call(key, digits, at, now, has_memory) {
+  claim before Shared.begin_call(key, digits, at, now, memory) {
     request is :route(id, _, _)
       and request == :route(id, digits, at)
       and is_own(key, caller, id)
       and last Clock.monotonic returned time
       and now == time
-      and last config.has_memory_for_growth returned answer
-      and has_memory == answer
+      and last Memory.now returned measured
+      and memory == measured
   }
 
   claim before Shared.continue_call(key, cause, now) {
@@ -122,8 +122,7 @@ pub fn run(caller: Caller, request: Request) -> Text {
   match request {
     :route(id, digits, at) => {
       key = own_call(caller, id)
-      has_memory = config.has_memory_for_growth()
-      announce(key, Shared.begin_call(key, digits, at, Clock.monotonic(), has_memory))
+      announce(key, Shared.begin_call(key, digits, at, Clock.monotonic(), Memory.now()))
     }
     :next(id, cause) => {
       key = own_call(caller, id)

@@ -4,6 +4,7 @@
 // tokens that go in CONTROLLER_TOKENS and STAFF_TOKENS.
 import cli
 import net
+import runtime
 import settings
 import tasks
 import server/listener
@@ -26,7 +27,7 @@ Options is cli.Cli { table as "--table" }
 
 // There's no other way to the calls, so the claims of these two functions cover every request.
 claim never uses commands.run except [talk.handle_connection]
-claim never uses Shared except [commands.run, forget_idle_calls, reload_on_sighup]
+claim never uses Shared except [commands.run, tidy_calls, reload_on_sighup]
 
 // The exit code is 2 for a bad setting or a mistake in the table, and 1 for any other failure.
 fn main() {
@@ -46,14 +47,19 @@ fn main() {
       port => Console.line("listening on {options.listen.line_with_port(port)}"),
       connection => talk.handle_connection(edit connection, tokens),
       talk.send_goodbye,
-      background: () => tasks.all(forget_idle_calls, () => reload_on_sighup(table_path)),
+      background: () => tasks.all(tidy_calls, () => reload_on_sighup(table_path)),
     )
     if not has_listened { tasks.quit(1) }
   }
 }
 
-fn forget_idle_calls() {
-  while tasks.sleep(30s) is :woke { Shared.forget_idle_calls(Clock.monotonic()) }
+fn tidy_calls() {
+  while tasks.sleep(30s) is :woke {
+    Shared.forget_idle_calls(Clock.monotonic())
+    bytes = Shared.bytes_to_pack() else continue
+    _room = runtime.reserve(bytes, is_lasting: false) else continue
+    Shared.pack_calls()
+  }
 }
 
 // It doesn't watch the file, since a half-edited table could be a valid one.

@@ -6,6 +6,7 @@ import ./call { Call }
 import ./group { State, Status }
 import ./groups { GroupChange, Groups }
 import ./health { CauseCode }
+import ./memory { Memory }
 import ./routing { Chain, Digits, Table }
 import ./time_rule { LocalTime }
 
@@ -20,6 +21,8 @@ pub shared port Shared = Selector {
   continue_call,
   end_call,
   forget_idle_calls,
+  bytes_to_pack,
+  pack_calls,
   set_blocked,
   status,
   out_of_service,
@@ -28,21 +31,38 @@ pub shared port Shared = Selector {
 // Each controller chooses its own ids.
 pub data CallKey { controller: Text, id: Text }
 
+// About what an open call takes, with a short list. It's the same for every controller.
+fn CallKey.call_bytes(self) -> Int { 208 + @id.size.round_up(16) }
+
 type OpenCall { call: Call, last_asked: MonotonicTime }
 
 pub type Selector {
   routes: Frozen<Table>,
   groups: Groups,
-  max_calls: Size,                                // for each controller
-  calls: Map<Text, Map<Text, OpenCall>> = Map(),  // by controller, and then by id
+  max_calls: Size,  // for each controller
+
+  // All controllers share one map, since a map keeps the room of the calls that leave it.
+  calls: Map<CallKey, OpenCall> = Map(),
+  call_counts: Map<Text, Int> = Map(),  // by controller
+  call_bytes: Int = 0,
+  granted_bytes: Int = 0,  // the most that `call_bytes` has been
+  most_calls: Size = 0,    // since the calls were last packed
 }
+  // **Only open calls count,** toward a controller's limit and toward the room for new calls.
+  claim every controller: Text {
+    @calls_of(controller) == @calls.keys().count(key => key.controller == controller)
+  }
+  claim @call_bytes == @calls.keys().sum(key => key.call_bytes())
+  claim 0 <= @call_bytes <= @granted_bytes <= 1 << 60
+
+  // Room that calls have had stays theirs, however they end.
+  claim every method { @granted_bytes >= old @granted_bytes }
+
   // Every group that a call can reach has a limit, even if a later table has left it out.
   claim every name, _ in @routes.groups { @groups.has(name) }
-  claim every _, calls in @calls {
-    every _, open in calls {
-      every entry in open.call.chain {
-        every name in entry.groups { @groups.has(name) }
-      }
+  claim every _, open in @calls {
+    every entry in open.call.chain {
+      every name in entry.groups { @groups.has(name) }
     }
   }
 
@@ -117,9 +137,9 @@ spec fn Selector.reports_to(
   }
 }
 
-spec fn Selector.open_call(self, key: CallKey) -> OpenCall? {
-  (try @calls.get(key.controller)).get(key.id)
-}
+spec fn Selector.open_call(self, key: CallKey) -> OpenCall? { @calls.get(key) }
+
+fn Selector.calls_of(self, controller: Str) -> Int { @call_counts.get(controller) else 0 }
 
 // Whether every call but this one is as it was in `earlier`, and none has been opened.
 spec fn Selector.keeps_other_calls(self, earlier: Selector, key: CallKey) -> Bool {
@@ -165,8 +185,7 @@ pub fn Selector.look_up(self, digits: Digits, at: LocalTime) -> Chain? {
 pub fn Selector.find_call(self, key: CallKey) -> Call? {
   claim result == @open_call(key)?.call
 
-  calls = try @calls.get(key.controller)
-  (try calls.get(key.id)).call
+  (try @calls.get(key)).call
 }
 
 pub fn Selector.begin_call(
@@ -175,7 +194,7 @@ pub fn Selector.begin_call(
   digits: Digits,
   at: LocalTime,
   now: MonotonicTime,
-  has_memory: Bool,
+  memory: Memory,
 ) -> Decision {
   // A repeated request can't take a call back to the top of its list.
   claim if (old self).find_call(key) is not none {
@@ -191,9 +210,12 @@ pub fn Selector.begin_call(
   }
 
   // A new call that has an entry is opened, unless memory is short or its controller has too many.
+  spec needed = old @call_bytes + key.call_bytes()
+  spec has_memory = memory.lets_calls_grow_to(needed)
+    or (needed <= old @granted_bytes and memory.lets_calls_reuse_room())
+
   claim if (old self).find_call(key) is none and chosen is not none {
-    (result is :advanced(_))
-      == (has_memory and ((old @calls).get(key.controller)?.size else 0) < @max_calls)
+    (result is :advanced(_)) == (has_memory and (old self).calls_of(key.controller) < @max_calls)
   }
 
   // The call is kept, and its first offer is remembered. One that's turned away isn't kept.
@@ -210,13 +232,25 @@ pub fn Selector.begin_call(
     every step: Int { progress.call.cause_at(step) is none }
   }
 
-  if @calls.get(key.controller)?.has(key.id) == true { return :duplicate_call }
+  if @calls.has(key) { return :duplicate_call }
   chain = @routes.choose(digits, at) else return :no_route
-  edit calls = @calls.get_or_insert(key.controller, Map())
-  if not has_memory or calls.size >= @max_calls { return :too_many_calls }
+  count = @calls_of(key.controller)
+  bytes = @call_bytes + key.call_bytes()
+  fits = if bytes <= @granted_bytes {
+    memory.lets_calls_reuse_room()
+  } else {
+    memory.lets_calls_grow_to(bytes)
+  }
+
+  if not fits or count >= @max_calls { return :too_many_calls }
+
   var call = Call.new(chain, at)
   group = call.next_group(edit @groups, now)
-  calls[key.id] = OpenCall { call, last_asked: now }
+  @calls[key] = OpenCall { call, last_asked: now }
+  @call_counts[key.controller] = count + 1
+  @call_bytes = bytes
+  @granted_bytes = max(@granted_bytes, bytes)
+  @most_calls = max(@most_calls, @calls.size)
   :advanced(Progress { group, call, first_step: 0 })
 }
 
@@ -232,8 +266,7 @@ fn Selector.report(edit self, key: CallKey, cause: CauseCode?, now: MonotonicTim
   }
 
   code = try cause
-  edit calls = @calls.get(key.controller) else return none
-  edit open = calls.get(key.id) else return none
+  edit open = @calls.get(key) else return none
   @groups.report(try open.call.report(code), now)
 }
 
@@ -264,8 +297,7 @@ pub fn Selector.continue_call(
   }
 
   reported = @report(key, cause, now)
-  edit calls = @calls.get(key.controller) else return :unknown_call
-  edit open = calls.get(key.id) else return :unknown_call
+  edit open = @calls.get(key) else return :unknown_call
   open.last_asked = now
   first_step = open.call.steps.size
   group = open.call.next_group(edit @groups, now)
@@ -282,7 +314,11 @@ pub fn Selector.end_call(
   claim (old self).reports_to(@groups, key, cause, now)
 
   reported = @report(key, cause, now)
-  if edit @calls.get(key.controller) is some(calls) { calls.swap_remove(key.id) }
+  if @calls.swap_remove(key) is not none {
+    @call_counts[key.controller] -= 1
+    @call_bytes -= key.call_bytes()
+  }
+
   reported
 }
 
@@ -297,9 +333,51 @@ pub fn Selector.forget_idle_calls(edit self, now: MonotonicTime) {
     }
   }
 
-  for _, edit calls in @calls {
-    calls.retain((_, open) => now - open.last_asked < call_lifetime)
+  spec all = @calls.entry_list()
+
+  for at in 0..@calls.size {
+    spec kept = all[..at].filter(each => now - each.value.last_asked < call_lifetime)
+
+    invariant @call_bytes
+      == kept.sum(each => each.key.call_bytes()) + all[at..].sum(each => each.key.call_bytes())
+    invariant every name: Text {
+      (@call_counts.get(name) else 0)
+        == kept.count(each => each.key.controller == name)
+          + all[at..].count(each => each.key.controller == name)
+    }
+
+    key = @calls.key_at(at)
+    if now - @calls.value_at(at).last_asked >= call_lifetime {
+      @call_counts[key.controller] -= 1
+      @call_bytes -= key.call_bytes()
+    }
   }
+
+  @calls.retain((_, open) => now - open.last_asked < call_lifetime)
+}
+
+// The memory that `pack_calls` needs while it runs. It's none until a quarter of the calls are
+// gone.
+pub fn Selector.bytes_to_pack(self) -> Size? {
+  if 4 * @calls.size >= 3 * @most_calls { return none }
+  var bytes: Size = 0
+  for key, open in @calls {
+    lists = 8 * open.call.chain.size + 4 * open.call.steps.size
+    bytes = bytes.plus_capped(key.call_bytes() + lists)
+  }
+
+  bytes
+}
+
+// Gives the room of calls that are over back to the process, so that a load can use it.
+pub fn Selector.pack_calls(edit self) {
+  claim @calls == old @calls
+
+  @calls.shrink_to_fit()
+
+  // Each call that's left holds on to the pages that its parts are in. Copies lie close together.
+  @calls = copy @calls
+  @most_calls = @calls.size
 }
 
 // Blocks or unblocks a group. Returns false if no table has declared it.

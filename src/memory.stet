@@ -1,0 +1,27 @@
+// How full the server's memory is, and how full each kind of request may make it.
+//
+// Past about 84% of the limit, the runtime ends any connection whose request adds data, with no
+// reply. So everything here stops short of that.
+must not panic
+
+import runtime
+
+// `used` is what outlasts a request. The runtime counts it by whole pages and spare capacity, so it
+// rises in steps, and may not fall when a call ends.
+pub data Memory { limit: Size, used: Size }
+
+pub fn Memory.now() -> Memory {
+  limit = runtime.read(:memory_limit) else return Memory { limit: Size.largest(), used: 0 }
+  used = runtime.read(:memory_long_lived) else 0
+  Memory { limit: Size.of(limit) else Size.largest(), used: Size.of(used) else 0 }
+}
+
+fn Memory.left_under(self, percent: u8) -> Int { @limit / 100 * percent - @used }
+
+// Whether the open calls may take more than they ever have. Half as much again is kept free, for
+// what they'll need later.
+pub fn Memory.lets_calls_grow_to(self, bytes: Int) -> Bool { bytes / 2 < @left_under(70) }
+
+// Whether a new call may have the room that others have left. The extra five percent is for room
+// that's free but still counted as used.
+pub fn Memory.lets_calls_reuse_room(self) -> Bool { @left_under(75) > 0 }
