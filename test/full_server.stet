@@ -1,12 +1,14 @@
 // Fills the built server with calls, and then has their groups fail.
 import io
-import ./driver { Client, route_each, sign_in, small_table, start_server, stop_server }
+import ./driver { Client, noon, route_each, sign_in, small_table, start_server, stop_server }
 
 const congestion = "REJECT 42 congestion"
 
 fn main() {
   fail_a_short_list()
   fail_a_long_list()
+  fail_the_longest_short_list()
+  for (size, routes) in [(8, 1500), (9, 1), (64, 200)] { wear_out(size, routes) }
 }
 
 fn next_each(ids: [Text]) -> List<Text> { ids.map(id => "NEXT {id} 41") }
@@ -62,5 +64,71 @@ fn fail_a_long_list() {
   var offered = List.filled(ids.size, 1)
   for _ in 0..12 { _ = fail_calls(edit east, ids, list, edit offered) }
   east.end_each(ids)
+  stop_server(server)
+}
+
+// Calls with a long list take all the room that they can, and those with eight groups still get
+// all.
+fn fail_the_longest_short_list() {
+  list = list_of(64)
+  io.save(
+    "routes.txt",
+    "{group_lines(list)}route 44 daily@00:00-24:00 {list[..8].join(" ")}\n"
+      + "route 33 daily@00:00-24:00 {list.join(" ")}",
+  )
+  server = start_server("32M")
+  var east = sign_in("east"), west = sign_in("west")
+  long = List.filled_by(35_000, call => "c{call}")
+  west.expect_replies(long.map(id => "ROUTE {id} 33 {noon}"), "TRY a")
+  short = east.fill()
+
+  var offered = List.filled(long.size, 1)
+  while fail_calls(edit west, long, list, edit offered) == 0 {}
+  for group in list[1..8] { east.expect_replies(next_each(short), "TRY {group}") }
+  east.expect_replies(next_each(short), "REJECT 34 exhausted")
+  stop_server(server)
+}
+
+// Each route has groups of its own, whose counts grow with every wave of calls, and so do the
+// calls' steps. Whichever fills the memory, each request gets one of the replies that README.md
+// allows.
+fn wear_out(size: Size, routes: Size) {
+  lists = List.filled_by(routes, route => List.filled_by(size, at => "g{route}-{at}"))
+  var text = ""
+  for route, list in lists {
+    text.add("{group_lines(list)}route {10_000 + route} daily@00:00-24:00 {list.join(" ")}\n")
+  }
+
+  io.save("routes.txt", text)
+  server = start_server("16M")
+  var east = sign_in("east"), ann = sign_in("ann")
+  for _ in 0..8 {
+    var calls = List<(Text, Int)>()  // each one's id and route
+    replies =
+      east.ask_all(List.filled_by(24_000, call => "ROUTE c{call} {10_000 + call % routes} {noon}"))
+    for call, reply in replies {
+      if reply == "TRY {lists[call % routes][0]}" {
+        calls.push(("c{call}", call % routes))
+      } else if reply != congestion {
+        panic("a new call got {reply}")
+      }
+    }
+
+    var offered = List.filled(calls.size, 1)
+    for _ in 1..size {
+      for at, reply in east.ask_all(calls.map(((id, _)) => "NEXT {id} 41")) {
+        if reply == congestion { continue }
+        if reply != "TRY {lists[calls[at].1][offered[at]]}" { panic("a call got {reply}") }
+        offered[at] += 1
+      }
+    }
+
+    if calls.first() is some((id, _)) and not ann.ask("WHY east {id}").starts_with("OK ") {
+      panic("staff couldn't read an open call")
+    }
+
+    east.end_each(calls.map(((id, _)) => id))
+  }
+
   stop_server(server)
 }
