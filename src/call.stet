@@ -14,7 +14,8 @@ spec fn Place.is_before(self, other: Place) -> Bool {
   @entry < other.entry or (@entry == other.entry and @choice < other.choice)
 }
 
-pub data Step { place: Place, verdict: Verdict }
+// A step has room for its cause from the start, so a report needs no memory.
+pub data Step { place: Place, verdict: Verdict, cause: CauseCode? = none }
 
 pub type Call {
   // The call keeps the entries that it began with, whatever tables are loaded later.
@@ -24,15 +25,11 @@ pub type Call {
   // One for each group that the call has reached, in order.
   pub readonly steps: List<Step> = [],
 
-  // What was reported of each of those steps. It stops at the last step that has a cause.
-  causes: List<CauseCode?> = [],
-
   // Its group's era when the latest offer was made. It's none once there's no offer to report on.
   pub readonly offer_era: Era? = none,
 }
-  claim @causes.size <= @steps.size
   claim if @offer_era is not none {
-    @causes.size < @steps.size and @steps.last()?.verdict == :offered
+    @steps.last() is some(last) and last.verdict is :offered and last.cause is none
   }
   claim every step in @steps {
     step.place.entry < @chain.size and step.place.choice < @chain[step.place.entry].groups.size
@@ -52,7 +49,7 @@ pub type Call {
 
 pub fn Call.new(take chain: Chain, time: LocalTime) -> Call { Call { chain, time } }
 
-pub fn Call.cause_at(self, step: Int) -> CauseCode? { try @causes.get(step) }
+pub fn Call.cause_at(self, step: Int) -> CauseCode? { (try @steps.get(step)).cause }
 
 pub fn Call.group_at(self, place: Place) -> Str {
   proved require place.entry < @chain.size and place.choice < @chain[place.entry].groups.size
@@ -90,8 +87,13 @@ pub spec fn Call.is_exhausted(self) -> Bool {
 pub spec fn Call.follows(self, earlier: Call) -> Bool {
   @chain == earlier.chain
     and @time == earlier.time
-    and earlier.steps.is_prefix_of(@steps)
-    and earlier.causes.is_prefix_of(@causes)
+    and earlier.steps.size <= @steps.size
+    and every at, was in earlier.steps {
+      may_be_reported = at == earlier.steps.size - 1 and was.cause is none
+      @steps[at].place == was.place
+        and @steps[at].verdict == was.verdict
+        and (may_be_reported or @steps[at].cause == was.cause)
+    }
 }
 
 // Whether the verdicts from `first_step` on are what `groups` say at `now`. They stop at the first
@@ -253,11 +255,10 @@ pub spec fn Call.has_recorded(self, earlier: Call, cause: CauseCode?) -> Bool {
 pub fn Call.report(edit self, cause: CauseCode) -> Report? {
   // **Counted once.** The report is about the latest offer, which can't be reported again.
   claim result == (old self).report_of(cause) and @offer_era is none
-  claim @has_recorded(old self, cause) and @follows(old self) and @steps == old @steps
+  claim @has_recorded(old self, cause) and @follows(old self) and @steps.size == old @steps.size
 
   era = try @offer_era.take()
   step = @steps.size - 1
-  @causes.grow_to(step, none)
-  @causes.push(cause)
+  @steps[step].cause = cause
   Report { group: @group_at(@steps[step].place), era, cause }
 }

@@ -4,7 +4,7 @@ must not panic
 import ./group_settings { SuspendRule }
 
 // How an offer went, as ITU-T Q.850 numbers it.
-pub type CauseCode = Int where 1 <= it <= 127
+pub type CauseCode = u8 where 1 <= it <= 127
 
 // Network out of order, temporary failure, switch congestion and an expired timer.
 fn is_failure(cause: CauseCode) -> Bool { cause is 38 | 41 | 42 | 102 }

@@ -13,7 +13,7 @@ fn suspended() -> Health { Health.new(rule).told(41).told(41) }
 test "four causes add a failure, and every other zeroes the failures" {
   cause = each(1..128)
   expected = if [38, 41, 42, 102].has(cause) { 2 } else { 0 }
-  expect Health.new(none).told(41).told(cause).failures == expected
+  expect Health.new(none).told(41).told(u8(cause)).failures == expected
 }
 
 test "unblocking zeroes the failures, and voids the reports on earlier offers" {

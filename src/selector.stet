@@ -32,7 +32,7 @@ pub shared port Shared = Selector {
 pub data CallKey { controller: Text, id: Text }
 
 // About what an open call takes, with a short list. It's the same for every controller.
-fn CallKey.call_bytes(self) -> Int { 208 + @id.size.round_up(16) }
+fn CallKey.call_bytes(self) -> Int { 192 + @id.size.round_up(16) }
 
 type OpenCall { call: Call, last_asked: MonotonicTime }
 
@@ -260,7 +260,7 @@ fn Selector.report(edit self, key: CallKey, cause: CauseCode?, now: MonotonicTim
   claim if (old self).find_call(key) is some(earlier) {
     @find_call(key) is some(call)
       and call.has_recorded(earlier, cause)
-      and call.steps == earlier.steps
+      and call.steps.size == earlier.steps.size
   } else {
     @open_call(key) is none
   }
@@ -362,7 +362,7 @@ pub fn Selector.bytes_to_pack(self) -> Size? {
   if 4 * @calls.size >= 3 * @most_calls { return none }
   var bytes: Size = 0
   for key, open in @calls {
-    lists = 8 * open.call.chain.size + 4 * open.call.steps.size
+    lists = 8 * open.call.chain.size + 5 * open.call.steps.size
     bytes = bytes.plus_capped(key.call_bytes() + lists)
   }
 
