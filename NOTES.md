@@ -7,7 +7,7 @@
 1. A call begins at the entry with the longest matching prefix, among those whose time rule covers its local time.
 2. A time rule that spans midnight covers exactly the minutes at or after its start, or before its end.
 3. No call is offered the same group twice, even if several of its entries list it.
-4. A call is offered its groups in order, skips only those that refuse it or that it has already asked, and gets a reject cause when none is left.
+4. A call is offered its groups in order, skips only those that refuse it or that it has already asked, and gets a reject cause when none is left. A `NEXT` that there's no room for spends no attempt and skips no group.
 5. No group receives more attempts in any period than its window allows. It's only offered when its last period has room under the limit in force, counting every attempt since the server started, whatever the limit's size and whatever was loaded.
 6. Loading a table drops no call in progress, and a bad table changes nothing.
 7. A group that has room isn't refused as spent, beyond the leeway below.
@@ -20,6 +20,7 @@
 14. All of a call's entries come from the table that was in force at its `ROUTE`.
 15. No controller can keep staff from signing in by holding connections, and one controller alone never shuts out another.
 16. Calls that are over never cause a new call to be rejected for lack of room.
+17. Every request about an open call gets its reply, however many calls are open and whatever was loaded or refused.
 
 ## Other rules
 - A rule's days are tested against the call's own day. `fri@22:00-06:00` covers Friday until 06:00 and Friday from 22:00, and none of Saturday.
@@ -36,7 +37,8 @@
 - A limit of up to 4,096 is counted exactly. A larger one has leeway: it may count an attempt for up to 1/4,096 of the period in force plus 1 ms too long, and never too briefly. The owner allows a further second and a hundredth of the period for attempts from before the period was made longer, which the program doesn't use.
 - A group takes up to about 1 MB, however busy it is. A quiet one stays small.
 - A call doesn't go back to a group that it overflowed from, even if that group has room again and a later entry lists it.
-- `NEXT` always moves on. If a reply is lost and the controller asks again, the call misses one group, and a cause that it repeats is counted against the group that it missed.
+- A `NEXT` that gets `congestion` is a rejection like any other: it's logged with the call's first entry, a later cause is ignored until the next offer, and the call's ten minutes begin again. A call with no groups left gets `exhausted`, however full the memory is.
+- Any other `NEXT` moves on. If a reply is lost and the controller asks again, the call misses one group, and a cause that it repeats is counted against the group that it missed.
 - A cause is written in digits, with no sign. A word after it makes the line a `bad_request`. The cause on an `END` for a call that isn't open is ignored.
 - A `NEXT` or `END` with no cause reports nothing, and nor does a call that's forgotten. A trial that gets no report leaves its group suspended.
 - A trial's report still counts after the next trial has begun.
@@ -45,7 +47,7 @@
 - A group without `suspend` still counts its failures. Adding `suspend`, or dropping it from a group that isn't suspended, keeps them.
 - Each `BLOCK` and `UNBLOCK` that gets `OK` is logged, even if it changes nothing. An `UNBLOCK` isn't also logged as a restoration.
 - `used` can be over the limit after a load. It only counts attempts since the start, and stops at about a billion.
-- A call that gets `no_route` or `congestion` isn't opened. One that's exhausted stays open, and keeps getting that cause.
+- A call whose `ROUTE` gets `no_route` or `congestion` isn't opened. One that's exhausted stays open, and keeps getting that cause.
 - An idle call is forgotten within 30 seconds after its ten minutes. Once a call has ended or been forgotten, its id begins a new call. A restart forgets every call, and `NEXT` then gets `unknown_call`.
 - A group that a new table leaves out keeps its last settings, for the calls that are still on an old list. Staff can still block it, and `STATUS` lists it while it isn't open.
 - The wait after a start also applies to a group that a later table adds. It still runs from the start, and the group's first period is the one that it's added with.

@@ -23,6 +23,8 @@ Counts and calls are kept in memory. So that a restart can't flood a group, **ea
 The limit is `STET_MEMORY`, or else the container's or the machine's. `STET_MEMORY=100M` holds about 200,000 calls with a small table.
 
 - **A new call** gets `REJECT 42 congestion` if it would bring memory to 70% of the limit, counting each open call one and a half times.
+- **A call whose entries list up to eight groups in all** has room for each `NEXT`, however many calls are open. The one exception is if the groups' own counts have grown until memory is 80% full, so allow for up to 1 MB for each busy group.
+- **With a longer list,** a `NEXT` gets `REJECT 42 congestion` while memory is 70% full. It spends no attempt and skips no group, and its cause still counts. The call stays open, so the controller can send `NEXT` again.
 - **A call that has ended or been forgotten** leaves its room to any controller's new calls at once, so long as memory is under 75%. Every 30 seconds, if a quarter of the calls have gone and there's room to copy the rest, the server packs them together, and a load can then use the room too. That holds up routing for about 50 ms for each 100,000 calls.
 
 ## The table
@@ -106,7 +108,7 @@ On another connection:
 
 A group overflows for the first that applies of `blocked`, `closed`, `starting`, `suspended` and `window_spent`. Its state is the first that applies of the same list, leaving out `window_spent`, or else `open`. `used` is its attempts in the last period, and past 4,096 it may include some that are older by up to 1/4,096 of the period plus 1 ms.
 
-A rejection's causes are Q.850's: `3 no_route`, `34 exhausted`, and `42 congestion` when the server has no room for another call. Any other refusal is `ERR` and one of `duplicate_call`, `unknown_call`, `unknown_group`, `bad_call_id`, `bad_digits`, `bad_time`, `bad_cause`, `denied`, `try_later`, `bad_request` or `full`. The last three close the connection, and so does a failed `HELLO`. A request that's still waiting when the server begins to shut down gets `try_later`.
+A rejection's causes are Q.850's: `3 no_route`, `34 exhausted`, and `42 congestion` when the server has [no room](#memory) for another call, or for a call to go further. Any other refusal is `ERR` and one of `duplicate_call`, `unknown_call`, `unknown_group`, `bad_call_id`, `bad_digits`, `bad_time`, `bad_cause`, `denied`, `try_later`, `bad_request` or `full`. The last three close the connection, and so does a failed `HELLO`. A request that's still waiting when the server begins to shut down gets `try_later`.
 
 ## Failing groups
 
@@ -135,6 +137,7 @@ The proofs begin with a table and a request that have already been read, and end
 **Calls**
 - An open call is never offered a group twice, and a repeated `ROUTE` can't begin it again.
 - A call asks its groups in order, and each only once, however many of its entries list it. It only reaches an entry's groups once it has asked every group of the entries before.
+- A `NEXT` for an open call only gets `congestion` if the call has groups left and memory is too full, which for up to eight groups is 80%. It then changes no count of attempts, reaches no group and leaves the call open, and its cause is reported as any other is.
 - A call is offered the first group that takes the attempt, and is exhausted only when it has asked every group of every entry.
 - The steps that `WHY` shows are what each group said when the call reached it, with the cause that was reported for each offer.
 - Only open calls count toward `--max-calls` and toward the room that calls take. A new call that fits in the room that others have left is only turned away by `--max-calls`, or if memory is 75% full.

@@ -49,6 +49,8 @@ pub type Call {
 
 pub fn Call.new(take chain: Chain, time: LocalTime) -> Call { Call { chain, time } }
 
+pub fn Call.listed(self) -> Int { @chain.sum(entry => entry.groups.size) }
+
 pub fn Call.cause_at(self, step: Int) -> CauseCode? { (try @steps.get(step)).cause }
 
 pub fn Call.group_at(self, place: Place) -> Str {
@@ -178,6 +180,15 @@ fn Call.next_place(self) -> Place? {
 
   none
 }
+
+pub fn Call.has_groups_left(self) -> Bool {
+  claim result == not @is_exhausted()
+
+  @next_place() is not none
+}
+
+// After a rejection, a cause is about no offer.
+pub fn Call.reject(edit self) { @offer_era = none }
 
 // Returns the next group that takes an attempt, or none once every entry is exhausted.
 pub fn Call.next_group(edit self, edit groups: Groups, now: MonotonicTime) -> Text? {

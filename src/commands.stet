@@ -87,12 +87,14 @@ pub fn run(caller: Caller, request: Request) -> Text {
       and memory == measured
   }
 
-  claim before Shared.continue_call(key, cause, now) {
+  claim before Shared.continue_call(key, cause, now, memory) {
     request is :next(id, sent)
       and cause == sent
       and is_own(key, caller, id)
       and last Clock.monotonic returned time
       and now == time
+      and last Memory.now returned measured
+      and memory == measured
   }
 
   claim before Shared.end_call(key, cause, now) {
@@ -126,7 +128,7 @@ pub fn run(caller: Caller, request: Request) -> Text {
     }
     :next(id, cause) => {
       key = own_call(caller, id)
-      announce(key, Shared.continue_call(key, cause, Clock.monotonic()))
+      announce(key, Shared.continue_call(key, cause, Clock.monotonic(), Memory.now()))
     }
     :end(id, cause) => {
       reported = Shared.end_call(own_call(caller, id), cause, Clock.monotonic())
@@ -171,7 +173,7 @@ spec fn tells(reply: Str, decision: Decision) -> Bool {
       }
     }
     :no_route => reply == "REJECT 3 no_route"
-    :too_many_calls => reply == "REJECT 42 congestion"
+    :too_many_calls | :held_back(_, _) => reply == "REJECT 42 congestion"
     :duplicate_call => reply == "ERR duplicate_call"
     :unknown_call => reply == "ERR unknown_call"
   }
@@ -187,6 +189,10 @@ fn announce(key: CallKey, decision: Decision) -> Text {
     :advanced(progress) => {
       report.log_progress(key, progress)
       if progress.group is some(group) { "TRY {group}" } else { protocol.reject(:exhausted) }
+    }
+    :held_back(call, reported) => {
+      report.log_held_back(key, call, reported)
+      protocol.reject(:congestion)
     }
     :no_route => turn_away(key, :no_route)
     :too_many_calls => turn_away(key, :congestion)

@@ -6,6 +6,9 @@ must not panic
 
 import runtime
 
+// What's kept free for a call is enough for this many groups.
+const short_list_size = 8
+
 // `used` is what outlasts a request. The runtime counts it by whole pages and spare capacity, so it
 // rises in steps, and may not fall when a call ends.
 pub data Memory { limit: Size, used: Size }
@@ -25,3 +28,9 @@ pub fn Memory.lets_calls_grow_to(self, bytes: Int) -> Bool { bytes / 2 < @left_u
 // Whether a new call may have the room that others have left. The extra five percent is for room
 // that's free but still counted as used.
 pub fn Memory.lets_calls_reuse_room(self) -> Bool { @left_under(75) > 0 }
+
+// Whether a call whose entries list this many groups may ask more of them, which adds to its steps
+// and to their counts. Long lists stop first, so that they can't take the room of short ones.
+pub fn Memory.lets_call_go_on(self, listed: Int) -> Bool {
+  @left_under(if listed <= short_list_size { 80 } else { 70 }) > 0
+}

@@ -80,6 +80,11 @@ fn log_step(group: Str, verdict: Verdict) {
   }
 }
 
+pub fn log_held_back(key: CallKey, call: Call, reported: GroupChange?) {
+  if reported is some(change) { log_change(change) }
+  with Log = entry_fields(key, call, 0) { logging.info("reject", [cause_field(:congestion)]) }
+}
+
 // For a call that's rejected before it has an entry.
 pub fn log_rejection(key: CallKey, cause: Cause) {
   logging.info("reject", [cause_field(cause)] + key_fields(key))

@@ -105,7 +105,13 @@ pub data Progress {
   reported: GroupChange? = none,  // what its cause did to the group of the offer before
 }
 
-pub type Decision = advanced(Progress) | no_route | too_many_calls | duplicate_call | unknown_call
+pub type Decision =
+  | advanced(Progress)
+  | held_back(call: Call, reported: GroupChange?)  // There's no room for it to ask more groups.
+  | no_route
+  | too_many_calls
+  | duplicate_call
+  | unknown_call
 
 // Whether the decision's steps are what the `earlier` groups said, and its offer is the only
 // attempt that has been counted since, and the only one that the call can report on.
@@ -275,17 +281,39 @@ pub fn Selector.continue_call(
   key: CallKey,
   cause: CauseCode?,
   now: MonotonicTime,
+  memory: Memory,
 ) -> Decision {
-  // An open call always gets a group or a rejection. The group is new to it, and is remembered.
+  // An open call is only held back if it has groups left and no room to ask them. It then stays
+  // open where it was, and keeps the cause.
+  claim (result is :held_back(_, _))
+    == ((old self).find_call(key) is some(earlier)
+      and not earlier.is_exhausted()
+      and not memory.lets_call_go_on(earlier.listed()))
+  claim if result is :held_back(call, _) {
+    (old self).find_call(key) is some(earlier)
+      and @open_call(key) == OpenCall { call, last_asked: now }
+      and call.follows(earlier)
+      and call.has_recorded(earlier, cause)
+      and call.steps.size == earlier.steps.size
+      and call.offer_era is none
+  }
+
+  // A call with up to eight groups is never held back until memory is 80% full.
+  claim if result is :held_back(call, _) and call.listed() <= 8 {
+    memory.used >= memory.limit / 100 * 80
+  }
+
+  // Any other gets a group or is exhausted. The group is new to it, and is remembered.
   claim if (old self).find_call(key) is some(earlier) {
-    result is :advanced(progress)
-      and @open_call(key) == OpenCall { call: progress.call, last_asked: now }
-      and progress.call.follows(earlier)
-      and progress.call.has_recorded(earlier, cause)
-      and progress.first_step == earlier.steps.size
-      and if progress.group is some(group) {
-        not earlier.was_offered(group) and progress.call.was_offered(group)
-      }
+    result is :held_back(_, _)
+      or (result is :advanced(progress)
+        and @open_call(key) == OpenCall { call: progress.call, last_asked: now }
+        and progress.call.follows(earlier)
+        and progress.call.has_recorded(earlier, cause)
+        and progress.first_step == earlier.steps.size
+        and if progress.group is some(group) {
+          not earlier.was_offered(group) and progress.call.was_offered(group)
+        })
   } else {
     result is :unknown_call and @open_call(key) is none
   }
@@ -299,6 +327,11 @@ pub fn Selector.continue_call(
   reported = @report(key, cause, now)
   edit open = @calls.get(key) else return :unknown_call
   open.last_asked = now
+  if not memory.lets_call_go_on(open.call.listed()) and open.call.has_groups_left() {
+    open.call.reject()
+    return :held_back(open.call, reported)
+  }
+
   first_step = open.call.steps.size
   group = open.call.next_group(edit @groups, now)
   :advanced(Progress { group, call: open.call, first_step, reported })

@@ -8,7 +8,9 @@ fn main() {
   fail_a_short_list()
   fail_a_long_list()
   fail_the_longest_short_list()
-  for (size, routes) in [(8, 1500), (9, 1), (64, 200)] { wear_out(size, routes) }
+  for (size, routes, waves) in [(8, 1500, 8), (9, 1, 2), (64, 200, 2)] {
+    wear_out(size, routes, waves)
+  }
 }
 
 fn next_each(ids: [Text]) -> List<Text> { ids.map(id => "NEXT {id} 41") }
@@ -62,7 +64,8 @@ fn fail_a_long_list() {
   var east = sign_in("east")
   ids = east.fill()
   var offered = List.filled(ids.size, 1)
-  for _ in 0..12 { _ = fail_calls(edit east, ids, list, edit offered) }
+  for _ in 0..8 { _ = fail_calls(edit east, ids, list, edit offered) }
+  while fail_calls(edit east, ids, list, edit offered) == 0 {}
   east.end_each(ids)
   stop_server(server)
 }
@@ -92,7 +95,7 @@ fn fail_the_longest_short_list() {
 // Each route has groups of its own, whose counts grow with every wave of calls, and so do the
 // calls' steps. Whichever fills the memory, each request gets one of the replies that README.md
 // allows.
-fn wear_out(size: Size, routes: Size) {
+fn wear_out(size: Size, routes: Size, waves: Size) {
   lists = List.filled_by(routes, route => List.filled_by(size, at => "g{route}-{at}"))
   var text = ""
   for route, list in lists {
@@ -102,7 +105,7 @@ fn wear_out(size: Size, routes: Size) {
   io.save("routes.txt", text)
   server = start_server("16M")
   var east = sign_in("east"), ann = sign_in("ann")
-  for _ in 0..8 {
+  for _ in 0..waves {
     var calls = List<(Text, Int)>()  // each one's id and route
     replies =
       east.ask_all(List.filled_by(24_000, call => "ROUTE c{call} {10_000 + call % routes} {noon}"))
