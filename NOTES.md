@@ -9,7 +9,7 @@
 3. No call is offered the same group twice, even if several of its entries list it.
 4. A call is offered its groups in order, skips only those that refuse it or that it has already asked, and gets a reject cause when none is left. A `NEXT` that there's no room for spends no attempt and skips no group.
 5. No group receives more attempts in any period than its window allows. It's only offered when its last period has room under the limit in force, counting every attempt since the server started, whatever the limit's size and whatever was loaded.
-6. Loading a table drops no call in progress, and a bad table changes nothing.
+6. Loading a table drops no call in progress, and leaves a working server. A table that's bad or doesn't fit changes nothing.
 7. A group that has room isn't refused as spent, beyond the leeway below.
 8. Without `--groups-idle`, a group takes no attempt until its wait after a start has passed. The wait is the period in force or the group's first period, whichever is shorter, and is never shorter or longer than that.
 9. A blocked group is offered to no call. A suspended one is offered to at most one call in each pause, whatever is reported or loaded, until it's restored or unblocked.
@@ -49,6 +49,7 @@
 - `used` can be over the limit after a load. It only counts attempts since the start, and stops at about a billion.
 - A call whose `ROUTE` gets `no_route` or `congestion` isn't opened. One that's exhausted stays open, and keeps getting that cause.
 - An idle call is forgotten within 30 seconds after its ten minutes. Once a call has ended or been forgotten, its id begins a new call. A restart forgets every call, and `NEXT` then gets `unknown_call`.
+- A load that makes the table larger may take the room that ended calls have left.
 - A group that a new table leaves out keeps its last settings, for the calls that are still on an old list. Staff can still block it, and `STATUS` lists it while it isn't open.
 - The wait after a start also applies to a group that a later table adds. It still runs from the start, and the group's first period is the one that it's added with.
 - Digits are matched as they're sent, so `+44` and `44` are different prefixes. Dialed numbers aren't logged.

@@ -25,6 +25,7 @@ The limit is `STET_MEMORY`, or else the container's or the machine's. `STET_MEMO
 - **A new call** gets `REJECT 42 congestion` if it would bring memory to 70% of the limit, counting each open call one and a half times.
 - **A call whose entries list up to eight groups in all** has room for each `NEXT`, however many calls are open. The one exception is if the groups' own counts have grown until memory is 80% full, so allow for up to 1 MB for each busy group.
 - **With a longer list,** a `NEXT` gets `REJECT 42 congestion` while memory is 70% full. It spends no attempt and skips no group, and its cause still counts. The call stays open, so the controller can send `NEXT` again.
+- **A table** is refused, with a line in the log, if reading it would bring memory to 77%, or if it would leave memory 66% full, counting the open calls. One that adds no group and is no larger than the table in force only has to be read. A start is refused at 66% too. `STET_MEMORY=100M` holds about 200,000 groups, and a group's room isn't freed when a later table leaves it out.
 - **A call that has ended or been forgotten** leaves its room to any controller's new calls at once, so long as memory is under 75%. Every 30 seconds, if a quarter of the calls have gone and there's room to copy the rest, the server packs them together, and a load can then use the room too. That holds up routing for about 50 ms for each 100,000 calls.
 
 ## The table
@@ -63,7 +64,7 @@ A call to 4420 asks direct, night and backup at night, and direct and backup by 
 - A group that several of a call's entries list is only asked at the first, even if it overflowed there. It has one step in `WHY`.
 - `+shorter` has to be the line's last word, and follow at least one group. It doesn't count toward a line's 64 groups.
 
-To load a new table, write it to another file in the same folder, **rename the finished file over the old one,** and send the server SIGHUP. Don't write it in place, since a table that's cut short can still be valid. The log says `reload: done`, or else which line is wrong, and then the old table stays. Calls in progress keep all the entries that they began with, under the new limits.
+To load a new table, write it to another file in the same folder, **rename the finished file over the old one,** and send the server SIGHUP. Don't write it in place, since a table that's cut short can still be valid. The log says `reload: done`, or else which line is wrong or that [memory is short](#memory), and then the old table stays. Calls in progress keep all the entries that they began with, under the new limits.
 
 ## The protocol
 
@@ -161,6 +162,7 @@ The proofs begin with a table and a request that have already been read, and end
 - `STATUS` changes nothing. It finds a group's state, limit and failures, and lists the groups that aren't open and no others. `used` is exact if it's 4,096 or less. Above that it may include attempts that are older than the period, by up to 1/4,096 of it plus 1 ms. It's never too low until it reaches a billion.
 
 **Loads**
+- A table that has been read is never refused for memory if it adds no group and is no larger than the one in force.
 - Loading a table changes no open call. Its entries and settings are then in force, and a group that it leaves out is untouched. Every group keeps its count and its block, and also its suspension and failures unless dropping `suspend` restores it.
 
 **Connections**

@@ -10,6 +10,8 @@ import tasks
 import server/listener
 import ./access { Tokens }
 import ./commands
+import ./groups { Groups }
+import ./memory { Memory }
 import ./report
 import ./seats { Seating, Seats }
 import ./selector { Selector, Shared }
@@ -37,6 +39,9 @@ fn main() {
   table_path = options.table.path()
   routes = table_file.load(table_path)
   counted_since = if options.groups_idle { MonotonicTime.distant_past() } else { Clock.monotonic() }
+  added = Groups.new(counted_since).bytes_to_load(routes.groups)
+  if not Memory.now().lets_table_in(added, freed: 0) { fail table_too_large() }
+
   connections = Size(talk.options.effective_max_connections())
   with Shared = Selector.new(routes, options.max_calls, counted_since),
       Seats = Seating.new(connections) {
@@ -67,9 +72,17 @@ fn reload_on_sighup(path: Path) {
   settings.on_reload(
     [path],
     forever,
-    _ => table_file.load(path),
+    _ => {
+      routes = table_file.load(path, Memory.now().room_to_read_table())
+      if not Shared.has_room_for(routes, Memory.now()) { fail table_too_large() }
+      routes
+    },
     routes => {
       for change in Shared.load(routes) { report.log_change(change) }
     },
   )
+}
+
+fn table_too_large() -> settings.Invalid {
+  settings.invalid("--table", "it would leave too little memory for calls")
 }

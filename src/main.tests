@@ -305,6 +305,20 @@ test "a bad table is logged, and changes nothing" with scenarios {
   })
 }
 
+test "a shortage of memory only refuses a table that's larger" with scenarios {
+  with_server(() => {
+    expect route("east", "c1") == "TRY direct"
+    runtime.simulate_memory_shortage(true)
+    since = checkpoint()
+    load_table([sample_table, each("group fiber 1 per 1s", "route 33 daily@00:00-24:00 cheap")])
+    expect since.was_logged("too little memory") and not since.was_logged("reload: done")
+    expect ask("ann", "STATUS fiber\nLOOKUP 33 {noon}") == "ERR unknown_group\nOK no_route"
+
+    load_table([sample_table.replace("cheap 3", "cheap 0")])
+    expect ask("east", "NEXT c1") == "TRY backup"
+  })
+}
+
 test "staff can read what chose a call's groups, even after that table is replaced" with scenarios {
   with_server(() => {
     expect route("east", "c1") == "TRY direct"

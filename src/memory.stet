@@ -34,3 +34,12 @@ pub fn Memory.lets_calls_reuse_room(self) -> Bool { @left_under(75) > 0 }
 pub fn Memory.lets_call_go_on(self, listed: Int) -> Bool {
   @left_under(if listed <= short_list_size { 80 } else { 70 }) > 0
 }
+
+// How much it may take to read a table beside open calls. There's always room for a small one.
+pub fn Memory.room_to_read_table(self) -> Int { max(@left_under(77), @limit / 100) }
+
+// Whether a table that has been read may be put in force, which adds some bytes and then frees
+// some. It has to leave room for new calls.
+pub fn Memory.lets_table_in(self, added: Int, freed: Size) -> Bool {
+  added < @left_under(75) and added < @left_under(66) + freed
+}

@@ -49,6 +49,7 @@ pub type Chain = List<Frozen<Entry>> where 1 <= it.size <= max_digits + 1
 pub type Table {
   pub readonly groups: Map<Text, GroupSettings> = Map(),  // by name
   by_prefix: Map<Text, List<Frozen<Entry>>> = Map(),      // each list in the order of the file
+  pub bytes: Size = 0,                                    // about how much memory it takes
 }
   claim every prefix, entries in @by_prefix {
     every entry in entries { entry.prefix == prefix }

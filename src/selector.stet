@@ -14,6 +14,7 @@ import ./time_rule { LocalTime }
 const call_lifetime = 10m
 
 pub shared port Shared = Selector {
+  has_room_for,
   load,
   look_up,
   find_call,
@@ -45,7 +46,7 @@ pub type Selector {
   calls: Map<CallKey, OpenCall> = Map(),
   call_counts: Map<Text, Int> = Map(),  // by controller
   call_bytes: Int = 0,
-  granted_bytes: Int = 0,  // the most that `call_bytes` has been
+  granted_bytes: Int = 0,  // the most that `call_bytes` has been, less what loads have taken
   most_calls: Size = 0,    // since the calls were last packed
 }
   // **Only open calls count,** toward a controller's limit and toward the room for new calls.
@@ -55,8 +56,8 @@ pub type Selector {
   claim @call_bytes == @calls.keys().sum(key => key.call_bytes())
   claim 0 <= @call_bytes <= @granted_bytes <= 1 << 60
 
-  // Room that calls have had stays theirs, however they end.
-  claim every method { @granted_bytes >= old @granted_bytes }
+  // Room that calls have had stays theirs, however they end, until a load takes it.
+  claim every method except [load] { @granted_bytes >= old @granted_bytes }
 
   // Every group that a call can reach has a limit, even if a later table has left it out.
   claim every name, _ in @routes.groups { @groups.has(name) }
@@ -169,6 +170,18 @@ pub fn Selector.new(
   Selector { routes, groups, max_calls }
 }
 
+// Whether loading this table would leave a working server. `memory` already counts the table
+// itself.
+pub fn Selector.has_room_for(self, routes: Frozen<Table>, memory: Memory) -> Bool {
+  // Staff can always change settings, or go back to a smaller table.
+  claim if routes.bytes <= @routes.bytes and routes.groups.all((name, _) => @groups.has(name)) {
+    result
+  }
+
+  added = @groups.bytes_to_load(routes.groups)
+  (added == 0 and routes.bytes <= @routes.bytes) or memory.lets_table_in(added, @routes.bytes)
+}
+
 // New calls use the new entries. The new limits apply to every call.
 pub fn Selector.load(edit self, take routes: Frozen<Table>) -> List<GroupChange> {
   // **Loading.** No call in progress is dropped or changed.
@@ -177,6 +190,8 @@ pub fn Selector.load(edit self, take routes: Frozen<Table>) -> List<GroupChange>
   // The new entries and limits are in force, and every group keeps its count.
   claim identical(@routes, routes) and @groups.has_loaded(old @groups, routes.groups)
 
+  growth = @groups.bytes_to_load(routes.groups) + routes.bytes - @routes.bytes
+  if growth > 0 { @granted_bytes = max(@call_bytes, @granted_bytes - growth) }
   changes = @groups.load(routes.groups)
   @routes = routes
   changes

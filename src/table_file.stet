@@ -1,6 +1,7 @@
 // Reads the file in which staff write the routing table. README.md gives its format.
 must only panic explicitly
 
+import bytes
 import cores
 import error
 import io
@@ -38,8 +39,9 @@ table Problem      | explanation: Literal {
 data BadLine { number: Int, problem: Problem }
 
 // The load is isolated, so that a table that doesn't fit in memory can't end the server.
-pub fn load(path: Path) -> Frozen<Table> {
-  tasks.isolated(() => read_and_parse(path)) catch tasks.StopReport(stop) {
+pub fn load(path: Path, max_memory: Int = Size.max_items()) -> Frozen<Table> {
+  limits = tasks.Limits { memory: max_memory }
+  tasks.isolated(limits, () => read_and_parse(path)) catch tasks.StopReport(stop) {
     fail settings.invalid("--table", "its load was stopped: {stop}")
   }
 }
@@ -66,6 +68,9 @@ pub fn parse(text: Str) -> Table {
     }
   }
 
+  // This goes through every entry, so it's done here, and not while calls wait.
+  routes.bytes =
+    Size.of(bytes.memory_size(routes) else -1) else panic("a table holds only what can be measured")
   routes
 }
 
