@@ -10,6 +10,7 @@ fn main() {
   io.save("routes.txt", small_table)
   outlast_two_leaks()
   for descriptors in [32, 67, 256] { outlast_drawn_leaks(descriptors) }
+  leak_on_a_full_server()
 }
 
 // Signs in on one connection after another, until the server is full.
@@ -65,5 +66,29 @@ fn outlast_drawn_leaks(descriptors: Int) {
     }
   }
 
+  stop_server(server)
+}
+
+// Calls with a long list take all the memory that they may, and then two controllers take all the
+// connections that they may, and use them.
+fn leak_on_a_full_server() {
+  list = List.filled_by(63, at => "g{at}")
+  groups = list.map(name => "group {name} 1000000000 per 1s\n").join("")
+  io.save("routes.txt", "{small_table}{groups}route 44 daily@00:00-24:00 a {list.join(" ")}")
+  server = start_server("16M")
+  var north = sign_in("north")
+  north.expect_replies(["ROUTE short 33 {noon}"], "TRY a")
+  ids = north.fill()
+  while not north.ask_all(ids.map(id => "NEXT {id}")).has("REJECT 42 congestion") {}
+
+  var held = leak("east")
+  held.append(leak("west"))
+  tasks.each(
+    edit held,
+    (_, client) => client.expect_replies(List.filled(1000, Text("END c")), "OK"),
+  )
+  expect_staff_reply("BLOCK b", "OK")
+  north.expect_replies(["NEXT short 41"], "TRY c")
+  north.end_each(ids)
   stop_server(server)
 }
