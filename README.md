@@ -16,7 +16,7 @@ Counts and calls are kept in memory. So that a restart can't flood a group, **ea
 
 `--max-calls` is how many calls each controller may have open, a million by default.
 
-**One controller may hold half of the server's connections,** rounded up, and all controllers together seven eighths, rounded down. The rest are left for staff. A controller's `HELLO` over either limit gets `ERR full`, and no signed-in connection is closed to make room. The server has 160 connections with 256 file descriptors, and 704 with 1,024.
+**One controller may hold half of the server's connections,** rounded up, and all controllers together seven eighths, rounded down. The rest are left for staff. A controller's `HELLO` over either limit gets `ERR full`, and no signed-in connection is closed to make room. The server has 160 connections with 256 file descriptors, and 704 with 1,024. It has at most four for each megabyte of its memory limit.
 
 ## Memory
 
