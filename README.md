@@ -22,11 +22,11 @@ Counts and calls are kept in memory. So that a restart can't flood a group, **ea
 
 The limit is `STET_MEMORY`, or else the container's or the machine's. `STET_MEMORY=100M` holds about 200,000 calls with a small table.
 
-- **A new call** gets `REJECT 42 congestion` if it would bring memory to 70% of the limit, counting each open call one and a half times.
+- **A new call** that needs more room gets `REJECT 42 congestion` if it would bring memory to 70% of the limit, counting each open call one and a half times.
 - **A call whose entries list up to eight groups in all** has room for each `NEXT`, however many calls are open. The one exception is if the groups' own counts have grown until memory is 80% full, so allow for up to 1 MB for each busy group.
 - **With a longer list,** a `NEXT` gets `REJECT 42 congestion` while memory is 70% full. It spends no attempt and skips no group, and its cause still counts. The call stays open, so the controller can send `NEXT` again.
 - **A table** is refused, with a line in the log, if reading it would bring memory to 77%, or if it would leave memory 66% full, counting the open calls. One that adds no group and is no larger than the table in force only has to be read. A start is refused at 66% too. `STET_MEMORY=100M` holds about 200,000 groups, and a group's room isn't freed when a later table leaves it out.
-- **A call that has ended or been forgotten** leaves its room to any controller's new calls at once, so long as memory is under 75%. Every 30 seconds, if a quarter of the calls have gone and there's room to copy the rest, the server packs them together, and a load can then use the room too. That holds up routing for about 50 ms for each 100,000 calls.
+- **A call that has ended or been forgotten** leaves its room to any controller's new calls at once, so long as memory is under 75%. Every 30 seconds, if a quarter of the calls have gone and there's room to copy the rest, the server packs them together, and a load can then use most of that room too. That holds up routing for about 50 ms for each 100,000 calls.
 
 ## The table
 
@@ -125,14 +125,14 @@ Causes 38, 41, 42 and 102 each add one to a group's failures, and any other zero
 
 The proofs begin with a table and a request that have already been read, and end with the text of the reply. They cover one run of one server.
 
-**They assume that memory doesn't run out.** Near its limit, a `NEXT` for an open call can have its connection reset, and a load can leave the server answering nobody. REVIEWS.md has both cases.
+They take the runtime's measure of memory as given. That the limits under [Memory](#memory) keep it from running out is only tested.
 
 **Choosing entries**
 - A new call that there's room for begins at an entry whose prefix matches and whose rule covers it, and no such entry has a longer prefix. It gets `no_route` only if there's none.
 - After an entry that ends with `+shorter` comes a shorter one that matches the digits and covers the time, if there is one. It has the longest prefix of all such entries. Nothing comes after an entry without `+shorter`.
 - All of a call's entries come from the table in force at its `ROUTE`, and never change.
 - A rule that spans midnight covers, on its days, exactly the minutes at or after its start or before its end.
-- A number with no dialed key in it is never read as one to route or look up.
+- A `ROUTE` or `LOOKUP` is only read as valid if its number has a dialed key.
 - `LOOKUP` finds the entries that `ROUTE` would choose, and spends no attempt.
 
 **Calls**
@@ -141,7 +141,7 @@ The proofs begin with a table and a request that have already been read, and end
 - A `NEXT` for an open call only gets `congestion` if the call has groups left and memory is too full, which for up to eight groups is 80%. It then changes no count of attempts, reaches no group and leaves the call open, and its cause is reported as any other is.
 - A call is offered the first group that takes the attempt, and is exhausted only when it has asked every group of every entry.
 - The steps that `WHY` shows are what each group said when the call reached it, with the cause that was reported for each offer.
-- Only open calls count toward `--max-calls` and toward the room that calls take. A new call that fits in the room that others have left is only turned away by `--max-calls`, or if memory is 75% full.
+- Only open calls count toward `--max-calls` and toward the room that calls take. A new call that fits in the room that others have left, and that no load has taken since, is only turned away by `--max-calls`, or if memory is 75% full.
 - A request changes no call but its own. A call only goes away at its `END`, or once it has been idle for ten minutes.
 - Nothing is carried out before a sign-in. A controller reaches only its own calls, and only staff can use `WHY`, `LOOKUP`, `STATUS`, `BLOCK` and `UNBLOCK`.
 
@@ -162,7 +162,7 @@ The proofs begin with a table and a request that have already been read, and end
 - `STATUS` changes nothing. It finds a group's state, limit and failures, and lists the groups that aren't open and no others. `used` is exact if it's 4,096 or less. Above that it may include attempts that are older than the period, by up to 1/4,096 of it plus 1 ms. It's never too low until it reaches a billion.
 
 **Loads**
-- A table that has been read is never refused for memory if it adds no group and is no larger than the one in force.
+- The check for room passes any table that adds no group and is measured as no larger than the one in force.
 - Loading a table changes no open call. Its entries and settings are then in force, and a group that it leaves out is untouched. Every group keeps its count and its block, and also its suspension and failures unless dropping `suspend` restores it.
 
 **Connections**
@@ -183,4 +183,5 @@ The code that holds the calls and counts can't panic.
 - That a connection is counted until it ends, and that staff and a second controller get in while drawn controllers leak connections.
 - That a restart forgets blocks, suspensions and failures.
 - What's logged and with which entry, and that it holds no token or dialed number.
+- Memory: scripts fill the built server with calls, steps, counts, drawn tables and connections. They check that every request is answered, during loads too, that a table is loaded whole or refused, and that ended calls' room goes to other calls and to loads.
 - Size: a script opens 200,000 calls over 100 connections on a million prefixes, and runs the server short of memory. A table of that size takes about 450 MB, and over twice that while it's being replaced. A group's count takes about 1.1 MB after the busiest possible day, and a quiet group's takes a few dozen bytes for each attempt that it remembers. `STATUS` holds up routing for about 0.3 s if it lists a million groups, and closes its connection if the list doesn't fit in memory. The script also takes calls through the longest possible chain, of 65 entries with 64 different groups each. A request that overflows from all 4,160 holds up routing for about 40 ms.

@@ -239,6 +239,11 @@ pub fn Selector.begin_call(
     (result is :advanced(_)) == (has_memory and (old self).calls_of(key.controller) < @max_calls)
   }
 
+  // The room that other calls have left is enough, until memory is 75% full.
+  claim if result is :too_many_calls and needed <= old @granted_bytes {
+    (old self).calls_of(key.controller) >= @max_calls or memory.used >= memory.limit / 100 * 75
+  }
+
   // The call is kept, and its first offer is remembered. One that's turned away isn't kept.
   claim if result is :advanced(progress) {
     @open_call(key) == OpenCall { call: progress.call, last_asked: now }
