@@ -1,7 +1,7 @@
 # Notes
 
 ## Open questions about the spec
-- The ticket on memory says that calls that are over never cause a new call to be rejected. But rule 5 needs their attempts to be remembered, which takes up to about 1 MB for each group, and a group's latest 4,096 or more are kept however old they are. So enough busy groups can still fill the memory, and new calls then get `congestion` until a restart. Rule 5 comes first. Should a table be refused if its groups' counts could outgrow the memory?
+None.
 
 ## Rules that must always hold
 1. A call begins at the entry with the longest matching prefix, among those whose time rule covers its local time.
@@ -19,8 +19,8 @@
 13. A call never passes over an entry that matches its digits and covers its time, and whose prefix is shorter than the one that it leaves and longer than the one that it goes on to.
 14. All of a call's entries come from the table that was in force at its `ROUTE`.
 15. No controller can keep staff from signing in by holding connections, and one controller alone never shuts out another.
-16. Calls that are over never cause a new call to be rejected for lack of room.
-17. Every request about an open call gets its reply, however many calls are open and whatever was loaded or refused.
+16. Calls that are over never cause a new call to be rejected for lack of room, except through their groups' counts. Rule 5 needs those and comes first, so enough busy groups can fill the memory, and new calls then get `congestion` until a restart. Staff allow memory for the counts, and no table is refused for what they might grow to.
+17. Every request about an open call gets its reply, however many calls are open and whatever was loaded or refused. The exception is a `WHY` whose reply doesn't fit in memory, which closes staff's connection.
 
 ## Other rules
 - A rule's days are tested against the call's own day. `fri@22:00-06:00` covers Friday until 06:00 and Friday from 22:00, and none of Saturday.
