@@ -26,6 +26,14 @@ const staff_tokens = "STAFF_TOKENS=ann:secret-token-of-ann"
 const noon = "2027-01-08T12:00:00+01:00"
 const night = "2027-01-08T22:30:00+01:00"
 
+fn direct_and_backup(direct: Str = "100 per 1h suspend 3 for 2s") -> Text {
+  "group direct {direct}\ngroup backup 100 per 1h\nroute default daily@00:00-24:00 direct backup"
+}
+
+fn big_table(limit: Str) -> Text {
+  "group big {limit}\ngroup spare 1000000 per 1s\nroute default daily@00:00-24:00 big spare"
+}
+
 // Starts the server, with the controllers east and west and the staff member ann signed in.
 fn with_server(flags: [Str] = ["--groups-idle"], routes: Str = sample_table, scenario: fn()) {
   scenarios.run(
@@ -53,6 +61,31 @@ fn sign_in(connection: Str, role: Str, name: Str) {
 fn route(connection: Str, id: Str, digits: Str = "442079460000", time: Str = noon) -> Text {
   ask(connection, "ROUTE {id} {digits} {time}")
 }
+
+// What WHY shows of the steps of one of east's calls.
+fn steps_of(id: Str, connection: Str = "ann") -> Text {
+  ask(connection, "WHY east {id}").cut_text(" steps=").1 else panic("the call isn't open")
+}
+
+fn expect_status(group: Str, from_state: Str) {
+  expect ask("ann", "STATUS {group}") == "OK group={group} state={from_state}"
+}
+
+// Begins a call that must get `group`, and ends it with `cause`, which may be empty.
+fn call_and_end(group: Str, cause: Str) {
+  expect ask("east", "ROUTE brief 44 {noon}\nEND brief {cause}") == "TRY {group}\nOK"
+}
+
+fn load_table(lines: [Str]) {
+  reload_config([("routes.txt", lines.join("\n").bytes)])
+  wait(100ms)
+}
+
+fn load_direct(limit: Str) {
+  load_table(["group direct {limit}", "route 44 daily@00:00-24:00 direct"])
+}
+
+fn load_big(limit: Str) { load_table([big_table(limit)]) }
 
 test "a call is offered each group once, and then rejected" with scenarios {
   with_server(() => {
@@ -91,7 +124,7 @@ test "a lone plus is a prefix, but not a number" with scenarios {
   with_server(routes: routes, () => {
     expect route("east", "p", "+") == "ERR bad_digits"
     expect ask("ann", "LOOKUP + {noon}") == "ERR bad_digits"
-    expect ask("ann", "STATUS b") == "OK group=b state=open used=0 limit=9 failures=0"
+    expect_status("b", "open used=0 limit=9 failures=0")
     expect ask("east", "NEXT p") == "ERR unknown_call"
     expect route("east", "p", "+44") == "TRY b"
   })
@@ -169,11 +202,6 @@ test "a shortage of memory only turns away the calls that would be opened" with 
   })
 }
 
-fn load_table(lines: [Str]) {
-  reload_config([("routes.txt", lines.join("\n").bytes)])
-  wait(100ms)
-}
-
 test "a call in progress finishes its own list after a new table is loaded" with scenarios {
   with_server(() => {
     expect route("east", "before") == "TRY direct"
@@ -210,10 +238,6 @@ test "loading a table doesn't refill a group, even one that was left out in betw
   })
 }
 
-fn load_direct(limit: Str) {
-  load_table(["group direct {limit}", "route 44 daily@00:00-24:00 direct"])
-}
-
 test "shortening a group's period and restoring it doesn't refill the group" with scenarios {
   with_server(() => {
     load_direct("3 per 1m")
@@ -228,12 +252,6 @@ test "shortening a group's period and restoring it doesn't refill the group" wit
     expect route("east", "c5") == "TRY direct"
   })
 }
-
-fn big_table(limit: Str) -> Text {
-  "group big {limit}\ngroup spare 1000000 per 1s\nroute default daily@00:00-24:00 big spare"
-}
-
-fn load_big(limit: Str) { load_table([big_table(limit)]) }
 
 // Begins `calls` new calls at once. The first `big` of them must get big, and the rest spare.
 fn expect_burst(calls: Size, big: Size) {
@@ -278,7 +296,7 @@ test "a large limit that a longer period leaves spent comes back whole" with sce
     expect_burst(1, big: 1)
     load_big("5001 per 5s")
     expect route("east", "c1") == "TRY spare"
-    expect ask("ann", "WHY east c1").ends_with(" steps=big:window_spent,spare:offered")
+    expect steps_of("c1") == "big:window_spent,spare:offered"
     wait(7s)
     expect_burst(6000, big: 5001)
   })
@@ -410,7 +428,7 @@ test "the wait after a start ends on the millisecond, even if the group is close
     sign_in("ann-late", "staff", "ann")
     wait_until_uptime(1h * hours - early - 1ms)  // A request takes 1 ms to reach the server.
     expect route("late", "c1") == (if early > 0s { "TRY spare" } else { "TRY big" })
-    expect ask("ann-late", "WHY east c1").ends_with(" steps={steps}")
+    expect steps_of("c1", "ann-late") == steps
   })
 }
 
@@ -549,14 +567,6 @@ test "no group is offered once a shutdown has freed the port" with scenarios {
   })
 }
 
-fn direct_and_backup(direct: Str = "100 per 1h suspend 3 for 2s") -> Text {
-  "group direct {direct}\ngroup backup 100 per 1h\nroute default daily@00:00-24:00 direct backup"
-}
-
-fn steps_of(id: Str) -> Text {
-  ask("ann", "WHY east {id}").cut_text(" steps=").1 else panic("the call isn't open")
-}
-
 test "a blocked group is offered to no call, even one in progress, until it's unblocked"
     with scenarios {
   with_server(routes: direct_and_backup(), () => {
@@ -627,15 +637,6 @@ test "a bad cause or a denied request changes nothing, and the connection carrie
     expect_status("direct", "open used=1 limit=100 failures=0")
     expect ask("ann", "BLOCK nosuch\nSTATUS nosuch") == "ERR unknown_group\nERR unknown_group"
   })
-}
-
-fn expect_status(group: Str, from_state: Str) {
-  expect ask("ann", "STATUS {group}") == "OK group={group} state={from_state}"
-}
-
-// Begins a call that must get `group`, and ends it with `cause`, which may be empty.
-fn call_and_end(group: Str, cause: Str) {
-  expect ask("east", "ROUTE brief 44 {noon}\nEND brief {cause}") == "TRY {group}\nOK"
 }
 
 test "a block outlasts a load, and a rejected call's causes count for nothing" with scenarios {
