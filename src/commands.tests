@@ -60,9 +60,16 @@ fn no_group_is_flooded() -> Bool {
     and FarNetworks.busiest("backup", 300ms) <= 1
 }
 
-fn ask(line: Str) -> Text {
-  run(Caller { role: :controller, name: "east" }, protocol.parse(line))
+// Carries out requests with no network. Ann is staff, and everyone else is a controller.
+pub fn run_lines(name: Str, lines: Str) -> Text {
+  caller = Caller { role: if name == "ann" { :staff } else { :controller }, name }
+  lines.lines()
+    .map(line => run(caller, protocol.parse(line) catch _ { panic("a bad request") }))
+    .join("\n")
 }
+
+fn ask(line: Str) -> Text { run_lines("east", line) }
+fn ask_staff(line: Str) -> Text { run_lines("ann", line) }
 
 // Every group fails the call, so it goes on until it's rejected.
 fn place_call(id: Str) {
@@ -147,10 +154,6 @@ test "in a call storm, no group is flooded while loads change its limit and peri
 
   // The storm did reach a limit.
   expect attempts.size > 0 and FarNetworks.least_room() == 0
-}
-
-fn ask_staff(line: Str) -> Text {
-  run(Caller { role: :staff, name: "ann" }, protocol.parse(line))
 }
 
 fn new_call(id: Str) -> Text { ask("ROUTE {id} 44 2027-01-08T12:00:00Z") }
