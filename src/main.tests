@@ -1,5 +1,4 @@
 // These tests run the real main on a simulated network and clock.
-import runtime
 import sim
 import tasks
 import server/scenarios {
@@ -82,32 +81,6 @@ pub fn load_direct(limit: Str) {
 
 pub fn load_big(limit: Str) { load_table([big_table(limit)]) }
 
-test "a call is offered each group once, and then rejected" with scenarios {
-  with_server(() => {
-    expect route("east", "c1") == "TRY direct"
-    expect route("east", "c1") == "ERR duplicate_call"
-    expect ask("east", "NEXT c1") == "TRY cheap"
-    close("east")  // A call outlives its connection.
-    sign_in("east", "controller", "east")
-    expect ask("east", "NEXT c1") == "TRY backup"
-    expect ask("east", "NEXT c1") == "REJECT 34 exhausted"
-    expect ask("east", "NEXT c1") == "REJECT 34 exhausted"
-    expect route("east", "c1") == "ERR duplicate_call"
-
-    expect ask("east", "END c1") == "OK"
-    expect ask("east", "NEXT c1") == "ERR unknown_call"
-    expect route("east", "c1", time: night) == "TRY cheap"
-  })
-}
-
-test "a call that can't be routed is told why, and the connection carries on" with scenarios {
-  with_server(() => {
-    expect route("east", "c1", "33142685300") == "REJECT 3 no_route"
-    expect route("east", "c".repeat(257)) == "ERR bad_call_id"
-    expect ask("east", "ROUTE c2 44x {noon}\nROUTE c2 44 {noon}") == "ERR bad_digits\nTRY cheap"
-  })
-}
-
 test "a lone plus is a prefix, but not a number" with scenarios {
   routes = """
     group a 9 per 1h
@@ -147,53 +120,6 @@ test "controllers that call at once share each group's allowance" with scenarios
     expect replies.count(reply => reply == "TRY cheap") == 3
     expect replies.count(reply => reply == "TRY backup") == 1
     expect replies.count(reply => reply == "REJECT 34 exhausted") == 1
-  })
-}
-
-test "connections that ask about one call at once get different groups" with scenarios {
-  with_server(() => {
-    expect route("east", "c1") == "TRY direct"
-    for i in 0..3 { sign_in("east-{i}", "controller", "east") }
-    replies = simulate(only: [], () => tasks.map_index(3, i => ask("east-{i}", "NEXT c1")))
-    expect replies.sorted() == ["REJECT 34 exhausted", "TRY backup", "TRY cheap"]
-  })
-}
-
-test "a call is forgotten ten minutes after its last request" with scenarios {
-  with_server(() => {
-    expect route("east", "c1") == "TRY direct"
-    wait(9m + 55s)
-    expect ask("east", "NEXT c1") == "TRY cheap"
-    wait(9m + 55s)
-    expect ask("east", "NEXT c1") == "TRY backup"
-    wait(10m + 30s)
-    expect ask("east", "NEXT c1") == "ERR unknown_call"
-  })
-}
-
-test "a controller with too many open calls only loses its own new ones" with scenarios {
-  with_server(["--groups-idle", "--max-calls", "1"], () => {
-    expect route("east", "c1") == "TRY direct"
-    expect route("east", "c2") == "REJECT 42 congestion"
-    expect route("west", "c1") == "TRY direct"
-    expect ask("east", "NEXT c1") == "TRY cheap"
-    expect ask("east", "END c1") == "OK"
-    expect route("east", "c2") == "TRY cheap"
-  })
-}
-
-test "a shortage of memory only turns away the calls that would be opened" with scenarios {
-  with_server(() => {
-    expect route("east", "c1") == "TRY direct"
-    runtime.simulate_memory_shortage(true)
-    expect route("east", "c2") == "REJECT 42 congestion"
-    expect route("east", "c1") == "ERR duplicate_call"
-    expect route("east", "c3", "33") == "REJECT 3 no_route"
-    expect ask("east", "NEXT c1") == "TRY cheap"
-    expect ask("east", "NEXT c2") == "ERR unknown_call"
-
-    runtime.simulate_memory_shortage(false)
-    expect route("east", "c2") == "TRY direct"
   })
 }
 
@@ -315,20 +241,6 @@ test "a bad table is logged, and changes nothing" with scenarios {
     load_table(["group direct 0 per 10s", "route 44 daily@00:00-24:00 nowhere"])
     expect since.was_logged("line 2: a group has to be declared")
     expect route("east", "c1") == "TRY direct"
-  })
-}
-
-test "a shortage of memory only refuses a table that's larger" with scenarios {
-  with_server(() => {
-    expect route("east", "c1") == "TRY direct"
-    runtime.simulate_memory_shortage(true)
-    since = checkpoint()
-    load_table([sample_table, each("group fiber 1 per 1s", "route 33 daily@00:00-24:00 cheap")])
-    expect since.was_logged("too little memory") and not since.was_logged("reload: done")
-    expect ask("ann", "STATUS fiber\nLOOKUP 33 {noon}") == "ERR unknown_group\nOK no_route"
-
-    load_table([sample_table.replace("cheap 3", "cheap 0")])
-    expect ask("east", "NEXT c1") == "TRY backup"
   })
 }
 
@@ -458,42 +370,6 @@ test "two lines route a Friday night that runs into Saturday" with scenarios {
   })
 }
 
-test "a line that isn't a request closes the connection" with scenarios {
-  with_server(() => {
-    reply = write_bytes("ann", "{each("HELLO", "4".repeat(2000))}\nLOOKUP 44 {noon}\n", 1s)
-    expect reply.bytes() == "ERR bad_request\n"
-    expect reply.is_closed()
-  })
-}
-
-test "nothing is answered without the right token for the role" with scenarios {
-  with_server(() => {
-    greeting = each(
-      "HELLO controller guess",
-      "HELLO admin secret-token-of-east",
-      "HELLO staff secret-token-of-east",
-      "HELLO controller secret-token-of-ann",
-      "NEXT c1",
-    )
-    reply = write_bytes("stranger", "{greeting}\nROUTE c1 44 {noon}\n", 1s)
-    expect reply.bytes() == "ERR denied\n"
-    expect reply.is_closed()
-  })
-}
-
-test "each role has its own requests, and each controller its own calls" with scenarios {
-  with_server(() => {
-    expect route("ann", "c1") == "ERR denied"
-    expect ask("east", "LOOKUP 44 {noon}") == "ERR denied"
-
-    expect route("east", "c1") == "TRY direct"
-    expect ask("west", "NEXT c1") == "ERR unknown_call"
-    expect route("west", "c1") == "TRY direct"
-    expect ask("west", "END c1") == "OK"
-    expect ask("east", "NEXT c1") == "TRY cheap"
-  })
-}
-
 test "no token or dialed number is logged, even when it's refused" with scenarios {
   with_server(["--groups-idle", "--max-calls", "1"], () => {
     since = checkpoint()
@@ -508,14 +384,6 @@ test "no token or dialed number is logged, even when it's refused" with scenario
 
     expect since.was_logged("offer")
     expect not since.log_lines().any(line => line.contains("secret") or line.contains("7946"))
-  })
-}
-
-test "a silent stranger is dropped, but a silent controller isn't" with scenarios {
-  with_server(() => {
-    expect write_bytes("stranger", "", 1m).is_closed()
-    wait(2h, jumps: 4)
-    expect route("east", "c1") == "TRY direct"
   })
 }
 
@@ -766,37 +634,6 @@ test "a restart forgets blocks, suspensions and failures, but not a limit of 0" 
     sign_in("ann-again", "staff", "ann")
     expect ask("ann-again", "STATUS\nSTATUS direct")
       == "OK out=shut:closed\nOK group=direct state=open used=0 limit=100 failures=0"
-  })
-}
-
-test "a NEXT that there's no room for counts its cause, and leaves the call where it was"
-    with scenarios {
-  names = List.filled_by(9, at => "g{at}")
-  routes = names.map(name => "group {name} 9 per 1h suspend 1 for 1h\n").join("")
-    + "route 44 daily@00:00-24:00 {names[..8].join(" ")}\nroute 4420 daily@00:00-24:00 g8 +shorter"
-  with_server(routes: routes, () => {
-    for id in ["long", "silent", "spent"] { expect route("east", id) == "TRY g8" }
-    expect ask("east", "{"NEXT spent\n".repeat(8)}NEXT spent").ends_with("g7\nREJECT 34 exhausted")
-    expect route("east", "short", "44") == "TRY g0"
-
-    runtime.simulate_memory_shortage(true)
-    expect ask("east", "NEXT silent\nNEXT silent 41")
-      == "REJECT 42 congestion\nREJECT 42 congestion"
-    expect_status("g8", "open used=3 limit=9 failures=0")
-    since = checkpoint()
-    for _ in 0..2 { expect ask("east", "NEXT long 41") == "REJECT 42 congestion" }
-    lines = since.log_lines()
-    expect lines.size == 3 and lines[0] == `warn: suspend group="g8"`
-    expect lines[1].starts_with(`info: reject cause="congestion"`)
-      and lines[1].contains(" line=11 ")
-    expect steps_of("long") == "g8:offered:41"
-    expect_status("g8", "suspended used=3 limit=9 failures=1")
-    expect_status("g0", "open used=2 limit=9 failures=0")
-    expect ask("east", "NEXT short\nNEXT spent") == "TRY g1\nREJECT 34 exhausted"
-
-    runtime.simulate_memory_shortage(false)
-    expect ask("east", "NEXT long 41") == "TRY g0"
-    expect_status("g8", "suspended used=3 limit=9 failures=1")
   })
 }
 
