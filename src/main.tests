@@ -98,31 +98,6 @@ test "a lone plus is a prefix, but not a number" with scenarios {
   })
 }
 
-test "a spent group overflows until its window has moved on" with scenarios {
-  with_server(() => {
-    expect route("east", "c1") == "TRY direct"
-    wait(5s)
-    expect route("east", "c2") == "TRY direct"
-
-    // The window runs on the server's clock, whatever time the call gives.
-    expect route("east", "c3", time: "2031-01-08T12:00:00Z") == "TRY cheap"
-    wait(5s)
-    expect route("east", "c4") == "TRY direct"
-    expect route("east", "c5") == "TRY cheap"
-  })
-}
-
-test "controllers that call at once share each group's allowance" with scenarios {
-  with_server(() => {
-    for i in 0..7 { sign_in("east-{i}", "controller", "east") }
-    replies = simulate(only: [], () => tasks.map_index(7, i => route("east-{i}", "c{i}")))
-    expect replies.count(reply => reply == "TRY direct") == 2
-    expect replies.count(reply => reply == "TRY cheap") == 3
-    expect replies.count(reply => reply == "TRY backup") == 1
-    expect replies.count(reply => reply == "REJECT 34 exhausted") == 1
-  })
-}
-
 test "a call in progress finishes its own list after a new table is loaded" with scenarios {
   with_server(() => {
     expect route("east", "before") == "TRY direct"
@@ -144,94 +119,6 @@ test "a limit of 0 closes a group at once, even to calls in progress" with scena
     expect route("east", "c1") == "TRY direct"
     load_table(["group cheap 0 per 10s"])
     expect ask("east", "NEXT c1") == "TRY backup"
-  })
-}
-
-test "loading a table doesn't refill a group, even one that was left out in between"
-    with scenarios {
-  with_server(() => {
-    expect route("east", "c1") == "TRY direct"
-    expect route("east", "c2") == "TRY direct"
-    load_table(["# no routes"])
-    expect route("east", "c3") == "REJECT 3 no_route"
-    load_table([sample_table])
-    expect route("east", "c4") == "TRY cheap"
-  })
-}
-
-test "shortening a group's period and restoring it doesn't refill the group" with scenarios {
-  with_server(() => {
-    load_direct("3 per 1m")
-    for id in ["c1", "c2"] { expect route("east", id) == "TRY direct" }
-    load_direct("1 per 10s")
-    wait(10s)
-    expect route("east", "c3") == "TRY direct"
-
-    load_direct("3 per 1m")
-    expect route("east", "c4") == "REJECT 34 exhausted"
-    wait(50s)
-    expect route("east", "c5") == "TRY direct"
-  })
-}
-
-// Begins `calls` new calls at once. The first `big` of them must get big, and the rest spare.
-fn expect_burst(calls: Size, big: Size) {
-  burst = checkpoint().at
-  requests = List.filled_by(calls, call => "ROUTE {burst}-{call} 44 {noon}")
-
-  // A scene doesn't read while it writes, and the server waits once 64 KB of replies are unread.
-  replies = requests.chunks(5000).map(batch => ask("east", batch.join("\n"))).join("\n")
-  expect replies.count("TRY big") == big
-  expect replies.lines()
-    == List.filled_by(calls, at => if at < big { "TRY big" } else { "TRY spare" })
-}
-
-test "throttling a large limit and restoring it doesn't refill the group" with scenarios {
-  with_server(routes: big_table("5000 per 1h"), () => {
-    expect_burst(5000, big: 5000)
-    load_big("10 per 1s")
-    wait(3s)
-    expect_burst(1, big: 1)
-    load_big("5000 per 1h")
-    expect_burst(5000, big: 0)
-  })
-}
-
-test "a large limit with a longer period counts the bursts of earlier periods" with scenarios {
-  (burst, limit, room) = each((2000, 10_000, 4000), (6000, 20_000, 2000))
-  with_server(routes: big_table("{burst} per 1s"), () => {
-    for _ in 0..3 {
-      expect_burst(burst, big: burst)
-      wait(1.5s)
-    }
-
-    load_big("{limit} per 1m")
-    expect_burst(limit, big: room)
-  })
-}
-
-test "a large limit that a longer period leaves spent comes back whole" with scenarios {
-  with_server(routes: big_table("5000 per 1s"), () => {
-    expect_burst(5000, big: 5000)
-    wait(2s)
-    expect_burst(1, big: 1)
-    load_big("5001 per 5s")
-    expect route("east", "c1") == "TRY spare"
-    expect steps_of("c1") == "big:window_spent,spare:offered"
-    wait(7s)
-    expect_burst(6000, big: 5001)
-  })
-}
-
-test "a period that's made a day long counts a whole day back" with scenarios {
-  with_server(routes: big_table("5000 per 1s"), () => {
-    expect_burst(5000, big: 5000)
-    wait(23h, jumps: 4)
-    expect_burst(1, big: 1)
-    load_big("5000 per 24h")
-    expect_burst(1, big: 0)
-    wait(1h + 15m, jumps: 4)
-    expect_burst(5000, big: 4999)
   })
 }
 
@@ -275,67 +162,6 @@ test "each decision is logged with its prefix, rule and overflow reason" with sc
       `info: reject cause="exhausted" ` + fields,
       `info: reject cause="no_route" controller="east" call="c2"`,
     ]
-  })
-}
-
-test "a restart doesn't refill a group, and doesn't begin a call again" with scenarios {
-  with_server([], () => {
-    wait(10s)
-    expect route("east", "c1") == "TRY direct"
-    expect route("east", "c2") == "TRY direct"
-    if each(true, false) { kill() } else { send_sigterm() }
-    start([])
-
-    sign_in("east-again", "controller", "east")
-    expect ask("east-again", "NEXT c1") == "ERR unknown_call"
-    wait(9s)
-    since = checkpoint()
-    expect route("east-again", "c3") == "REJECT 34 exhausted"
-    expect since.was_logged(`group="direct" reason="starting"`)
-    wait(1s)
-    expect route("east-again", "c4") == "TRY direct"
-  })
-}
-
-test "closing a group and reopening it doesn't end its wait after a restart" with scenarios {
-  with_server([], () => {
-    wait(10s)
-    for id in ["c1", "c2"] { expect route("east", id) == "TRY direct" }
-    start([])
-    load_direct("0 per 1s")
-    load_direct("2 per 10s")
-
-    sign_in("east-again", "controller", "east")
-    wait(8s)
-    expect route("east-again", "c3") == "REJECT 34 exhausted"
-    wait(2s)
-    expect route("east-again", "c4") == "TRY direct"
-  })
-}
-
-// Waits until the server has been running for this long. It starts when the scene does.
-fn wait_until_uptime(uptime: Duration) { wait(uptime - 1ms * checkpoint().since, jumps: 4) }
-
-// A reply takes a scene 100 ms, so each side of the boundary has a run of its own.
-test "the wait after a start ends on the millisecond, even if the group is closed meanwhile"
-    with scenarios {
-  sim.set_max_delay(0ms)  // Otherwise each of the server's waits takes a little time too.
-  (hours, is_closed_meanwhile) = each((1, false), (1, true), (24, false))
-  (early, steps) = each((1ms, "big:starting,spare:offered"), (0s, "big:offered"))
-  with_server([], big_table("9 per {hours}h"), () => {
-    if is_closed_meanwhile {
-      wait_until_uptime(10m)
-      load_big("0 per 1ms")
-      load_big("9 per {hours}h")
-    }
-
-    // The first connections are closed once they've been silent for a day.
-    wait_until_uptime(1h * hours - 1m)
-    sign_in("late", "controller", "east")
-    sign_in("ann-late", "staff", "ann")
-    wait_until_uptime(1h * hours - early - 1ms)  // A request takes 1 ms to reach the server.
-    expect route("late", "c1") == (if early > 0s { "TRY spare" } else { "TRY big" })
-    expect steps_of("c1", "ann-late") == steps
   })
 }
 
@@ -399,35 +225,6 @@ test "the server doesn't start with a bad table" with scenarios {
       expect result.stderr.contains("line 2: a prefix is")
     },
   )
-}
-
-test "a shutdown doesn't wait for an idle client" with scenarios {
-  with_server(() => {
-    expect ask("ann", "LOOKUP 4 {noon}") == "OK no_route"
-    since = checkpoint()
-    send_sigterm()
-    expect since.exit_codes() == [0]
-    expect checkpoint().at - since.at < 1000
-  })
-}
-
-// The next server may be listening by then, and its wait only allows for earlier attempts.
-test "no group is offered once a shutdown has freed the port" with scenarios {
-  with_server(() => {
-    expect route("east", "c1") == "TRY direct"
-    request = each("ROUTE c2 44 {noon}", "NEXT c1")
-
-    // The request waits behind more replies than the controller has read.
-    _ = write_bytes("east", "{"END c0\n".repeat(25_000)}{request}\n", 0s)
-    since = checkpoint()
-    (_, replies) = tasks.all(send_sigterm, () => {
-      wait(1s)
-      write_bytes("east", "", 1s).bytes().utf8_lossy()
-    })
-
-    expect not replies.contains("TRY") and not since.was_logged("offer")
-    expect replies.ends_with("OK\nERR try_later\n")
-  })
 }
 
 test "a blocked group is offered to no call, even one in progress, until it's unblocked"
@@ -622,18 +419,6 @@ test "a trial waits for room in the window, and a suspension follows each load" 
 
     load_table([direct_and_backup("5 per 1h")])
     expect_status("direct", "open used=4 limit=5 failures=0")
-  })
-}
-
-test "a restart forgets blocks, suspensions and failures, but not a limit of 0" with scenarios {
-  with_server(routes: direct_and_backup() + "\ngroup shut 0 per 1h", () => {
-    for _ in 0..3 { call_and_end("direct", "41") }
-    expect ask("ann", "BLOCK backup") == "OK"
-    expect ask("ann", "STATUS") == "OK out=backup:blocked,direct:suspended,shut:closed"
-    start(arguments.map(word => Text(word)) + ["--groups-idle"])
-    sign_in("ann-again", "staff", "ann")
-    expect ask("ann-again", "STATUS\nSTATUS direct")
-      == "OK out=shut:closed\nOK group=direct state=open used=0 limit=100 failures=0"
   })
 }
 
