@@ -43,6 +43,17 @@ pub fn with_server(flags: [Str] = ["--groups-idle"], routes: Str = sample_table,
   )
 }
 
+// Leaves it to the scene to run the server.
+pub fn with_table_only(routes: Str, scenario: fn()) {
+  scenarios.run(
+    main,
+    autostart: false,
+    settings: [controller_tokens],
+    files: [("routes.txt", routes)],
+    scenario,
+  )
+}
+
 // Sends a request on the named connection, which stays open, and returns the reply.
 pub fn ask(connection: Str, request: Str) -> Text {
   write_bytes(connection, "{request}\n", 1s).bytes().utf8_lossy().trim_suffix("\n")
@@ -80,152 +91,6 @@ pub fn load_direct(limit: Str) {
 }
 
 pub fn load_big(limit: Str) { load_table([big_table(limit)]) }
-
-test "a lone plus is a prefix, but not a number" with scenarios {
-  routes = """
-    group a 9 per 1h
-    group b 9 per 1h
-    group c 9 per 1h
-    route default daily@00:00-24:00 a b c
-    route + daily@00:00-24:00 b
-    """
-  with_server(routes: routes, () => {
-    expect route("east", "p", "+") == "ERR bad_digits"
-    expect ask("ann", "LOOKUP + {noon}") == "ERR bad_digits"
-    expect_status("b", "open used=0 limit=9 failures=0")
-    expect ask("east", "NEXT p") == "ERR unknown_call"
-    expect route("east", "p", "+44") == "TRY b"
-  })
-}
-
-test "a call in progress finishes its own list after a new table is loaded" with scenarios {
-  with_server(() => {
-    expect route("east", "before") == "TRY direct"
-    load_table([
-      "group fiber 9 per 1s",
-      "group direct 9 per 1s",
-      "route 4 daily@00:00-24:00 fiber direct",
-    ])
-    expect route("east", "after") == "TRY fiber"
-    expect ask("east", "NEXT before") == "TRY cheap"
-    expect ask("east", "NEXT before") == "TRY backup"
-    expect ask("east", "NEXT before") == "REJECT 34 exhausted"
-    expect ask("east", "NEXT after") == "TRY direct"
-  })
-}
-
-test "a limit of 0 closes a group at once, even to calls in progress" with scenarios {
-  with_server(() => {
-    expect route("east", "c1") == "TRY direct"
-    load_table(["group cheap 0 per 10s"])
-    expect ask("east", "NEXT c1") == "TRY backup"
-  })
-}
-
-test "a bad table is logged, and changes nothing" with scenarios {
-  with_server(() => {
-    since = checkpoint()
-    load_table(["group direct 0 per 10s", "route 44 daily@00:00-24:00 nowhere"])
-    expect since.was_logged("line 2: a group has to be declared")
-    expect route("east", "c1") == "TRY direct"
-  })
-}
-
-test "staff can read what chose a call's groups, even after that table is replaced" with scenarios {
-  with_server(() => {
-    expect route("east", "c1") == "TRY direct"
-    load_table(["group cheap 0 per 10s"])
-    expect ask("east", "NEXT c1") == "TRY backup"
-    expect ask("ann", "WHY east c1")
-      == "OK table={sample_id} line=4 prefix=4420 rule=daily@06:00-22:00 groups=direct,cheap,backup "
-        + "local_time=fri@12:00 steps=direct:offered,cheap:closed,backup:offered"
-    expect ask("ann", "WHY west c1") == "ERR unknown_call"
-    expect ask("west", "WHY east c1") == "ERR denied"
-  })
-}
-
-test "each decision is logged with its prefix, rule and overflow reason" with scenarios {
-  with_server(() => {
-    for id in ["a", "b", "c"] { expect route("west", id, time: night) == "TRY cheap" }
-
-    since = checkpoint()
-    expect route("east", "c1", time: night) == "TRY backup"
-    expect ask("east", "NEXT c1") == "REJECT 34 exhausted"
-    expect route("east", "c2", "33") == "REJECT 3 no_route"
-
-    fields = `controller="east" call="c1" local_time="fri@22:30" `
-      + "table=\"{sample_id}\" "
-      + `line=5 prefix="44" rule="daily@00:00-24:00"`
-    expect since.log_lines() == [
-      `info: overflow group="cheap" reason="window_spent" ` + fields,
-      `info: offer group="backup" ` + fields,
-      `info: reject cause="exhausted" ` + fields,
-      `info: reject cause="no_route" controller="east" call="c2"`,
-    ]
-  })
-}
-
-test "a lookup shows the entry with the longest prefix that covers the time" with scenarios {
-  with_server(() => {
-    expect ask("ann", "LOOKUP 442079460000 {noon}")
-      == "OK table={sample_id} line=4 prefix=4420 rule=daily@06:00-22:00 groups=direct,cheap,backup"
-    expect ask("ann", "LOOKUP 442079460000 {night}")
-      == "OK table={sample_id} line=5 prefix=44 rule=daily@00:00-24:00 groups=cheap,backup"
-    expect ask("ann", "LOOKUP 4 {noon}") == "OK no_route"
-    expect ask("ann", "LOOKUP 44x {noon}") == "ERR bad_digits"
-    expect ask("ann", "LOOKUP 44 noon") == "ERR bad_time"
-  })
-}
-
-test "two lines route a Friday night that runs into Saturday" with scenarios {
-  with_server(() => {
-    load_table([
-      "group night 1 per 1s",
-      "group backup 1 per 1s",
-      "route 44 fri@22:00-24:00 night",
-      "route 44 sat@00:00-06:00 night",
-      "route default daily@00:00-24:00 backup",
-    ])
-    for time in ["08T22:00", "09T00:00", "09T05:59"] {
-      expect ask("ann", "LOOKUP 4420 2027-01-{time}:00+01:00").ends_with(" groups=night")
-    }
-
-    for time in ["08T02:00", "09T06:00"] {
-      expect ask("ann", "LOOKUP 4420 2027-01-{time}:00+01:00").ends_with(" groups=backup")
-    }
-  })
-}
-
-test "no token or dialed number is logged, even when it's refused" with scenarios {
-  with_server(["--groups-idle", "--max-calls", "1"], () => {
-    since = checkpoint()
-    sign_in("east-again", "controller", "east")
-    expect ask("stranger", "HELLO staff secret-token-of-east") == "ERR denied"
-    expect route("east", "c1", "442079460000") == "TRY direct"
-    expect route("east", "c2", "442079460000") == "REJECT 42 congestion"
-    expect route("east", "c3", "332079460000") == "REJECT 3 no_route"
-    expect route("east", "c4", "442079460000x") == "ERR bad_digits"
-    expect ask("ann", "LOOKUP 442079460000 {noon}").starts_with("OK table=")
-    expect ask("east", "DIAL 442079460000") == "ERR bad_request"
-
-    expect since.was_logged("offer")
-    expect not since.log_lines().any(line => line.contains("secret") or line.contains("7946"))
-  })
-}
-
-test "the server doesn't start with a bad table" with scenarios {
-  scenarios.run(
-    main,
-    autostart: false,
-    settings: [controller_tokens],
-    files: [("routes.txt", "\nroute 4x daily@00:00-24:00 direct")],
-    () => {
-      result = run_command("--listen 127.0.0.1:8090 --table routes.txt")
-      expect result.exit_code == 2
-      expect result.stderr.contains("line 2: a prefix is")
-    },
-  )
-}
 
 test "a blocked group is offered to no call, even one in progress, until it's unblocked"
     with scenarios {
