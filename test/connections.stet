@@ -3,7 +3,8 @@ import io
 import random
 import tasks
 import ./driver {
-  Client, expect_staff_reply, noon, sign_in, small_table, start_server, stop_server,
+  Client, connect, controllers, expect_staff_reply, group_lines, group_names, noon, sign_in,
+  small_table, start_server, stop_server,
 }
 
 fn main() {
@@ -17,7 +18,7 @@ fn main() {
 fn leak(name: Str) -> List<Client> {
   var held = List<Client>()
   loop {
-    var client = driver.connect()
+    var client = connect()
     match client.hello(name) {
       "OK" => held.push(client)
       "ERR full" => return held
@@ -45,7 +46,7 @@ fn outlast_two_leaks() {
 // hold, staff can sign in, and so can a controller that only has one other to compete with.
 fn outlast_drawn_leaks(descriptors: Int) {
   server = start_server("1G", "ulimit -n {descriptors}; ")
-  names = driver.controllers[..3]
+  names = controllers[..3]
   var rng = random.new(descriptors), held = names.map(_ => List<Client>())
   for _ in 0..20 {
     who = rng.below(names.size)
@@ -72,8 +73,8 @@ fn outlast_drawn_leaks(descriptors: Int) {
 // Calls with a long list take all the memory that they may, and then two controllers take all the
 // connections that they may, and use them.
 fn leak_on_a_full_server() {
-  list = List.filled_by(63, at => "g{at}")
-  groups = list.map(name => "group {name} 1000000000 per 1s\n").join("")
+  list = group_names(63)
+  groups = group_lines(list)
   io.save("routes.txt", "{small_table}{groups}route 44 daily@00:00-24:00 a {list.join(" ")}")
   server = start_server("16M")
   var north = sign_in("north")

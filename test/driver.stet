@@ -20,6 +20,19 @@ pub const small_table = """
 
   """
 
+pub fn group_names(count: Size, first: Size = 0) -> List<Text> {
+  List.filled_by(count, at => "g{first + at}")
+}
+
+pub fn group_lines(names: [Text], limit: Str = "1000000000 per 1s") -> Text {
+  names.map(name => "group {name} {limit}\n").join("")
+}
+
+// Each line's prefix is one more than the one before.
+pub fn route_lines(count: Size, list: Str = "a b", first: Size = 100_000) -> Text {
+  List.filled_by(count, at => "route {first + at} daily@00:00-24:00 {list}\n").join("")
+}
+
 fn server_port() -> net.Port { settings.port("PORT") else panic("PORT isn't set") }
 
 pub fn start_server(memory: Str, shell_setup: Str = "") -> exec.Child {
@@ -39,24 +52,30 @@ pub fn start_server(memory: Str, shell_setup: Str = "") -> exec.Child {
   server
 }
 
-pub fn reload(server: exec.Child, awaited_log: Str) {
-  if Exec.signal(server, :hup, false) is not :done { panic("the server is gone") }
-  await_log(awaited_log)
-}
-
 // Returns whether the table was loaded, or else refused with a line in the log.
 pub fn load(server: exec.Child, text: Str) -> Bool {
   io.save("routes.txt", text)
-  logged = io.read("server.log").size
+  logged = read_log().size
   if Exec.signal(server, :hup, false) is not :done { panic("the server is gone") }
+  await_load(logged)
+}
+
+// Waits for the log to say how a load went, after its first `logged` bytes.
+pub fn await_load(logged: Size = 0) -> Bool {
   for _ in 0..1200 {
     _ = tasks.sleep(50ms)
-    log = io.read("server.log")
+    log = read_log()
     if log[logged..].contains("reload: done") { return true }
     if log[logged..].contains("reload: failed") { return false }
   }
 
   panic("the server never logged how the load went")
+}
+
+pub fn read_log() -> List<u8> { io.read("server.log") }
+
+pub fn expect_load(server: exec.Child, text: Str) {
+  if not load(server, text) { panic("a table was refused") }
 }
 
 pub fn load_within_a_minute(server: exec.Child, text: Str) {
@@ -65,19 +84,6 @@ pub fn load_within_a_minute(server: exec.Child, text: Str) {
     if Clock.monotonic() > deadline { panic("ended calls kept a table from loading") }
     _ = tasks.sleep(2s)
   }
-}
-
-pub fn more_routes(count: Size) -> Text {
-  List.filled_by(count, at => "route {100_000 + at} daily@00:00-24:00 a b\n").join("")
-}
-
-pub fn await_log(awaited_log: Str) {
-  for _ in 0..120 {
-    _ = tasks.sleep(500ms)
-    if io.read("server.log").contains(awaited_log) { return }
-  }
-
-  panic("the server never logged {awaited_log}")
 }
 
 pub fn stop_server(server: exec.Child) {
@@ -127,6 +133,8 @@ pub fn Client.expect_replies(edit self, requests: [Text], expected: Str) {
 }
 
 pub fn route_each(ids: [Text]) -> List<Text> { ids.map(id => "ROUTE {id} 44 {noon}") }
+
+pub fn next_each(ids: [Text]) -> List<Text> { ids.map(id => "NEXT {id} 41") }
 
 pub fn Client.end_each(edit self, ids: [Text]) { @expect_replies(ids.map(id => "END {id}"), "OK") }
 

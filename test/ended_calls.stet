@@ -1,7 +1,8 @@
 // Tries whether the built server gets back the memory of calls that have ended.
 import io
 import ./driver {
-  controllers, load, more_routes, route_each, sign_in, small_table, start_server, stop_server,
+  controllers, expect_load, expect_reply, load_within_a_minute, route_each, route_lines, sign_in,
+  small_table, start_server, stop_server,
 }
 
 fn main() {
@@ -19,14 +20,15 @@ fn take_turns() {
     client.end_each(ids)
   }
 
-  for name in controllers { driver.expect_reply(route_each(["last"])[0], "TRY a", name) }
+  for name in controllers { expect_reply(route_each(["last"])[0], "TRY a", name) }
   stop_server(server)
 }
 
 fn load_after_two_peaks() {
   server = start_server("100M")
-  larger = small_table + more_routes(60_000)
-  if not load(server, larger) or not load(server, small_table) { panic("a table was refused") }
+  larger = small_table + route_lines(60_000)
+  expect_load(server, larger)
+  expect_load(server, small_table)
 
   var east = sign_in("east"), west = sign_in("west")
   first = east.fill()
@@ -34,6 +36,6 @@ fn load_after_two_peaks() {
   second = west.fill()
   west.end_each(second)
   if 10 * second.size < 9 * first.size { panic("west had less room than east") }
-  driver.load_within_a_minute(server, larger)
+  load_within_a_minute(server, larger)
   stop_server(server)
 }

@@ -1,10 +1,17 @@
 // Fills the built server with calls, and then has their groups fail.
 import io
-import ./driver { Client, noon, route_each, sign_in, small_table, start_server, stop_server }
+import ./driver {
+  Client, ask_all, expect_reply, group_lines, group_names, load, next_each, noon, read_log,
+  route_each, route_lines, sign_in, small_table, start_server, stop_server,
+}
 
 const congestion = "REJECT 42 congestion"
 
+// An open call, and how far down its route's list it is.
+data Call { id: Text, route: Size = 0, offers: Size = 1 }
+
 fn main() {
+  survive_a_shortage_of_memory()
   fail_a_short_list()
   fail_a_long_list()
   fail_the_longest_short_list()
@@ -13,7 +20,27 @@ fn main() {
   }
 }
 
-fn next_each(ids: [Text]) -> List<Text> { ids.map(id => "NEXT {id} 41") }
+// Neither a table that doesn't fit nor too many calls may cost a call that's in progress.
+fn survive_a_shortage_of_memory() {
+  io.save("routes.txt", small_table)
+  server = start_server("100M")
+  expect_reply("ROUTE first 44 {noon}", "TRY a")
+
+  is_loaded = load(server, small_table + route_lines(500_000, "c", first: 10_000_000))
+  if is_loaded or not read_log().contains("its load was stopped") {
+    panic("a table that doesn't fit wasn't stopped as it was read")
+  }
+
+  expect_reply("NEXT first", "TRY b")
+
+  replies = ask_all(route_each(List.filled_by(300_000, call => call.zero_pad(256))))
+  if replies.first() != "TRY a" or replies.last() != congestion {
+    panic("calls weren't routed until memory was full, and then rejected")
+  }
+
+  expect_reply("NEXT first", "TRY c")
+  stop_server(server)
+}
 
 fn fail_a_short_list() {
   io.save("routes.txt", small_table)
@@ -31,41 +58,36 @@ fn fail_a_short_list() {
 }
 
 // Its first group is a.
-fn list_of(size: Size) -> List<Text> {
-  List.filled_by(size, at => if at == 0 { "a" } else { "g{at}" })
-}
+fn list_of(size: Size) -> List<Text> { [Text("a")] + group_names(size - 1, first: 1) }
 
-fn group_lines(names: [Text]) -> Text {
-  names.map(name => "group {name} 1000000000 per 1s\n").join("")
-}
-
-// Sends NEXT for every call. Each must get the next group of the list, unless it's congested.
-// Returns how many were.
-fn fail_calls(edit client: Client, ids: [Text], list: [Text], edit offered: List<Int>) -> Int {
+// Sends NEXT for every call. Each must get the next group of its route's list, unless it's
+// congested. Returns how many were.
+fn fail_calls(edit client: Client, edit calls: List<Call>, lists: [List<Text>]) -> Int {
   var congested = 0
-  for at, reply in client.ask_all(next_each(ids)) {
+  for at, reply in client.ask_all(next_each(calls.map(call => call.id))) {
+    edit call = calls[at]
     if reply == congestion {
       congested += 1
-    } else if list.get(offered[at]) is some(group) and reply == "TRY {group}" {
-      offered[at] += 1
+    } else if lists[call.route].get(call.offers) is some(group) and reply == "TRY {group}" {
+      call.offers += 1
     } else {
-      panic("after {offered[at]} offers, a call got {reply}")
+      panic("after {call.offers} offers, a call got {reply}")
     }
   }
 
   congested
 }
 
-// The ticket asks for eight rounds, and it takes more than that to run out of room.
+// The calls all fail eight times, and then go on failing until some have no room to go further.
 fn fail_a_long_list() {
   list = list_of(64)
   io.save("routes.txt", "{group_lines(list)}route default daily@00:00-24:00 {list.join(" ")}")
   server = start_server("100M")
   var east = sign_in("east")
   ids = east.fill()
-  var offered = List.filled(ids.size, 1)
-  for _ in 0..8 { _ = fail_calls(edit east, ids, list, edit offered) }
-  while fail_calls(edit east, ids, list, edit offered) == 0 {}
+  var calls = ids.map(id => Call { id })
+  for _ in 0..8 { _ = fail_calls(edit east, edit calls, [list]) }
+  while fail_calls(edit east, edit calls, [list]) == 0 {}
   east.end_each(ids)
   stop_server(server)
 }
@@ -85,8 +107,8 @@ fn fail_the_longest_short_list() {
   west.expect_replies(long.map(id => "ROUTE {id} 33 {noon}"), "TRY a")
   short = east.fill()
 
-  var offered = List.filled(long.size, 1)
-  while fail_calls(edit west, long, list, edit offered) == 0 {}
+  var calls = long.map(id => Call { id })
+  while fail_calls(edit west, edit calls, [list]) == 0 {}
   for group in list[1..8] { east.expect_replies(next_each(short), "TRY {group}") }
   east.expect_replies(next_each(short), "REJECT 34 exhausted")
   stop_server(server)
@@ -106,31 +128,23 @@ fn wear_out(size: Size, routes: Size, waves: Size) {
   server = start_server("16M")
   var east = sign_in("east"), ann = sign_in("ann")
   for _ in 0..waves {
-    var calls = List<(Text, Int)>()  // each one's id and route
+    var calls = List<Call>()
     replies =
       east.ask_all(List.filled_by(24_000, call => "ROUTE c{call} {10_000 + call % routes} {noon}"))
     for call, reply in replies {
       if reply == "TRY {lists[call % routes][0]}" {
-        calls.push(("c{call}", call % routes))
+        calls.push(Call { id: "c{call}", route: call % routes })
       } else if reply != congestion {
         panic("a new call got {reply}")
       }
     }
 
-    var offered = List.filled(calls.size, 1)
-    for _ in 1..size {
-      for at, reply in east.ask_all(calls.map(((id, _)) => "NEXT {id} 41")) {
-        if reply == congestion { continue }
-        if reply != "TRY {lists[calls[at].1][offered[at]]}" { panic("a call got {reply}") }
-        offered[at] += 1
-      }
-    }
-
-    if calls.first() is some((id, _)) and not ann.ask("WHY east {id}").starts_with("OK ") {
+    for _ in 1..size { _ = fail_calls(edit east, edit calls, lists) }
+    if calls.first() is some(call) and not ann.ask("WHY east {call.id}").starts_with("OK ") {
       panic("staff couldn't read an open call")
     }
 
-    east.end_each(calls.map(((id, _)) => id))
+    east.end_each(calls.map(call => call.id))
   }
 
   stop_server(server)

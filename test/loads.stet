@@ -3,8 +3,8 @@ import io
 import random
 import tasks
 import ./driver {
-  route_each, sign_in, expect_reply, expect_staff_reply, load, noon, small_table, start_server,
-  stop_server,
+  expect_load, expect_reply, expect_staff_reply, group_lines, group_names, load, next_each, noon,
+  route_each, route_lines, sign_in, small_table, start_server, stop_server,
 }
 
 fn main() {
@@ -12,15 +12,11 @@ fn main() {
   for seed in 0..6 { load_drawn_tables(seed, is_full: seed % 2 == 0) }
 }
 
-fn more_groups(count: Size, first: Size = 0) -> Text {
-  List.filled_by(count, at => "group g{first + at} 10 per 1s\n").join("")
-}
-
 fn add_groups(count: Size) {
   io.save("routes.txt", small_table)
   server = start_server("100M")
   expect_reply("ROUTE k 44 {noon}", "TRY a")
-  is_loaded = load(server, small_table + more_groups(count))
+  is_loaded = load(server, small_table + group_lines(group_names(count), "10 per 1s"))
   expect_reply("NEXT k", "TRY b")
   expect_staff_reply("BLOCK c", "OK")
   expect_staff_reply(
@@ -32,7 +28,7 @@ fn add_groups(count: Size) {
     },
   )
 
-  if not load(server, small_table) { panic("the first table was refused") }
+  expect_load(server, small_table)
   expect_reply("ROUTE new 44 {noon}", "TRY a")
   stop_server(server)
 }
@@ -47,9 +43,9 @@ fn draw_table(edit rng: random.Rng, first_group: Size) -> Text {
     at => "route 5{at} daily@00:00-24:00 {names.join(" ")}\n",
   )
   small_table
-    + names.map(name => "group {name} 1 per 1s\n").join("")
-    + more_groups(rng.below(2) * rng.below(100_000), first_group)
-    + driver.more_routes(rng.below(2) * rng.below(80_000))
+    + group_lines(names, "1 per 1s")
+    + group_lines(group_names(rng.below(2) * rng.below(100_000), first_group), "10 per 1s")
+    + route_lines(rng.below(2) * rng.below(80_000))
     + wide.join("")
 }
 
@@ -69,11 +65,11 @@ fn load_drawn_tables(seed: Int, is_full: Bool) {
     text = "# turn {turn}\n{draw_table(edit rng, first_group)}"
     (is_loaded, _) = tasks.all(() => load(server, text), () => fail_slowly(ids))
     if (ann.ask_all(checks) != before) != is_loaded { panic("a load wasn't whole or nothing") }
-    east.expect_replies(ids.map(id => "NEXT {id} 41"), "TRY c")
+    east.expect_replies(next_each(ids), "TRY c")
     east.end_each(ids)
   }
 
-  if not load(server, small_table) { panic("the first table was refused") }
+  expect_load(server, small_table)
   expect_reply("ROUTE new 44 {noon}", "TRY a")
   stop_server(server)
 }
@@ -82,7 +78,7 @@ fn load_drawn_tables(seed: Int, is_full: Bool) {
 fn fail_slowly(ids: [Text]) {
   var east = sign_in("east")
   for part in ids.chunks(ids.size / 100 + 1) {
-    east.expect_replies(part.map(id => "NEXT {id} 41"), "TRY b")
+    east.expect_replies(next_each(part), "TRY b")
     _ = tasks.sleep(1ms)
   }
 }

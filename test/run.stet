@@ -1,10 +1,11 @@
-// Tries the built server with what a simulation can't show: real sockets, signals, size and memory.
+// Tries the built server with what a simulation can't show: real sockets, signals and size.
 import codec
 import io
 import sha256
 import tasks
 import ./driver {
-  ask_all, await_log, expect_reply, expect_staff_reply, noon, reload, start_server, stop_server,
+  ask_all, await_load, expect_load, expect_reply, expect_staff_reply, group_lines, group_names,
+  noon, route_lines, start_server, stop_server,
 }
 
 const groups = """
@@ -15,10 +16,13 @@ const groups = """
 
   """
 
+fn table_of(prefixes: Size, list: Str) -> Text {
+  groups + route_lines(prefixes, list, first: 10_000_000)
+}
+
 fn main() {
   route_through_a_large_table()
   lengthen_a_busy_period()
-  survive_a_shortage_of_memory()
   load_a_table_while_starting()
   suspend_a_dead_group()
   list_a_million_groups()
@@ -27,7 +31,7 @@ fn main() {
 
 // A hundred connections open 200,000 calls on a million prefixes, and then the table is replaced.
 fn route_through_a_large_table() {
-  save_table(1_000_000, "direct cheap backup")
+  io.save("routes.txt", table_of(1_000_000, "direct cheap backup"))
   server = start_server("4G")
   parts = tasks.map_index(100, client => {
     requests =
@@ -44,8 +48,7 @@ fn route_through_a_large_table() {
 
   // This call is the last, so it has overflowed to the end of its list.
   expect_reply("ROUTE old 100000005 {noon}", "TRY backup")
-  save_table(1_000_000, "fiber")
-  reload(server, "reload: done")
+  expect_load(server, table_of(1_000_000, "fiber"))
   expect_reply("ROUTE new 100000005 {noon}", "TRY fiber")
   expect_reply("NEXT old", "REJECT 34 exhausted")
   stop_server(server)
@@ -58,8 +61,7 @@ fn lengthen_a_busy_period() {
   server = start_server("1G")
   before = ask_all(List.filled_by(300_000, call => "ROUTE a{call} 44 {noon}"))
 
-  io.save("routes.txt", "group busy 300100 per 24h\n{route}")
-  reload(server, "reload: done")
+  expect_load(server, "group busy 300100 per 24h\n{route}")
   after = ask_all(List.filled_by(200, call => "ROUTE b{call} 44 {noon}"))
   if (before + after).count(reply => reply == "TRY busy") != 300_100 {
     panic("a longer period didn't count every attempt")
@@ -68,32 +70,13 @@ fn lengthen_a_busy_period() {
   stop_server(server)
 }
 
-// Neither a table that doesn't fit nor too many calls may cost a call that's in progress.
-fn survive_a_shortage_of_memory() {
-  save_table(1, "backup fiber direct")
-  server = start_server("100M")
-  expect_reply("ROUTE first 100000005 {noon}", "TRY backup")
-
-  save_table(500_000, "cheap")
-  reload(server, "its load was stopped")
-  expect_reply("NEXT first", "TRY fiber")
-
-  replies = ask_all(List.filled_by(300_000, call => "ROUTE {call.zero_pad(256)} 100000005 {noon}"))
-  if replies.first() != "TRY backup" or replies.last() != "REJECT 42 congestion" {
-    panic("calls weren't routed until memory was full, and then rejected")
-  }
-
-  expect_reply("NEXT first", "TRY direct")
-  stop_server(server)
-}
-
 // The first table comes through a pipe, so the server is still reading it when staff load another.
 fn load_a_table_while_starting() {
-  save_table(1, "fiber")
+  io.save("routes.txt", table_of(1, "fiber"))
   staff = "mv routes.txt next.txt; mkfifo routes.txt; "
     + "(mv next.txt routes.txt; kill -HUP $$; echo '# no routes') >routes.txt & "
   server = start_server("100M", staff)
-  await_log("reload: done")
+  if not await_load() { panic("the second table was refused") }
   expect_reply("ROUTE first 100000005 {noon}", "TRY fiber")
   stop_server(server)
 }
@@ -117,8 +100,8 @@ fn suspend_a_dead_group() {
 }
 
 fn list_a_million_groups() {
-  names = List.filled_by(1_000_000, number => "g{number}")
-  io.save("routes.txt", names.map(name => "group {name} 0 per 1h\n").join(""))
+  names = group_names(1_000_000)
+  io.save("routes.txt", group_lines(names, "0 per 1h"))
   server = start_server("1G")
   expect_staff_reply("STATUS", "OK out={names.sorted().map(name => "{name}:closed").join(",")}")
   stop_server(server)
@@ -128,7 +111,7 @@ fn list_a_million_groups() {
 fn go_through_every_shorter_prefix() {
   digits = "1".repeat(64)
   names = List.filled_by(65 * 64, number => number.zero_pad(32))
-  var text = names.map(name => "group {name} 1 per 24h\n").join(""), entries = List<Text>()
+  var text = group_lines(names, "1 per 24h"), entries = List<Text>()
   for at, list in names.chunks(64) {
     prefix = if at == 64 { "default" } else { digits[at..] }
     text.add("route {prefix} daily@00:00-24:00 {list.join(" ")} +shorter\n")
@@ -153,13 +136,4 @@ fn go_through_every_shorter_prefix() {
   }
 
   stop_server(server)
-}
-
-fn save_table(prefixes: Size, list: Str) {
-  var text = Text(groups)
-  for offset in 0..prefixes {
-    text.add("route {10_000_000 + offset} daily@00:00-24:00 {list}\n")
-  }
-
-  io.save("routes.txt", text)
 }

@@ -3,7 +3,8 @@ import exec
 import io
 import random
 import ./driver {
-  controllers, more_routes, route_each, sign_in, small_table, start_server, stop_server,
+  controllers, load_within_a_minute, next_each, route_each, route_lines, sign_in, small_table,
+  start_server, stop_server,
 }
 
 fn main() {
@@ -47,9 +48,9 @@ fn load_beside_survivors(server: exec.Child, take open: List<List<Text>>) {
     client.end_each(ids.split_off(ids.size / 10))
   }
 
-  driver.load_within_a_minute(server, small_table + more_routes(120_000))
+  load_within_a_minute(server, small_table + route_lines(120_000))
   for at, ids in open {
     var client = sign_in(controllers[at])
-    client.expect_replies(ids.map(id => "NEXT {id} 41"), "TRY b")
+    client.expect_replies(next_each(ids), "TRY b")
   }
 }
