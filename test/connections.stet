@@ -1,24 +1,21 @@
 // Tries the built server with controllers that leak connections.
-import io
 import random
 import tasks
 import ./driver {
-  Client, connect, controllers, expect_staff_reply, group_lines, group_names, noon, sign_in,
-  small_table, start_server, stop_server,
+  Client, Server, controllers, group_lines, group_names, noon, small_table, start_server,
 }
 
 fn main() {
-  io.save("routes.txt", small_table)
   outlast_two_leaks()
   for descriptors in [32, 67, 256] { outlast_drawn_leaks(descriptors) }
   leak_on_a_full_server()
 }
 
 // Signs in on one connection after another, until the server is full.
-fn leak(name: Str) -> List<Client> {
+fn leak(server: Server, name: Str) -> List<Client> {
   var held = List<Client>()
   loop {
-    var client = connect()
+    var client = server.connect()
     match client.hello(name) {
       "OK" => held.push(client)
       "ERR full" => return held
@@ -29,23 +26,23 @@ fn leak(name: Str) -> List<Client> {
 
 // With 256 file descriptors, the server has 160 connections.
 fn outlast_two_leaks() {
-  server = start_server("1G", "ulimit -n 256; ")
-  var east = leak("east"), west = leak("west")
+  server = start_server(small_table, "1G", "ulimit -n 256; ")
+  var east = leak(server, "east"), west = leak(server, "west")
   if east.size < 80 or west.is_empty() { panic("east holds {east.size}, and west {west.size}") }
-  expect_staff_reply("BLOCK a", "OK")
+  server.expect_staff_reply("BLOCK a", "OK")
   for at, edit client in east { client.expect_replies(["ROUTE c{at} 44 {noon}"], "TRY b") }
   for at, edit client in west { client.expect_replies(["ROUTE c{at} 44 {noon}"], "TRY b") }
 
   east.clear()
   _ = tasks.sleep(500ms)
-  _ = sign_in("east")
-  stop_server(server)
+  _ = server.sign_in("east")
+  server.stop()
 }
 
 // Drawn controllers leak on several connections at once, or close all that they hold. Whatever they
 // hold, staff can sign in, and so can a controller that only has one other to compete with.
 fn outlast_drawn_leaks(descriptors: Int) {
-  server = start_server("1G", "ulimit -n {descriptors}; ")
+  server = start_server(small_table, "1G", "ulimit -n {descriptors}; ")
   names = controllers[..3]
   var rng = random.new(descriptors), held = names.map(_ => List<Client>())
   for _ in 0..20 {
@@ -53,7 +50,10 @@ fn outlast_drawn_leaks(descriptors: Int) {
     if rng.below(2) == 0 {
       held[who].clear()
     } else {
-      for clients in take tasks.map_index(3, _ => leak(names[who])) { held[who].append(clients) }
+      for clients in take tasks.map_index(3, _ => leak(server, names[who])) {
+        held[who].append(clients)
+      }
+
       if held[who].is_empty() and held.count(clients => not clients.is_empty()) < 2 {
         panic("one controller shut out {names[who]}")
       }
@@ -61,13 +61,13 @@ fn outlast_drawn_leaks(descriptors: Int) {
 
     // The server takes a moment to see that a connection has closed.
     _ = tasks.sleep(100ms)
-    expect_staff_reply("BLOCK a", "OK")
+    server.expect_staff_reply("BLOCK a", "OK")
     for edit clients in held {
       for edit client in clients { client.expect_replies(["END c"], "OK") }
     }
   }
 
-  stop_server(server)
+  server.stop()
 }
 
 // Calls with a long list take all the memory that they may, and then two controllers take all the
@@ -75,21 +75,20 @@ fn outlast_drawn_leaks(descriptors: Int) {
 fn leak_on_a_full_server() {
   list = group_names(63)
   groups = group_lines(list)
-  io.save("routes.txt", "{small_table}{groups}route 44 daily@00:00-24:00 a {list.join(" ")}")
-  server = start_server("16M")
-  var north = sign_in("north")
+  server = start_server("{small_table}{groups}route 44 daily@00:00-24:00 a {list.join(" ")}", "16M")
+  var north = server.sign_in("north")
   north.expect_replies(["ROUTE short 33 {noon}"], "TRY a")
   ids = north.fill()
   while not north.ask_all(ids.map(id => "NEXT {id}")).has("REJECT 42 congestion") {}
 
-  var held = leak("east")
-  held.append(leak("west"))
+  var held = leak(server, "east")
+  held.append(leak(server, "west"))
   tasks.each(
     edit held,
     (_, client) => client.expect_replies(List.filled(1000, Text("END c")), "OK"),
   )
-  expect_staff_reply("BLOCK b", "OK")
+  server.expect_staff_reply("BLOCK b", "OK")
   north.expect_replies(["NEXT short 41"], "TRY c")
   north.end_each(ids)
-  stop_server(server)
+  server.stop()
 }

@@ -33,38 +33,51 @@ pub fn route_lines(count: Size, list: Str = "a b", first: Size = 100_000) -> Tex
   List.filled_by(count, at => "route {first + at} daily@00:00-24:00 {list}\n").join("")
 }
 
-fn server_port() -> net.Port { settings.port("PORT") else panic("PORT isn't set") }
+// A server that's running. Its table and its log are in `folder`.
+pub type Server { process: exec.Child, port: net.Port, folder: Path }
 
-pub fn start_server(memory: Str, shell_setup: Str = "") -> exec.Child {
+// Servers that run at the same time each need their own `number`.
+pub fn start_server(routes: Str, memory: Str, shell_setup: Str = "", number: Size = 0) -> Server {
   program = Env.get("PROGRAM") else panic("PROGRAM isn't set")
+  first_port = settings.port("PORT") else panic("PORT isn't set")
+  port = net.Port.of(first_port.number() + number) else panic("PORT is too high")
   tokens = controllers.map(name => "{name}:secret-token-of-{name}").join(",")
+  folder: Path = "server-{number}"
+  io.make_folders(folder)
+  io.save("{folder}/routes.txt", routes)
 
   // Each call's own lines are left out of the log, since they'd fill a gigabyte.
-  script = "rm -f log.pipe; mkfifo log.pipe; : >server.log; "
+  script = "cd server-{number}; rm -f log.pipe; mkfifo log.pipe; : >server.log; "
     + "grep -v -E --line-buffered '^info: (offer|overflow|reject) ' <log.pipe >>server.log & "
     + "{shell_setup}CONTROLLER_TOKENS={tokens} "
     + "STAFF_TOKENS=ann:secret-token-of-ann STET_MEMORY={memory} exec \"$0\" "
-    + "--listen 127.0.0.1:{server_port()} --table routes.txt --groups-idle 2>log.pipe"
+    + "--listen 127.0.0.1:{port} --table routes.txt --groups-idle 2>log.pipe"
   command = exec.any_program("/bin/sh", ["-c", script, copy Str(program)])
-  :started(server) =
+  :started(process) =
     exec.start(command, exec.Start { output: :pipe }) else panic("the server didn't start")
-  if Exec.stream(server, :output)?.next() is none { panic("the server didn't start") }
-  server
+  if Exec.stream(process, :output)?.next() is none { panic("the server didn't start") }
+  Server { process, port, folder }
 }
 
+pub fn Server.stop(self) {
+  if exec.stop(@process, :term, 10s) is not :exited(0) { panic("the server didn't stop cleanly") }
+}
+
+pub fn Server.read_log(self) -> List<u8> { io.read("{@folder}/server.log") }
+
 // Returns whether the table was loaded, or else refused with a line in the log.
-pub fn load(server: exec.Child, text: Str) -> Bool {
-  io.save("routes.txt", text)
-  logged = read_log().size
-  if Exec.signal(server, :hup, false) is not :done { panic("the server is gone") }
-  await_load(logged)
+pub fn Server.load(self, routes: Str) -> Bool {
+  io.save("{@folder}/routes.txt", routes)
+  logged = @read_log().size
+  if Exec.signal(@process, :hup, false) is not :done { panic("the server is gone") }
+  @await_load(logged)
 }
 
 // Waits for the log to say how a load went, after its first `logged` bytes.
-pub fn await_load(logged: Size = 0) -> Bool {
+pub fn Server.await_load(self, logged: Size = 0) -> Bool {
   for _ in 0..1200 {
     _ = tasks.sleep(50ms)
-    log = read_log()
+    log = @read_log()
     if log[logged..].contains("reload: done") { return true }
     if log[logged..].contains("reload: failed") { return false }
   }
@@ -72,29 +85,23 @@ pub fn await_load(logged: Size = 0) -> Bool {
   panic("the server never logged how the load went")
 }
 
-pub fn read_log() -> List<u8> { io.read("server.log") }
-
-pub fn expect_load(server: exec.Child, text: Str) {
-  if not load(server, text) { panic("a table was refused") }
+pub fn Server.expect_load(self, routes: Str) {
+  if not @load(routes) { panic("a table was refused") }
 }
 
-pub fn load_within_a_minute(server: exec.Child, text: Str) {
+pub fn Server.load_within_a_minute(self, routes: Str) {
   deadline = Clock.monotonic() + 1m
-  while not load(server, text) {
+  while not @load(routes) {
     if Clock.monotonic() > deadline { panic("ended calls kept a table from loading") }
     _ = tasks.sleep(2s)
   }
 }
 
-pub fn stop_server(server: exec.Child) {
-  if exec.stop(server, :term, 10s) is not :exited(0) { panic("the server didn't stop cleanly") }
-}
-
 // A connection, which is closed when this is dropped.
 pub unique type Client { socket: net.Conn, connection: listener.Connection }
 
-pub fn connect() -> Client {
-  socket = net.connect("127.0.0.1", server_port())
+pub fn Server.connect(self) -> Client {
+  socket = net.connect("127.0.0.1", @port)
   connection = listener.wrap_outgoing(socket.id(), 60s)
   Client { socket, connection }
 }
@@ -104,8 +111,8 @@ pub fn Client.hello(edit self, name: Str) -> Text {
   @ask("HELLO {if name == "ann" { "staff" } else { "controller" }} secret-token-of-{name}")
 }
 
-pub fn sign_in(name: Str) -> Client {
-  var client = connect()
+pub fn Server.sign_in(self, name: Str) -> Client {
+  var client = @connect()
   reply = client.hello(name)
   if reply != "OK" { panic("{name}'s HELLO got {reply}") }
   client
@@ -157,14 +164,16 @@ pub fn Client.fill(edit self, id_size: Size = 8) -> List<Text> {
 }
 
 // These each use a new connection.
-pub fn ask_all(requests: [Text]) -> List<Text> {
-  var east = sign_in("east")
+pub fn Server.ask_all(self, requests: [Text]) -> List<Text> {
+  var east = @sign_in("east")
   east.ask_all(requests)
 }
 
-pub fn expect_reply(request: Str, expected: Str, name: Str = "east") {
-  var client = sign_in(name)
+pub fn Server.expect_reply(self, request: Str, expected: Str, name: Str = "east") {
+  var client = @sign_in(name)
   client.expect_replies([request], expected)
 }
 
-pub fn expect_staff_reply(request: Str, expected: Str) { expect_reply(request, expected, "ann") }
+pub fn Server.expect_staff_reply(self, request: Str, expected: Str) {
+  @expect_reply(request, expected, "ann")
+}

@@ -1,41 +1,36 @@
 // Tries whether the built server gets back the memory of calls that have ended.
-import io
-import ./driver {
-  controllers, expect_load, expect_reply, load_within_a_minute, route_each, route_lines, sign_in,
-  small_table, start_server, stop_server,
-}
+import ./driver { controllers, route_each, route_lines, small_table, start_server }
 
 fn main() {
-  io.save("routes.txt", small_table)
   take_turns()
   load_after_two_peaks()
 }
 
 fn take_turns() {
-  server = start_server("100M")
+  server = start_server(small_table, "100M")
   ids = List.filled_by(100_000, call => "c{call}")
   for name in controllers {
-    var client = sign_in(name)
+    var client = server.sign_in(name)
     client.expect_replies(route_each(ids), "TRY a")
     client.end_each(ids)
   }
 
-  for name in controllers { expect_reply(route_each(["last"])[0], "TRY a", name) }
-  stop_server(server)
+  for name in controllers { server.expect_reply(route_each(["last"])[0], "TRY a", name) }
+  server.stop()
 }
 
 fn load_after_two_peaks() {
-  server = start_server("100M")
+  server = start_server(small_table, "100M")
   larger = small_table + route_lines(60_000)
-  expect_load(server, larger)
-  expect_load(server, small_table)
+  server.expect_load(larger)
+  server.expect_load(small_table)
 
-  var east = sign_in("east"), west = sign_in("west")
+  var east = server.sign_in("east"), west = server.sign_in("west")
   first = east.fill()
   east.end_each(first)
   second = west.fill()
   west.end_each(second)
   if 10 * second.size < 9 * first.size { panic("west had less room than east") }
-  load_within_a_minute(server, larger)
-  stop_server(server)
+  server.load_within_a_minute(larger)
+  server.stop()
 }

@@ -1,8 +1,7 @@
 // Fills the built server with calls, and then has their groups fail.
-import io
 import ./driver {
-  Client, ask_all, expect_reply, group_lines, group_names, load, next_each, noon, read_log,
-  route_each, route_lines, sign_in, small_table, start_server, stop_server,
+  Client, group_lines, group_names, next_each, noon, route_each, route_lines, small_table,
+  start_server,
 }
 
 const congestion = "REJECT 42 congestion"
@@ -22,30 +21,28 @@ fn main() {
 
 // Neither a table that doesn't fit nor too many calls may cost a call that's in progress.
 fn survive_a_shortage_of_memory() {
-  io.save("routes.txt", small_table)
-  server = start_server("100M")
-  expect_reply("ROUTE first 44 {noon}", "TRY a")
+  server = start_server(small_table, "100M")
+  server.expect_reply("ROUTE first 44 {noon}", "TRY a")
 
-  is_loaded = load(server, small_table + route_lines(500_000, "c", first: 10_000_000))
-  if is_loaded or not read_log().contains("its load was stopped") {
+  is_loaded = server.load(small_table + route_lines(500_000, "c", first: 10_000_000))
+  if is_loaded or not server.read_log().contains("its load was stopped") {
     panic("a table that doesn't fit wasn't stopped as it was read")
   }
 
-  expect_reply("NEXT first", "TRY b")
+  server.expect_reply("NEXT first", "TRY b")
 
-  replies = ask_all(route_each(List.filled_by(300_000, call => call.zero_pad(256))))
+  replies = server.ask_all(route_each(List.filled_by(300_000, call => call.zero_pad(256))))
   if replies.first() != "TRY a" or replies.last() != congestion {
     panic("calls weren't routed until memory was full, and then rejected")
   }
 
-  expect_reply("NEXT first", "TRY c")
-  stop_server(server)
+  server.expect_reply("NEXT first", "TRY c")
+  server.stop()
 }
 
 fn fail_a_short_list() {
-  io.save("routes.txt", small_table)
-  server = start_server("100M")
-  var east = sign_in("east"), west = sign_in("west")
+  server = start_server(small_table, "100M")
+  var east = server.sign_in("east"), west = server.sign_in("west")
   west.expect_replies(route_each(["w"]), "TRY a")
   ids = east.fill()
   if ids.size < 150_000 { panic("only {ids.size} calls fit") }
@@ -54,7 +51,7 @@ fn fail_a_short_list() {
   }
 
   west.expect_replies(next_each(["w"]), "TRY b")
-  stop_server(server)
+  server.stop()
 }
 
 // Its first group is a.
@@ -81,28 +78,25 @@ fn fail_calls(edit client: Client, edit calls: List<Call>, lists: [List<Text>]) 
 // The calls all fail eight times, and then go on failing until some have no room to go further.
 fn fail_a_long_list() {
   list = list_of(64)
-  io.save("routes.txt", "{group_lines(list)}route default daily@00:00-24:00 {list.join(" ")}")
-  server = start_server("100M")
-  var east = sign_in("east")
+  server =
+    start_server("{group_lines(list)}route default daily@00:00-24:00 {list.join(" ")}", "100M")
+  var east = server.sign_in("east")
   ids = east.fill()
   var calls = ids.map(id => Call { id })
   for _ in 0..8 { _ = fail_calls(edit east, edit calls, [list]) }
   while fail_calls(edit east, edit calls, [list]) == 0 {}
   east.end_each(ids)
-  stop_server(server)
+  server.stop()
 }
 
 // Calls with a long list take all the room that they can, and those with eight groups still get
 // all.
 fn fail_the_longest_short_list() {
   list = list_of(64)
-  io.save(
-    "routes.txt",
-    "{group_lines(list)}route 44 daily@00:00-24:00 {list[..8].join(" ")}\n"
-      + "route 33 daily@00:00-24:00 {list.join(" ")}",
-  )
-  server = start_server("32M")
-  var east = sign_in("east"), west = sign_in("west")
+  routes = "{group_lines(list)}route 44 daily@00:00-24:00 {list[..8].join(" ")}\n"
+    + "route 33 daily@00:00-24:00 {list.join(" ")}"
+  server = start_server(routes, "32M")
+  var east = server.sign_in("east"), west = server.sign_in("west")
   long = List.filled_by(35_000, call => "c{call}")
   west.expect_replies(long.map(id => "ROUTE {id} 33 {noon}"), "TRY a")
   short = east.fill()
@@ -111,7 +105,7 @@ fn fail_the_longest_short_list() {
   while fail_calls(edit west, edit calls, [list]) == 0 {}
   for group in list[1..8] { east.expect_replies(next_each(short), "TRY {group}") }
   east.expect_replies(next_each(short), "REJECT 34 exhausted")
-  stop_server(server)
+  server.stop()
 }
 
 // Each route has groups of its own, whose counts grow with every wave of calls, and so do the
@@ -124,9 +118,8 @@ fn wear_out(size: Size, routes: Size, waves: Size) {
     text.add("{group_lines(list)}route {10_000 + route} daily@00:00-24:00 {list.join(" ")}\n")
   }
 
-  io.save("routes.txt", text)
-  server = start_server("16M")
-  var east = sign_in("east"), ann = sign_in("ann")
+  server = start_server(text, "16M")
+  var east = server.sign_in("east"), ann = server.sign_in("ann")
   for _ in 0..waves {
     var calls = List<Call>()
     replies =
@@ -147,5 +140,5 @@ fn wear_out(size: Size, routes: Size, waves: Size) {
     east.end_each(calls.map(call => call.id))
   }
 
-  stop_server(server)
+  server.stop()
 }

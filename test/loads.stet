@@ -1,10 +1,9 @@
 // Loads tables that only just fit, or don't, into the built server.
-import io
 import random
 import tasks
 import ./driver {
-  expect_load, expect_reply, expect_staff_reply, group_lines, group_names, load, next_each, noon,
-  route_each, route_lines, sign_in, small_table, start_server, stop_server,
+  Server, group_lines, group_names, next_each, noon, route_each, route_lines, small_table,
+  start_server,
 }
 
 fn main() {
@@ -13,13 +12,12 @@ fn main() {
 }
 
 fn add_groups(count: Size) {
-  io.save("routes.txt", small_table)
-  server = start_server("100M")
-  expect_reply("ROUTE k 44 {noon}", "TRY a")
-  is_loaded = load(server, small_table + group_lines(group_names(count), "10 per 1s"))
-  expect_reply("NEXT k", "TRY b")
-  expect_staff_reply("BLOCK c", "OK")
-  expect_staff_reply(
+  server = start_server(small_table, "100M")
+  server.expect_reply("ROUTE k 44 {noon}", "TRY a")
+  is_loaded = server.load(small_table + group_lines(group_names(count), "10 per 1s"))
+  server.expect_reply("NEXT k", "TRY b")
+  server.expect_staff_reply("BLOCK c", "OK")
+  server.expect_staff_reply(
     "STATUS g0",
     if is_loaded {
       "OK group=g0 state=open used=0 limit=10 failures=0"
@@ -28,9 +26,9 @@ fn add_groups(count: Size) {
     },
   )
 
-  expect_load(server, small_table)
-  expect_reply("ROUTE new 44 {noon}", "TRY a")
-  stop_server(server)
+  server.expect_load(small_table)
+  server.expect_reply("ROUTE new 44 {noon}", "TRY a")
+  server.stop()
 }
 
 // A table with new groups, narrow routes and wide ones, which may take most of 32 MB or more. Wide
@@ -52,9 +50,8 @@ fn draw_table(edit rng: random.Rng, first_group: Size) -> Text {
 // Whatever is loaded or refused, and however full the server is, its open calls go on during the
 // load and after it. A refused table changes nothing, and a loaded one leaves room for new calls.
 fn load_drawn_tables(seed: Int, is_full: Bool) {
-  io.save("routes.txt", small_table)
-  server = start_server("32M")
-  var rng = random.new(seed), east = sign_in("east"), ann = sign_in("ann")
+  server = start_server(small_table, "32M")
+  var rng = random.new(seed), east = server.sign_in("east"), ann = server.sign_in("ann")
   for turn in 0..10 {
     ids = if is_full { east.fill() } else { List.filled_by(1000, call => "c{call}") }
     if not is_full { east.expect_replies(route_each(ids), "TRY a") }
@@ -63,20 +60,20 @@ fn load_drawn_tables(seed: Int, is_full: Bool) {
     checks: List<Text> = ["LOOKUP 44 {noon}", "STATUS g{first_group}"]
     before = ann.ask_all(checks)
     text = "# turn {turn}\n{draw_table(edit rng, first_group)}"
-    (is_loaded, _) = tasks.all(() => load(server, text), () => fail_slowly(ids))
+    (is_loaded, _) = tasks.all(() => server.load(text), () => fail_slowly(server, ids))
     if (ann.ask_all(checks) != before) != is_loaded { panic("a load wasn't whole or nothing") }
     east.expect_replies(next_each(ids), "TRY c")
     east.end_each(ids)
   }
 
-  expect_load(server, small_table)
-  expect_reply("ROUTE new 44 {noon}", "TRY a")
-  stop_server(server)
+  server.expect_load(small_table)
+  server.expect_reply("ROUTE new 44 {noon}", "TRY a")
+  server.stop()
 }
 
 // Spreads a NEXT for each call over about as long as a load takes.
-fn fail_slowly(ids: [Text]) {
-  var east = sign_in("east")
+fn fail_slowly(server: Server, ids: [Text]) {
+  var east = server.sign_in("east")
   for part in ids.chunks(ids.size / 100 + 1) {
     east.expect_replies(next_each(part), "TRY b")
     _ = tasks.sleep(1ms)

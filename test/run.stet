@@ -1,12 +1,8 @@
 // Tries the built server with what a simulation can't show: real sockets, signals and size.
 import codec
-import io
 import sha256
 import tasks
-import ./driver {
-  ask_all, await_load, expect_load, expect_reply, expect_staff_reply, group_lines, group_names,
-  noon, route_lines, start_server, stop_server,
-}
+import ./driver { group_lines, group_names, noon, route_lines, start_server }
 
 const groups = """
   group direct 5000 per 24h
@@ -31,12 +27,11 @@ fn main() {
 
 // A hundred connections open 200,000 calls on a million prefixes, and then the table is replaced.
 fn route_through_a_large_table() {
-  io.save("routes.txt", table_of(1_000_000, "direct cheap backup"))
-  server = start_server("4G")
+  server = start_server(table_of(1_000_000, "direct cheap backup"), "4G")
   parts = tasks.map_index(100, client => {
     requests =
       List.filled_by(2000, call => "ROUTE {client}-{call} {10_000_000 + call * 499}5 {noon}")
-    ask_all(requests)
+    server.ask_all(requests)
   })
 
   replies = parts.flat_map(part => part)
@@ -47,64 +42,63 @@ fn route_through_a_large_table() {
   }
 
   // This call is the last, so it has overflowed to the end of its list.
-  expect_reply("ROUTE old 100000005 {noon}", "TRY backup")
-  expect_load(server, table_of(1_000_000, "fiber"))
-  expect_reply("ROUTE new 100000005 {noon}", "TRY fiber")
-  expect_reply("NEXT old", "REJECT 34 exhausted")
-  stop_server(server)
+  server.expect_reply("ROUTE old 100000005 {noon}", "TRY backup")
+  server.expect_load(table_of(1_000_000, "fiber"))
+  server.expect_reply("ROUTE new 100000005 {noon}", "TRY fiber")
+  server.expect_reply("NEXT old", "REJECT 34 exhausted")
+  server.stop()
 }
 
 // 300,000 attempts have each left their period of a millisecond, and then count again.
 fn lengthen_a_busy_period() {
   route = "route default daily@00:00-24:00 busy\n"
-  io.save("routes.txt", "group busy 1000000000 per 1ms\n{route}")
-  server = start_server("1G")
-  before = ask_all(List.filled_by(300_000, call => "ROUTE a{call} 44 {noon}"))
+  server = start_server("group busy 1000000000 per 1ms\n{route}", "1G")
+  before = server.ask_all(List.filled_by(300_000, call => "ROUTE a{call} 44 {noon}"))
 
-  expect_load(server, "group busy 300100 per 24h\n{route}")
-  after = ask_all(List.filled_by(200, call => "ROUTE b{call} 44 {noon}"))
+  server.expect_load("group busy 300100 per 24h\n{route}")
+  after = server.ask_all(List.filled_by(200, call => "ROUTE b{call} 44 {noon}"))
   if (before + after).count(reply => reply == "TRY busy") != 300_100 {
     panic("a longer period didn't count every attempt")
   }
 
-  stop_server(server)
+  server.stop()
 }
 
 // The first table comes through a pipe, so the server is still reading it when staff load another.
 fn load_a_table_while_starting() {
-  io.save("routes.txt", table_of(1, "fiber"))
   staff = "mv routes.txt next.txt; mkfifo routes.txt; "
     + "(mv next.txt routes.txt; kill -HUP $$; echo '# no routes') >routes.txt & "
-  server = start_server("100M", staff)
-  if not await_load() { panic("the second table was refused") }
-  expect_reply("ROUTE first 100000005 {noon}", "TRY fiber")
-  stop_server(server)
+  server = start_server(table_of(1, "fiber"), "100M", staff)
+  if not server.await_load() { panic("the second table was refused") }
+  server.expect_reply("ROUTE first 100000005 {noon}", "TRY fiber")
+  server.stop()
 }
 
 // The most failures that a rule can ask for suspend a group, and the calls after them pass it by.
 fn suspend_a_dead_group() {
   rules = "group dead 5000 per 1h suspend 1000 for 24h\nroute default daily@00:00-24:00 dead fiber"
-  io.save("routes.txt", "{groups}{rules}")
-  server = start_server("100M")
-  replies = ask_all(
+  server = start_server("{groups}{rules}", "100M")
+  replies = server.ask_all(
     List
       .filled_by(10_000, call => ["ROUTE {call} 44 {noon}", "END {call} 41"])
       .flat_map(pair => pair)
   )
   if replies.count(reply => reply == "TRY dead") != 1000 { panic("a dead group wasn't suspended") }
-  expect_staff_reply(
+  server.expect_staff_reply(
     "STATUS dead",
     "OK group=dead state=suspended used=1000 limit=5000 failures=1000",
   )
-  stop_server(server)
+  server.stop()
 }
 
 fn list_a_million_groups() {
   names = group_names(1_000_000)
-  io.save("routes.txt", group_lines(names, "0 per 1h"))
-  server = start_server("1G")
-  expect_staff_reply("STATUS", "OK out={names.sorted().map(name => "{name}:closed").join(",")}")
-  stop_server(server)
+  server = start_server(group_lines(names, "0 per 1h"), "1G")
+  server.expect_staff_reply(
+    "STATUS",
+    "OK out={names.sorted().map(name => "{name}:closed").join(",")}",
+  )
+  server.stop()
 }
 
 // The longest number has 65 entries, each with 64 groups of its own that take one attempt.
@@ -120,20 +114,19 @@ fn go_through_every_shorter_prefix() {
     )
   }
 
-  io.save("routes.txt", text)
-  server = start_server("100M")
-  replies = ask_all(["ROUTE a {digits} {noon}"] + List.filled(names.size, Text("NEXT a 41")))
+  server = start_server(text, "100M")
+  replies = server.ask_all(["ROUTE a {digits} {noon}"] + List.filled(names.size, Text("NEXT a 41")))
   if replies != names.map(name => "TRY {name}") + ["REJECT 34 exhausted"] {
     panic("a call wasn't offered every entry's groups in order")
   }
 
-  expect_reply("ROUTE b {digits} {noon}", "REJECT 34 exhausted")
+  server.expect_reply("ROUTE b {digits} {noon}", "REJECT 34 exhausted")
   found = "OK table={codec.hex(sha256.sha256(text)).first_bytes(8)} {entries.join(" then ")}"
-  expect_staff_reply("LOOKUP {digits} {noon}", found)
+  server.expect_staff_reply("LOOKUP {digits} {noon}", found)
   for (id, verdict) in [("a", "offered:41"), ("b", "window_spent")] {
     steps = names.map(name => "{name}:{verdict}").join(",")
-    expect_staff_reply("WHY east {id}", "{found} local_time=fri@12:00 steps={steps}")
+    server.expect_staff_reply("WHY east {id}", "{found} local_time=fri@12:00 steps={steps}")
   }
 
-  stop_server(server)
+  server.stop()
 }

@@ -1,27 +1,23 @@
 // Keeps the built server full, while drawn controllers end calls and others open as many.
-import exec
-import io
 import random
 import ./driver {
-  controllers, load_within_a_minute, next_each, route_each, route_lines, sign_in, small_table,
-  start_server, stop_server,
+  Server, controllers, next_each, route_each, route_lines, small_table, start_server,
 }
 
 fn main() {
-  io.save("routes.txt", small_table)
-  short = start_server("100M")
-  _ = turn_over(id_size: 8)
-  stop_server(short)
+  short = start_server(small_table, "100M")
+  _ = turn_over(short, id_size: 8)
+  short.stop()
 
-  long = start_server("100M")
-  load_beside_survivors(long, turn_over(id_size: 256))
-  stop_server(long)
+  long = start_server(small_table, "100M")
+  load_beside_survivors(long, turn_over(long, id_size: 256))
+  long.stop()
 }
 
 // However many calls end, and whichever they are, any controller can open that many at once.
 // Returns each controller's open calls.
-fn turn_over(id_size: Size) -> List<List<Text>> {
-  var clients = controllers.map(name => sign_in(name)), rng = random.new(id_size)
+fn turn_over(server: Server, id_size: Size) -> List<List<Text>> {
+  var clients = controllers.map(name => server.sign_in(name)), rng = random.new(id_size)
   var open = controllers.map(_ => List<Text>())
   open[0] = clients[0].fill(id_size)
   for turn in 0..20 {
@@ -40,17 +36,17 @@ fn turn_over(id_size: Size) -> List<List<Text>> {
 }
 
 // A scattered tenth of the calls stay open, and mustn't hold on to the others' room.
-fn load_beside_survivors(server: exec.Child, take open: List<List<Text>>) {
+fn load_beside_survivors(server: Server, take open: List<List<Text>>) {
   var rng = random.new(1)
   for at, edit ids in open {
     rng.shuffle(edit ids)
-    var client = sign_in(controllers[at])
+    var client = server.sign_in(controllers[at])
     client.end_each(ids.split_off(ids.size / 10))
   }
 
-  load_within_a_minute(server, small_table + route_lines(120_000))
+  server.load_within_a_minute(small_table + route_lines(120_000))
   for at, ids in open {
-    var client = sign_in(controllers[at])
+    var client = server.sign_in(controllers[at])
     client.expect_replies(next_each(ids), "TRY b")
   }
 }
