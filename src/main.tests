@@ -17,6 +17,13 @@ const staff_tokens = "STAFF_TOKENS=ann:secret-token-of-ann"
 pub const noon = "2027-01-08T12:00:00+01:00"
 pub const night = "2027-01-08T22:30:00+01:00"
 
+pub const abc_table = """
+  group a 9 per 1h
+  group b 9 per 1h
+  group c 9 per 1h
+  route 44 daily@00:00-24:00 a b
+  """
+
 pub fn direct_and_backup(direct: Str = "100 per 1h suspend 3 for 2s") -> Text {
   "group direct {direct}\ngroup backup 100 per 1h\nroute default daily@00:00-24:00 direct backup"
 }

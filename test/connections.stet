@@ -2,11 +2,14 @@
 import random
 import tasks
 import ./driver {
-  Client, Server, controllers, group_lines, group_names, noon, small_table, start_server,
+  Client, Server, controllers, group_lines, group_names, noon, second_token, small_table,
+  start_server,
 }
 
 fn main() {
   outlast_two_leaks()
+  leak_with_two_tokens()
+  leak_with_little_memory()
   for descriptors in [32, 67, 256] { outlast_drawn_leaks(descriptors) }
   leak_on_a_full_server()
 }
@@ -36,6 +39,37 @@ fn outlast_two_leaks() {
   east.clear()
   _ = tasks.sleep(500ms)
   _ = server.sign_in("east")
+  server.stop()
+}
+
+// A controller's tokens share its half of the 160 connections, and its calls.
+fn leak_with_two_tokens() {
+  server = start_server(small_table, "1G", "ulimit -n 256; ")
+  var held = List<Client>()
+  for _ in 0..40 {
+    held.push(server.sign_in("east"))
+    var second = server.connect()
+    second.expect_replies(["HELLO controller {second_token}"], "OK")
+    held.push(second)
+  }
+
+  for token in ["secret-token-of-east", second_token] {
+    var client = server.connect()
+    client.expect_replies(["HELLO controller {token}"], "ERR full")
+  }
+
+  held[0].expect_replies(["ROUTE x 44 {noon}"], "TRY a")
+  held[1].expect_replies(["NEXT x"], "TRY b")
+  server.stop()
+}
+
+// The descriptors would allow 704 connections, but 100 MB only allows 400.
+fn leak_with_little_memory() {
+  server = start_server(small_table, "100M", "ulimit -n 1024; ")
+  east = leak(server, "east")
+  west = leak(server, "west")
+  server.expect_staff_reply("STATUS", "OK out=none")
+  if east.size != 200 or west.size != 150 { panic("east holds {east.size}, and west {west.size}") }
   server.stop()
 }
 

@@ -12,6 +12,9 @@ pub const noon = "2027-01-08T12:00:00Z"
 
 pub const controllers: List<Text> = ["east", "west", "north", "south", "central"]
 
+// East has this as well as the token that every controller has.
+pub const second_token = "second-token-of-east"
+
 pub const small_table = """
   group a 1000000000 per 1s
   group b 1000000000 per 1s
@@ -38,10 +41,25 @@ pub type Server { process: exec.Child, port: net.Port, folder: Path }
 
 // Servers that run at the same time each need their own `number`.
 pub fn start_server(routes: Str, memory: Str, shell_setup: Str = "", number: Size = 0) -> Server {
+  server = launch(routes, memory, shell_setup, number)
+  if not server.listens() { panic("the server didn't start") }
+  server
+}
+
+// The server has to exit with code 2 before it listens, and log this reason.
+pub fn expect_refused_start(routes: Str, memory: Str, reason: Str) {
+  server = launch(routes, memory, "", 0)
+  if server.listens() { panic("the server started") }
+  if Exec.wait(server.process) is not :exited(2) { panic("the server didn't exit with code 2") }
+  _ = server.await_log([reason])
+}
+
+fn launch(routes: Str, memory: Str, shell_setup: Str, number: Size) -> Server {
   program = Env.get("PROGRAM") else panic("PROGRAM isn't set")
   first_port = settings.port("PORT") else panic("PORT isn't set")
   port = net.Port.of(first_port.number() + number) else panic("PORT is too high")
-  tokens = controllers.map(name => "{name}:secret-token-of-{name}").join(",")
+  tokens =
+    controllers.map(name => "{name}:secret-token-of-{name}").join(",") + ",east:{second_token}"
   folder: Path = "server-{number}"
   io.make_folders(folder)
   io.save("{folder}/routes.txt", routes)
@@ -55,9 +73,11 @@ pub fn start_server(routes: Str, memory: Str, shell_setup: Str = "", number: Siz
   command = exec.any_program("/bin/sh", ["-c", script, copy Str(program)])
   :started(process) =
     exec.start(command, exec.Start { output: :pipe }) else panic("the server didn't start")
-  if Exec.stream(process, :output)?.next() is none { panic("the server didn't start") }
   Server { process, port, folder }
 }
+
+// Waits for the line that says so, or for the server to exit.
+fn Server.listens(self) -> Bool { Exec.stream(@process, :output)?.next() is not none }
 
 pub fn Server.stop(self) {
   if exec.stop(@process, :term, 10s) is not :exited(0) { panic("the server didn't stop cleanly") }
@@ -75,14 +95,18 @@ pub fn Server.load(self, routes: Str) -> Bool {
 
 // Waits for the log to say how a load went, after its first `logged` bytes.
 pub fn Server.await_load(self, logged: Size = 0) -> Bool {
+  @await_log(["reload: done", "reload: failed"], logged) == "reload: done"
+}
+
+// Returns the first of the phrases that's in the log after its first `logged` bytes.
+fn Server.await_log(self, phrases: [Str], logged: Size = 0) -> Text {
   for _ in 0..1200 {
     _ = tasks.sleep(50ms)
     log = @read_log()
-    if log[logged..].contains("reload: done") { return true }
-    if log[logged..].contains("reload: failed") { return false }
+    if phrases.first_where(phrase => log[logged..].contains(phrase)) is some(found) { return found }
   }
 
-  panic("the server never logged how the load went")
+  panic("the server never logged what was awaited")
 }
 
 pub fn Server.expect_load(self, routes: Str) {

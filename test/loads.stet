@@ -2,13 +2,19 @@
 import random
 import tasks
 import ./driver {
-  Server, group_lines, group_names, next_each, noon, route_each, route_lines, small_table,
-  start_server,
+  Server, expect_refused_start, group_lines, group_names, next_each, noon, route_each, route_lines,
+  small_table, start_server,
 }
 
 fn main() {
+  start_with_too_many_groups()
   for count in [300_000, 320_000, 340_000, 360_000, 380_000] { add_groups(count) }
   for seed in 0..6 { load_drawn_tables(seed, is_full: seed % 2 == 0) }
+}
+
+fn start_with_too_many_groups() {
+  routes = small_table + group_lines(group_names(300_000), "10 per 1s")
+  expect_refused_start(routes, "100M", "it would leave too little memory for calls")
 }
 
 fn add_groups(count: Size) {

@@ -1,7 +1,7 @@
 // A call, from its ROUTE until it ends or is forgotten.
 import tasks
-import server/scenarios { close, wait }
-import /src/main { ask, night, noon, route, sign_in, with_server }
+import server/scenarios { checkpoint, close, wait }
+import /src/main { abc_table, ask, night, noon, route, sign_in, with_server }
 
 test "a call is offered each group once, and then rejected" with scenarios {
   with_server(() => {
@@ -58,5 +58,21 @@ test "a controller with too many open calls only loses its own new ones" with sc
     expect ask("east", "NEXT c1") == "TRY cheap"
     expect ask("east", "END c1") == "OK"
     expect route("east", "c2") == "TRY cheap"
+  })
+}
+
+test "an exhausted call counts as open, and one that's turned away doesn't" with scenarios {
+  with_server(["--groups-idle", "--max-calls", "1"], abc_table, () => {
+    expect route("east", "w", "33") == "REJECT 3 no_route"
+    expect route("east", "x", "44") == "TRY a"
+    expect ask("east", "NEXT x\nNEXT x") == "TRY b\nREJECT 34 exhausted"
+
+    since = checkpoint()
+    expect route("east", "y", "44") == "REJECT 42 congestion"
+    expect since.log_lines() == [`info: reject cause="congestion" controller="east" call="y"`]
+    expect ask("east", "NEXT y") == "ERR unknown_call"
+
+    expect ask("east", "END x") == "OK"
+    expect route("east", "y", "44") == "TRY a"
   })
 }

@@ -1,6 +1,6 @@
 // Signing in, what each role may ask, and what closes a connection.
 import server/scenarios { wait, write_bytes }
-import /src/main { ask, noon, route, with_server }
+import /src/main { abc_table, ask, noon, route, sign_in, steps_of, with_server }
 
 test "nothing is answered without the right token for the role" with scenarios {
   with_server(() => {
@@ -43,5 +43,19 @@ test "a silent stranger is dropped, but a silent controller isn't" with scenario
     expect write_bytes("stranger", "", 1m).is_closed()
     wait(2h, jumps: 4)
     expect route("east", "c1") == "TRY direct"
+  })
+}
+
+test "a blank line or an extra word closes the connection, and nothing after it is carried out"
+    with scenarios {
+  with_server(routes: abc_table, () => {
+    expect route("east", "x", "44") == "TRY a"
+    reply = write_bytes("east", "{each("", "NEXT x 41 now")}\nEND x 16\n", 1s)
+    expect reply.bytes() == "ERR bad_request\n"
+    expect reply.is_closed()
+
+    sign_in("east-again", "controller", "east")
+    expect ask("east-again", "NEXT x") == "TRY b"
+    expect steps_of("x") == "a:offered,b:offered"
   })
 }

@@ -1,6 +1,8 @@
 // Which entry a number and a time choose, and how staff can read that.
 import server/scenarios
-import /src/main { ask, expect_status, load_table, night, noon, route, sample_id, with_server }
+import /src/main {
+  abc_table, ask, expect_status, load_table, night, noon, route, sample_id, with_server,
+}
 
 test "a lookup shows the entry with the longest prefix that covers the time" with scenarios {
   with_server(() => {
@@ -60,5 +62,16 @@ test "staff can read what chose a call's groups, even after that table is replac
         + "local_time=fri@12:00 steps=direct:offered,cheap:closed,backup:offered"
     expect ask("ann", "WHY west c1") == "ERR unknown_call"
     expect ask("west", "WHY east c1") == "ERR denied"
+  })
+}
+
+test "a number is matched key for key, as it's sent" with scenarios {
+  with_server(routes: "{abc_table}\nroute *21# daily@00:00-24:00 c", () => {
+    for number in ["+4420", "004420", "*21"] {
+      expect route("east", "x", number) == "REJECT 3 no_route"
+    }
+
+    expect route("east", "x", "*21#4420") == "TRY c"
+    expect route("east", "y", "4420") == "TRY a"
   })
 }

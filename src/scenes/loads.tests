@@ -1,6 +1,6 @@
 // Loading a table, and refusing a bad one.
 import server/scenarios { checkpoint, run_command }
-import /src/main { ask, load_table, route, with_server, with_table_only }
+import /src/main { abc_table, ask, expect_status, load_table, route, with_server, with_table_only }
 
 test "a call in progress finishes its own list after a new table is loaded" with scenarios {
   with_server(() => {
@@ -40,5 +40,30 @@ test "the server doesn't start with a bad table" with scenarios {
     result = run_command("--listen 127.0.0.1:8090 --table routes.txt")
     expect result.exit_code == 2
     expect result.stderr.contains("line 2: a prefix is")
+  })
+}
+
+test "an empty file is a table at a start, but not at a load" with scenarios {
+  with_server(routes: "", () => {
+    expect route("east", "x", "44") == "REJECT 3 no_route"
+    load_table([abc_table])
+    expect route("east", "x", "44") == "TRY a"
+
+    since = checkpoint()
+    load_table([])
+    expect since.was_logged("reload: failed")
+    expect route("east", "y", "44") == "TRY a"
+  })
+}
+
+test "a group that a table leaves out still takes old calls, and can be blocked" with scenarios {
+  with_server(routes: abc_table, () => {
+    for id in ["x", "y"] { expect route("east", id, "44") == "TRY a" }
+    load_table(["group c 9 per 1h", "route 44 daily@00:00-24:00 c"])
+    expect ask("east", "NEXT x") == "TRY b"
+    expect ask("ann", "BLOCK b") == "OK"
+    expect ask("ann", "STATUS") == "OK out=b:blocked"
+    expect ask("east", "NEXT y") == "REJECT 34 exhausted"
+    expect_status("b", "blocked used=1 limit=9 failures=0")
   })
 }
