@@ -78,13 +78,14 @@ fn fail_calls(edit client: Client, edit calls: List<Call>, lists: [List<Text>]) 
 // The calls all fail eight times, and then go on failing until some have no room to go further.
 fn fail_a_long_list() {
   list = list_of(64)
+  lists = [list]
   server =
     start_server("{group_lines(list)}route default daily@00:00-24:00 {list.join(" ")}", "100M")
   var east = server.sign_in("east")
   ids = east.fill()
   var calls = ids.map(id => Call { id })
-  for _ in 0..8 { _ = fail_calls(edit east, edit calls, [list]) }
-  while fail_calls(edit east, edit calls, [list]) == 0 {}
+  for _ in 0..8 { _ = fail_calls(edit east, edit calls, lists) }
+  while fail_calls(edit east, edit calls, lists) == 0 {}
   east.end_each(ids)
   server.stop()
 }
@@ -93,6 +94,7 @@ fn fail_a_long_list() {
 // all.
 fn fail_the_longest_short_list() {
   list = list_of(64)
+  lists = [list]
   routes = "{group_lines(list)}route 44 daily@00:00-24:00 {list[..8].join(" ")}\n"
     + "route 33 daily@00:00-24:00 {list.join(" ")}"
   server = start_server(routes, "32M")
@@ -102,7 +104,7 @@ fn fail_the_longest_short_list() {
   short = east.fill()
 
   var calls = long.map(id => Call { id })
-  while fail_calls(edit west, edit calls, [list]) == 0 {}
+  while fail_calls(edit west, edit calls, lists) == 0 {}
   for group in list[1..8] { east.expect_replies(next_each(short), "TRY {group}") }
   east.expect_replies(next_each(short), "REJECT 34 exhausted")
   server.stop()
