@@ -1,9 +1,10 @@
 // Carries out a request, and words its reply.
 import ./access { Caller }
 import ./memory { Memory }
+import ./open_calls { CallKey }
 import ./protocol { Cause, Request }
 import ./report
-import ./selector { CallKey, Decision, Shared }
+import ./selector { Decision, Shared }
 
 pub fn run(caller: Caller, request: Request) -> Text {
   // Only staff can look up a number or read a call, and they're shown what they asked about.
@@ -173,7 +174,7 @@ spec fn tells(reply: Str, decision: Decision) -> Bool {
       }
     }
     :no_route => reply == "REJECT 3 no_route"
-    :too_many_calls | :held_back(_, _) => reply == "REJECT 42 congestion"
+    :no_room | :held_back(_, _) => reply == "REJECT 42 congestion"
     :duplicate_call => reply == "ERR duplicate_call"
     :unknown_call => reply == "ERR unknown_call"
   }
@@ -195,7 +196,7 @@ fn announce(key: CallKey, decision: Decision) -> Text {
       protocol.reject(:congestion)
     }
     :no_route => turn_away(key, :no_route)
-    :too_many_calls => turn_away(key, :congestion)
+    :no_room => turn_away(key, :congestion)
     :duplicate_call => "ERR duplicate_call"
     :unknown_call => "ERR unknown_call"
   }

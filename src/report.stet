@@ -4,9 +4,10 @@ import logging
 import ./call { Call }
 import ./group { State, Status, Verdict }
 import ./groups { GroupChange }
+import ./open_calls { CallKey }
 import ./protocol { Cause }
 import ./routing { Chain, Entry }
-import ./selector { CallKey, Progress }
+import ./selector { Progress }
 
 pub fn describe_chain(chain: Chain) -> Text {
   "table={chain[0].table_id.hex(8)} {chain.map(entry => describe_entry(entry.value)).join(" then ")}"

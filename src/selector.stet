@@ -7,11 +7,9 @@ import ./group { State, Status }
 import ./groups { GroupChange, Groups }
 import ./health { CauseCode }
 import ./memory { Memory }
+import ./open_calls { CallKey, OpenCall, OpenCalls }
 import ./routing { Chain, Digits, Table }
 import ./time_rule { LocalTime }
-
-// It's well over the three minutes that a group may ring before it fails.
-const call_lifetime = 10m
 
 pub shared port Shared = Selector {
   has_room_for,
@@ -29,39 +27,13 @@ pub shared port Shared = Selector {
   out_of_service,
 }
 
-// Each controller chooses its own ids.
-pub data CallKey { controller: Text, id: Text }
-
-// About what an open call takes, with a short list. It's the same for every controller.
-fn CallKey.call_bytes(self) -> Int { 192 + @id.size.round_up(16) }
-
-type OpenCall { call: Call, last_asked: MonotonicTime }
-
-pub type Selector {
-  routes: Frozen<Table>,
-  groups: Groups,
-  max_calls: Size,  // for each controller
-
-  // All controllers share one map, since a map keeps the room of the calls that leave it.
-  calls: Map<CallKey, OpenCall> = Map(),
-  call_counts: Map<Text, Int> = Map(),  // by controller
-  call_bytes: Int = 0,
-  granted_bytes: Int = 0,  // the most that `call_bytes` has been, less what loads have taken
-  most_calls: Size = 0,    // since the calls were last packed
-}
-  // **Only open calls count,** toward a controller's limit and toward the room for new calls.
-  claim every controller: Text {
-    @calls_of(controller) == @calls.keys().count(key => key.controller == controller)
-  }
-  claim @call_bytes == @calls.keys().sum(key => key.call_bytes())
-  claim 0 <= @call_bytes <= @granted_bytes <= 1 << 60
-
+pub type Selector { routes: Frozen<Table>, groups: Groups, calls: OpenCalls }
   // Room that calls have had stays theirs, however they end, until a load takes it.
-  claim every method except [load] { @granted_bytes >= old @granted_bytes }
+  claim every method except [load] { @calls.granted_bytes >= old @calls.granted_bytes }
 
   // Every group that a call can reach has a limit, even if a later table has left it out.
   claim every name, _ in @routes.groups { @groups.has(name) }
-  claim every _, open in @calls {
+  claim every _, open in @calls.by_key {
     every entry in open.call.chain {
       every name in entry.groups { @groups.has(name) }
     }
@@ -110,7 +82,7 @@ pub type Decision =
   | advanced(Progress)
   | held_back(call: Call, reported: GroupChange?)  // There's no room for it to ask more groups.
   | no_route
-  | too_many_calls
+  | no_room  // for a new call, because memory is short or its controller has too many
   | duplicate_call
   | unknown_call
 
@@ -146,8 +118,6 @@ spec fn Selector.reports_to(
 
 spec fn Selector.open_call(self, key: CallKey) -> OpenCall? { @calls.get(key) }
 
-fn Selector.calls_of(self, controller: Str) -> Int { @call_counts.get(controller) else 0 }
-
 // Whether every call but this one is as it was in `earlier`, and none has been opened.
 spec fn Selector.keeps_other_calls(self, earlier: Selector, key: CallKey) -> Bool {
   every other: CallKey {
@@ -161,13 +131,13 @@ pub fn Selector.new(
   counted_since: MonotonicTime,
 ) -> Selector {
   claim identical(result.routes, routes)
-    and result.calls.is_empty()
-    and result.max_calls == max_calls
+    and result.calls.by_key.is_empty()
+    and result.calls.max_calls == max_calls
   claim result.groups.has_loaded(Groups.new(counted_since), routes.groups)
 
   var groups = Groups.new(counted_since)
   _ = groups.load(routes.groups)
-  Selector { routes, groups, max_calls }
+  Selector { routes, groups, calls: OpenCalls.new(max_calls) }
 }
 
 // Whether loading this table would leave a working server. `memory` already counts the table
@@ -185,13 +155,12 @@ pub fn Selector.has_room_for(self, routes: Frozen<Table>, memory: Memory) -> Boo
 // New calls use the new entries. The new limits apply to every call.
 pub fn Selector.load(edit self, take routes: Frozen<Table>) -> List<GroupChange> {
   // **Loading.** No call in progress is dropped or changed.
-  claim identical(@calls, old @calls) and @max_calls == old @max_calls
+  claim identical(@calls.by_key, old @calls.by_key) and @calls.max_calls == old @calls.max_calls
 
   // The new entries and limits are in force, and every group keeps its count.
   claim identical(@routes, routes) and @groups.has_loaded(old @groups, routes.groups)
 
-  growth = @groups.bytes_to_load(routes.groups) + routes.bytes - @routes.bytes
-  if growth > 0 { @granted_bytes = max(@call_bytes, @granted_bytes - growth) }
+  @calls.give_up_room(@groups.bytes_to_load(routes.groups) + routes.bytes - @routes.bytes)
   changes = @groups.load(routes.groups)
   @routes = routes
   changes
@@ -231,17 +200,19 @@ pub fn Selector.begin_call(
   }
 
   // A new call that has an entry is opened, unless memory is short or its controller has too many.
-  spec needed = old @call_bytes + key.call_bytes()
+  spec earlier = old @calls
+  spec needed = earlier.bytes() + key.call_bytes()
+  spec has_too_many = earlier.count_of(key.controller) >= earlier.max_calls
   spec has_memory = memory.lets_calls_grow_to(needed)
-    or (needed <= old @granted_bytes and memory.lets_calls_reuse_room())
+    or (needed <= earlier.granted_bytes and memory.lets_calls_reuse_room())
 
   claim if (old self).find_call(key) is none and chosen is not none {
-    (result is :advanced(_)) == (has_memory and (old self).calls_of(key.controller) < @max_calls)
+    (result is :advanced(_)) == (has_memory and not has_too_many)
   }
 
   // The room that other calls have left is enough, until memory is 75% full.
-  claim if result is :too_many_calls and needed <= old @granted_bytes {
-    (old self).calls_of(key.controller) >= @max_calls or memory.used >= memory.limit / 100 * 75
+  claim if result is :no_room and needed <= earlier.granted_bytes {
+    has_too_many or memory.used >= memory.limit / 100 * 75
   }
 
   // The call is kept, and its first offer is remembered. One that's turned away isn't kept.
@@ -258,25 +229,13 @@ pub fn Selector.begin_call(
     every step: Int { progress.call.cause_at(step) is none }
   }
 
-  if @calls.has(key) { return :duplicate_call }
+  if @calls.by_key.has(key) { return :duplicate_call }
   chain = @routes.choose(digits, at) else return :no_route
-  count = @calls_of(key.controller)
-  bytes = @call_bytes + key.call_bytes()
-  fits = if bytes <= @granted_bytes {
-    memory.lets_calls_reuse_room()
-  } else {
-    memory.lets_calls_grow_to(bytes)
-  }
-
-  if not fits or count >= @max_calls { return :too_many_calls }
+  if not @calls.has_room_for(key, memory) { return :no_room }
 
   var call = Call.new(chain, at)
   group = call.next_group(edit @groups, now)
-  @calls[key] = OpenCall { call, last_asked: now }
-  @call_counts[key.controller] = count + 1
-  @call_bytes = bytes
-  @granted_bytes = max(@granted_bytes, bytes)
-  @most_calls = max(@most_calls, @calls.size)
+  @calls.add(key, OpenCall { call, last_asked: now })
   :advanced(Progress { group, call, first_step: 0 })
 }
 
@@ -367,11 +326,7 @@ pub fn Selector.end_call(
   claim (old self).reports_to(@groups, key, cause, now)
 
   reported = @report(key, cause, now)
-  if @calls.swap_remove(key) is not none {
-    @call_counts[key.controller] -= 1
-    @call_bytes -= key.call_bytes()
-  }
-
+  @calls.remove(key)
   reported
 }
 
@@ -386,51 +341,15 @@ pub fn Selector.forget_idle_calls(edit self, now: MonotonicTime) {
     }
   }
 
-  spec all = @calls.entry_list()
-
-  for at in 0..@calls.size {
-    spec kept = all[..at].filter(each => now - each.value.last_asked < call_lifetime)
-
-    invariant @call_bytes
-      == kept.sum(each => each.key.call_bytes()) + all[at..].sum(each => each.key.call_bytes())
-    invariant every name: Text {
-      (@call_counts.get(name) else 0)
-        == kept.count(each => each.key.controller == name)
-          + all[at..].count(each => each.key.controller == name)
-    }
-
-    key = @calls.key_at(at)
-    if now - @calls.value_at(at).last_asked >= call_lifetime {
-      @call_counts[key.controller] -= 1
-      @call_bytes -= key.call_bytes()
-    }
-  }
-
-  @calls.retain((_, open) => now - open.last_asked < call_lifetime)
+  @calls.forget_idle(now)
 }
 
-// The memory that `pack_calls` needs while it runs. It's none until a quarter of the calls are
-// gone.
-pub fn Selector.bytes_to_pack(self) -> Size? {
-  if 4 * @calls.size >= 3 * @most_calls { return none }
-  var bytes: Size = 0
-  for key, open in @calls {
-    lists = 8 * open.call.chain.size + 5 * open.call.steps.size
-    bytes = bytes.plus_capped(key.call_bytes() + lists)
-  }
+pub fn Selector.bytes_to_pack(self) -> Size? { @calls.bytes_to_pack() }
 
-  bytes
-}
-
-// Gives the room of calls that are over back to the process, so that a load can use it.
 pub fn Selector.pack_calls(edit self) {
-  claim @calls == old @calls
+  claim @calls.by_key == old @calls.by_key
 
-  @calls.shrink_to_fit()
-
-  // Each call that's left holds on to the pages that its parts are in. Copies lie close together.
-  @calls = copy @calls
-  @most_calls = @calls.size
+  @calls.pack()
 }
 
 // Blocks or unblocks a group. Returns false if no table has declared it.
