@@ -5,9 +5,6 @@ import ./group { Group, State, Status, Verdict }
 import ./group_settings { GroupSettings }
 import ./health { Change, Era, Report }
 
-// What a group takes before its first attempt, with the longest name.
-const group_bytes = 216
-
 // A group is never removed. Calls in progress may still need one that a new table leaves out, and
 // its attempts have to count if a later table brings it back.
 pub type Groups { pub readonly counted_since: MonotonicTime, by_name: Map<Text, Group> = Map() }
@@ -54,14 +51,10 @@ pub fn Groups.set(edit self, name: Str, settings: GroupSettings) -> GroupChange?
   GroupChange { group: name, change: try group.health.change_since(was) }
 }
 
-fn Groups.count_new(self, declared: Map<Text, GroupSettings>) -> Size {
-  declared.count((name, _) => not @has(name))
-}
+pub fn Groups.count(self) -> Size { @by_name.size }
 
-// About how much memory `load` would add. A large map grows by at least an eighth.
-pub fn Groups.bytes_to_load(self, declared: Map<Text, GroupSettings>) -> Int {
-  added = @count_new(declared)
-  if added == 0 { 0 } else { group_bytes * max(added, @by_name.size / 8) }
+pub fn Groups.count_new(self, declared: Map<Text, GroupSettings>) -> Size {
+  declared.count((name, _) => not @has(name))
 }
 
 pub fn Groups.load(edit self, declared: Map<Text, GroupSettings>) -> List<GroupChange> {

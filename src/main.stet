@@ -10,7 +10,6 @@ import tasks
 import server/listener
 import ./access { Tokens }
 import ./commands
-import ./groups { Groups }
 import ./memory { Memory }
 import ./report
 import ./seats { Seating, Seats }
@@ -39,8 +38,7 @@ fn main() {
   table_path = options.table.path()
   routes = table_file.load(table_path)
   counted_since = if options.groups_idle { MonotonicTime.distant_past() } else { Clock.monotonic() }
-  added = Groups.new(counted_since).bytes_to_load(routes.groups)
-  if not Memory.now().lets_table_in(added, freed: 0) { fail table_too_large() }
+  if not Memory.now().lets_table_in(new_groups: routes.groups.size) { fail table_too_large() }
 
   connections = Size(talk.options.effective_max_connections())
   with Shared = Selector.new(routes, options.max_calls, counted_since),

@@ -10,8 +10,7 @@ const call_lifetime = 10m
 // Each controller chooses its own ids.
 pub data CallKey { controller: Text, id: Text }
 
-// About what an open call takes, with a short list. It's the same for every controller.
-pub fn CallKey.call_bytes(self) -> Int { 192 + @id.size.round_up(16) }
+pub fn CallKey.call_bytes(self) -> Int { memory.call_bytes(@id.size) }
 
 pub data OpenCall { call: Call, last_asked: MonotonicTime }
 
@@ -122,8 +121,8 @@ pub fn OpenCalls.bytes_to_pack(self) -> Size? {
   if 4 * @by_key.size >= 3 * @most_calls { return none }
   var bytes: Size = 0
   for key, open in @by_key {
-    lists = 8 * open.call.chain.size + 5 * open.call.steps.size
-    bytes = bytes.plus_capped(key.call_bytes() + lists)
+    copied = memory.bytes_to_copy_call(key.id.size, open.call.chain.size, open.call.steps.size)
+    bytes = bytes.plus_capped(copied)
   }
 
   bytes

@@ -148,8 +148,9 @@ pub fn Selector.has_room_for(self, routes: Frozen<Table>, memory: Memory) -> Boo
     result
   }
 
-  added = @groups.bytes_to_load(routes.groups)
-  (added == 0 and routes.bytes <= @routes.bytes) or memory.lets_table_in(added, @routes.bytes)
+  new_groups = @groups.count_new(routes.groups)
+  (new_groups == 0 and routes.bytes <= @routes.bytes)
+    or memory.lets_table_in(new_groups, @groups.count(), freed: @routes.bytes)
 }
 
 // New calls use the new entries. The new limits apply to every call.
@@ -160,7 +161,8 @@ pub fn Selector.load(edit self, take routes: Frozen<Table>) -> List<GroupChange>
   // The new entries and limits are in force, and every group keeps its count.
   claim identical(@routes, routes) and @groups.has_loaded(old @groups, routes.groups)
 
-  @calls.give_up_room(@groups.bytes_to_load(routes.groups) + routes.bytes - @routes.bytes)
+  added = memory.bytes_to_add_groups(@groups.count_new(routes.groups), @groups.count())
+  @calls.give_up_room(added + routes.bytes - @routes.bytes)
   changes = @groups.load(routes.groups)
   @routes = routes
   changes

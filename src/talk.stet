@@ -3,6 +3,7 @@ import net
 import server/listener
 import ./access { Tokens }
 import ./commands
+import ./memory
 import ./protocol
 import ./seats { Seats }
 
@@ -11,10 +12,7 @@ const signed_in_idle_timeout = 24h
 
 pub const options: listener.Options = listener.Options {
   files_per_connection: 0,
-
-  // A busy connection takes about 26 KB. The listener would let them have half of the memory, and
-  // this holds them to the tenth that calls and tables leave.
-  memory_per_connection: 128 << 10,
+  memory_per_connection: memory.connection_bytes,
   idle_timeout: 30s,
   read_timeout: 30s,
   shutdown_timeout: 4s,
