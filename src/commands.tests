@@ -48,7 +48,7 @@ fn Attempts.least_room(self) -> Int {
 shared port FarNetworks = Attempts { receive, all, busiest, agree, least_room }
 
 with Shared = Selector.new(
-  Frozen.of(table_file.parse(storm_table)),
+  table_file.parse_and_measure(storm_table),
   max_calls: 100,
   counted_since: MonotonicTime.distant_past(),
 ),
@@ -92,7 +92,7 @@ fn load_tables() {
     + "\nroute default daily@00:00-24:00 backup cheap direct"
   for text in [swapped, chained, storm_table, chained, swapped] {
     _ = tasks.sleep(250ms * Sim.below(8))
-    _ = Shared.load(Frozen.of(table_file.parse(text)))
+    _ = Shared.load(table_file.parse_and_measure(text))
   }
 }
 
@@ -129,7 +129,7 @@ fn change_limits() {
   }
 
   for line in storm_table.lines()[3..] { text.add("{line}\n") }
-  _ = Shared.load(Frozen.of(table_file.parse(text)))
+  _ = Shared.load(table_file.parse_and_measure(text))
 }
 
 fn keep_changing_limits() {
@@ -161,11 +161,11 @@ fn new_call(id: Str) -> Text { ask("ROUTE {id} 44 2027-01-08T12:00:00Z") }
 // A scene's replies take 100 ms each, so this asks the commands directly.
 test "a suspended group gets one trial in each pause, to the millisecond" {
   sim.set_max_delay(0ms)
-  _ = Shared.load(Frozen.of(table_file.parse("""
+  _ = Shared.load(table_file.parse_and_measure("""
     group direct 100 per 1h suspend 3 for 2s
     group backup 100 per 1h
     route default daily@00:00-24:00 direct backup
-    """)))
+    """))
   for id in ["a", "b", "c"] { expect new_call(id) == "TRY direct" }
   for id in ["a", "b", "c"] {
     _ = tasks.sleep(300ms)
@@ -211,7 +211,7 @@ fn fail_call(id: Str) {
 
 fn load_dead_group(failures: Int) {
   text = "group direct 100 per 1h suspend {failures} for 1s\nroute 44 daily@00:00-24:00 direct"
-  _ = Shared.load(Frozen.of(table_file.parse(text)))
+  _ = Shared.load(table_file.parse_and_measure(text))
 }
 
 test "in a call storm, a dead group gets one trial in each pause, and each counts once" {

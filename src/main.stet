@@ -36,12 +36,12 @@ fn main() {
   options = cli.read<Options>("selector")
   tokens = Tokens.from_env()
   table_path = options.table.path()
-  routes = table_file.load(table_path)
+  table = table_file.load(table_path)
   counted_since = if options.groups_idle { MonotonicTime.distant_past() } else { Clock.monotonic() }
-  if not Memory.now().lets_table_in(new_groups: routes.groups.size) { fail table_too_large() }
+  if not Memory.now().lets_table_in(new_groups: table.routes.groups.size) { fail table_too_large() }
 
   connections = Size(talk.options.effective_max_connections())
-  with Shared = Selector.new(routes, options.max_calls, counted_since),
+  with Shared = Selector.new(table, options.max_calls, counted_since),
       Seats = Seating.new(connections) {
     has_listened = listener.serve(
       options.listen.host,
@@ -71,12 +71,12 @@ fn reload_on_sighup(path: Path) {
     [path],
     forever,
     _ => {
-      routes = table_file.load(path, Memory.now().room_to_read_table())
-      if not Shared.has_room_for(routes, Memory.now()) { fail table_too_large() }
-      routes
+      table = table_file.load(path, Memory.now().room_to_read_table())
+      if not Shared.has_room_for(table, Memory.now()) { fail table_too_large() }
+      table
     },
-    routes => {
-      for change in Shared.load(routes) { report.log_change(change) }
+    table => {
+      for change in Shared.load(table) { report.log_change(change) }
     },
   )
 }

@@ -8,7 +8,6 @@ import tasks
 import server/scenarios { wait }
 import ./commands
 import ./main { ask, load_table, noon, with_server }
-import ./routing
 import ./selector { Selector, Shared }
 import ./table_file
 
@@ -295,12 +294,12 @@ test "the commands agree with the model through long runs of suspensions and tri
   sim.set_max_delay(0ms)
   var rng = random.new(each(1, 2, 3, 4))
   actions = List.filled_by(10_000, _ => draw_action(edit rng))
-  empty = Frozen.of(routing.Table.new())
+  empty = table_file.parse_and_measure("")
   with Shared = Selector.new(empty, max_calls: 3, counted_since: MonotonicTime.distant_past()) {
     model = compare_with_model(
       actions,
       commands.run_lines,
-      text => _ = Shared.load(Frozen.of(table_file.parse(text) catch _ { panic("a bad table") })),
+      text => _ = Shared.load(table_file.parse_and_measure(text) catch _ { panic("a bad table") }),
       span => _ = tasks.sleep(span),
     )
     expect model.trials_that_worked >= 20

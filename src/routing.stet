@@ -1,6 +1,7 @@
 // The routing table, and the choice of entries for a call.
 must not panic
 
+import bytes
 import ./group_settings { GroupSettings }
 import ./time_rule { LocalTime, TimeRule }
 
@@ -49,7 +50,6 @@ pub type Chain = List<Frozen<Entry>> where 1 <= it.size <= max_digits + 1
 pub type Table {
   pub readonly groups: Map<Text, GroupSettings> = Map(),  // by name
   by_prefix: Map<Text, List<Frozen<Entry>>> = Map(),      // each list in the order of the file
-  pub bytes: Size = 0,                                    // about how much memory it takes
 }
   claim every prefix, entries in @by_prefix {
     every entry in entries { entry.prefix == prefix }
@@ -142,4 +142,14 @@ pub fn Table.choose(self, digits: Digits, at: LocalTime) -> Chain? {
   }
 
   chain
+}
+
+// A finished table, and about how much memory it takes. The selector only takes a table in this
+// form, so it never goes by a size that nobody measured.
+pub type MeasuredTable { pub readonly routes: Frozen<Table>, pub readonly bytes: Size }
+
+// This goes through every entry, so it shouldn't be done while calls wait.
+pub fn Table.measure(take self) -> MeasuredTable? {
+  size = try Size.of(try bytes.memory_size(self))
+  MeasuredTable { routes: Frozen.of(self), bytes: size }
 }

@@ -8,7 +8,7 @@ import ./groups { GroupChange, Groups }
 import ./health { CauseCode }
 import ./memory { Memory }
 import ./open_calls { CallKey, OpenCall, OpenCalls }
-import ./routing { Chain, Digits, Table }
+import ./routing { Chain, Digits, MeasuredTable }
 import ./time_rule { LocalTime }
 
 pub shared port Shared = Selector {
@@ -27,12 +27,12 @@ pub shared port Shared = Selector {
   out_of_service,
 }
 
-pub type Selector { routes: Frozen<Table>, groups: Groups, calls: OpenCalls }
+pub type Selector { table: MeasuredTable, groups: Groups, calls: OpenCalls }
   // Room that calls have had stays theirs, however they end, until a load takes it.
   claim every method except [load] { @calls.granted_bytes >= old @calls.granted_bytes }
 
   // Every group that a call can reach has a limit, even if a later table has left it out.
-  claim every name, _ in @routes.groups { @groups.has(name) }
+  claim every name, _ in @table.routes.groups { @groups.has(name) }
   claim every _, open in @calls.by_key {
     every entry in open.call.chain {
       every name in entry.groups { @groups.has(name) }
@@ -40,12 +40,12 @@ pub type Selector { routes: Frozen<Table>, groups: Groups, calls: OpenCalls }
   }
 
   // The settings in force are the table's, and only a load changes the table.
-  claim every name, settings in @routes.groups {
+  claim every name, settings in @table.routes.groups {
     @groups.get(name) is some(group)
       and group.limit == settings.limit
       and group.health.rule == settings.suspend
   }
-  claim every method except [load] { identical(@routes, old @routes) }
+  claim every method except [load] { identical(@table, old @table) }
   claim every method except [load, begin_call, continue_call, end_call, report, set_blocked] {
     identical(@groups, old @groups)
   }
@@ -126,52 +126,52 @@ spec fn Selector.keeps_other_calls(self, earlier: Selector, key: CallKey) -> Boo
 }
 
 pub fn Selector.new(
-  take routes: Frozen<Table>,
+  take table: MeasuredTable,
   max_calls: Size,
   counted_since: MonotonicTime,
 ) -> Selector {
-  claim identical(result.routes, routes)
+  claim identical(result.table, table)
     and result.calls.by_key.is_empty()
     and result.calls.max_calls == max_calls
-  claim result.groups.has_loaded(Groups.new(counted_since), routes.groups)
+  claim result.groups.has_loaded(Groups.new(counted_since), table.routes.groups)
 
   var groups = Groups.new(counted_since)
-  _ = groups.load(routes.groups)
-  Selector { routes, groups, calls: OpenCalls.new(max_calls) }
+  _ = groups.load(table.routes.groups)
+  Selector { table, groups, calls: OpenCalls.new(max_calls) }
 }
 
 // Whether loading this table would leave a working server. `memory` already counts the table
 // itself.
-pub fn Selector.has_room_for(self, routes: Frozen<Table>, memory: Memory) -> Bool {
+pub fn Selector.has_room_for(self, table: MeasuredTable, memory: Memory) -> Bool {
   // Staff can always change settings, or go back to a smaller table.
-  claim if routes.bytes <= @routes.bytes and routes.groups.all((name, _) => @groups.has(name)) {
+  claim if table.bytes <= @table.bytes and table.routes.groups.all((name, _) => @groups.has(name)) {
     result
   }
 
-  new_groups = @groups.count_new(routes.groups)
-  (new_groups == 0 and routes.bytes <= @routes.bytes)
-    or memory.lets_table_in(new_groups, @groups.count(), freed: @routes.bytes)
+  new_groups = @groups.count_new(table.routes.groups)
+  (new_groups == 0 and table.bytes <= @table.bytes)
+    or memory.lets_table_in(new_groups, @groups.count(), freed: @table.bytes)
 }
 
 // New calls use the new entries. The new limits apply to every call.
-pub fn Selector.load(edit self, take routes: Frozen<Table>) -> List<GroupChange> {
+pub fn Selector.load(edit self, take table: MeasuredTable) -> List<GroupChange> {
   // **Loading.** No call in progress is dropped or changed.
   claim identical(@calls.by_key, old @calls.by_key) and @calls.max_calls == old @calls.max_calls
 
   // The new entries and limits are in force, and every group keeps its count.
-  claim identical(@routes, routes) and @groups.has_loaded(old @groups, routes.groups)
+  claim identical(@table, table) and @groups.has_loaded(old @groups, table.routes.groups)
 
-  added = memory.bytes_to_add_groups(@groups.count_new(routes.groups), @groups.count())
-  @calls.give_up_room(added + routes.bytes - @routes.bytes)
-  changes = @groups.load(routes.groups)
-  @routes = routes
+  added = memory.bytes_to_add_groups(@groups.count_new(table.routes.groups), @groups.count())
+  @calls.give_up_room(added + table.bytes - @table.bytes)
+  changes = @groups.load(table.routes.groups)
+  @table = table
   changes
 }
 
 pub fn Selector.look_up(self, digits: Digits, at: LocalTime) -> Chain? {
-  claim result == @routes.choose(digits, at)
+  claim result == @table.routes.choose(digits, at)
 
-  @routes.choose(digits, at)
+  @table.routes.choose(digits, at)
 }
 
 pub fn Selector.find_call(self, key: CallKey) -> Call? {
@@ -232,7 +232,7 @@ pub fn Selector.begin_call(
   }
 
   if @calls.by_key.has(key) { return :duplicate_call }
-  chain = @routes.choose(digits, at) else return :no_route
+  chain = @table.routes.choose(digits, at) else return :no_route
   if not @calls.has_room_for(key, memory) { return :no_room }
 
   var call = Call.new(chain, at)

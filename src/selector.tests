@@ -3,7 +3,7 @@ import ./table_file
 const noon = LocalTime { day: :fri, minute: 12 * 60 }
 
 fn selector_with(routes: Str) -> Selector {
-  Selector.new(Frozen.of(table_file.parse(routes)), 1_000_000, MonotonicTime.distant_past())
+  Selector.new(table_file.parse_and_measure(routes), 1_000_000, MonotonicTime.distant_past())
 }
 
 fn percent_full(percent: Size) -> Memory {

@@ -1,7 +1,6 @@
 // Reads the file in which staff write the routing table. README.md gives its format.
 must only panic explicitly
 
-import bytes
 import cores
 import error
 import io
@@ -10,7 +9,7 @@ import sha256
 import tasks
 import time
 import ./group_settings { GroupSettings, SuspendRule, max_failures }
-import ./routing { Entry, GroupList, Table, max_groups_per_entry }
+import ./routing { Entry, GroupList, MeasuredTable, Table, max_groups_per_entry }
 import ./time_rule { TimeRule }
 import ./window_limit { WindowLimit, max_attempts, max_period }
 
@@ -39,21 +38,25 @@ table Problem      | explanation: Literal {
 data BadLine { number: Int, problem: Problem }
 
 // The load is isolated, so that a table that doesn't fit in memory can't end the server.
-pub fn load(path: Path, max_memory: Int = Size.max_items()) -> Frozen<Table> {
+pub fn load(path: Path, max_memory: Int = Size.max_items()) -> MeasuredTable {
   limits = tasks.Limits { memory: max_memory }
   tasks.isolated(limits, () => read_and_parse(path)) catch tasks.StopReport(stop) {
     fail settings.invalid("--table", "its load was stopped: {stop}")
   }
 }
 
-// A large table is parsed on another thread, so that calls are routed meanwhile.
-fn read_and_parse(path: Path) -> Frozen<Table> {
+// A large table is parsed and measured on another thread, so that calls are routed meanwhile.
+fn read_and_parse(path: Path) -> MeasuredTable {
   text = io.read_text(path, max_file_size)
-  routes = cores.compute(() => Frozen.of(parse(text))) catch e {
+  measured = cores.compute(() => parse_and_measure(text)) catch e {
     fail settings.invalid("--table", "line {e.number}: {e.problem.explanation}")
   }
 
-  routes else fail error.other("the table's load was canceled")
+  measured else fail error.other("the table's load was canceled")
+}
+
+pub fn parse_and_measure(text: Str) -> MeasuredTable {
+  parse(text).measure() else panic("a table holds only what can be measured")
 }
 
 pub fn parse(text: Str) -> Table {
@@ -68,9 +71,6 @@ pub fn parse(text: Str) -> Table {
     }
   }
 
-  // This goes through every entry, so it's done here, and not while calls wait.
-  routes.bytes =
-    Size.of(bytes.memory_size(routes) else -1) else panic("a table holds only what can be measured")
   routes
 }
 
