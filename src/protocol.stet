@@ -56,11 +56,7 @@ pub fn parse(line: Str) -> Request {
 
 fn parse_id(word: Str) -> CallId { CallId.of(word) else fail Mistake.bad_call_id }
 
-fn parse_digits(word: Str) -> Digits {
-  // A lone plus can begin a number, so a table may have it as a prefix.
-  if word == "+" { fail Mistake.bad_digits }
-  routing.parse_digits(word) else fail Mistake.bad_digits
-}
+fn parse_digits(word: Str) -> Digits { routing.parse_digits(word) else fail Mistake.bad_digits }
 
 fn parse_time(word: Str) -> LocalTime { LocalTime.parse(word) else fail Mistake.bad_time }
 

@@ -8,15 +8,28 @@ import ./time_rule { LocalTime, TimeRule }
 pub const max_digits = 64
 pub const max_groups_per_entry = 64
 
-// A dialed number, or the start of one. The empty prefix matches every number.
+// A dialed number.
 pub type Digits = Text where it.size <= max_digits
+
+// The start of a number. The empty prefix matches every number, and is written `default`.
+pub type Prefix = Text where it.size <= max_digits
 
 const dial_keys = ascii_set("0123456789*#")
 
+fn are_dial_keys(text: Str) -> Bool { text.bytes.all(key => dial_keys.has(key)) }
+
+// A number has at least one key, after an optional plus.
 pub fn parse_digits(text: Str) -> Digits? {
   keys = text.trim_prefix("+")
-  if text.is_empty() or not keys.bytes.all(key => dial_keys.has(key)) { return none }
+  if keys.is_empty() or not are_dial_keys(keys) { return none }
   Digits.of(text)
+}
+
+// A prefix may stop at the plus.
+pub fn parse_prefix(text: Str) -> Prefix? {
+  if text == "default" { return "" }
+  if text.is_empty() or not are_dial_keys(text.trim_prefix("+")) { return none }
+  Prefix.of(text)
 }
 
 pub type GroupList = List<Text> where it.size <= max_groups_per_entry and has_no_repeats(it)
@@ -28,7 +41,7 @@ pub fn has_no_repeats(names: [Text]) -> Bool {
 }
 
 pub data Entry {
-  prefix: Digits,
+  prefix: Prefix,
   rule: TimeRule,
   groups: GroupList,  // in order of preference
   goes_on: Bool,      // to a shorter prefix's entry, once a call has been through the groups

@@ -60,4 +60,8 @@ test "a table's file chooses as a scan of every line does" (
 }
 
 expect parse_digits(each("0", "+4420", "*21#", "9".repeat(64))) is not none
-expect parse_digits(each("", "4+4", "++4", "44a", "٤٤", "9".repeat(65))) is none
+expect parse_digits(each("", "+", "default", "4+4", "++4", "44a", "٤٤", "9".repeat(65))) is none
+
+expect parse_prefix(each("0", "+", "+4420", "*21#", "9".repeat(64))) is not none
+expect parse_prefix(each("", "4+4", "++4", "44a", "٤٤", "9".repeat(65))) is none
+expect parse_prefix("default") == ""

@@ -88,7 +88,7 @@ fn add_line(edit routes: Table, words: [Str], table_id: u32, line: Int) {
     ["route", prefix, rule, _, ..] => {
       goes_on = words.size > 4 and words.last() == shorter_word
       entry = Entry {
-        prefix: parse_prefix(prefix),
+        prefix: routing.parse_prefix(prefix) else fail Problem.bad_prefix,
         rule: TimeRule.parse(rule) else fail Problem.bad_rule,
         groups: parse_groups(routes, if goes_on { words[3..words.size - 1] } else { words[3..] }),
         goes_on,
@@ -121,11 +121,6 @@ fn parse_suspend(words: [Str]) -> SuspendRule? {
 fn parse_period(word: Str) -> Duration? {
   period = try time.parse_duration(word)
   if 1ms <= period <= max_period { period } else { none }
-}
-
-fn parse_prefix(word: Str) -> routing.Digits {
-  if word == "default" { return "" }
-  routing.parse_digits(word) else fail Problem.bad_prefix
 }
 
 fn parse_groups(routes: Table, names: [Str]) -> GroupList {
