@@ -2,9 +2,10 @@
 import ./access { Caller }
 import ./memory { Memory }
 import ./open_calls { CallKey }
-import ./protocol { Cause, Request }
-import ./report
+import ./protocol { Rejection, Request }
+import ./event_log
 import ./selector { Decision, Shared }
+import ./staff_replies
 
 pub fn run(caller: Caller, request: Request) -> Text {
   // Only staff can look up a number or read a call, and they're shown what they asked about.
@@ -22,7 +23,7 @@ pub fn run(caller: Caller, request: Request) -> Text {
   claim if caller.role is :staff and request is :look_up(_, _) {
     last Shared.look_up returned found
       and if found is some(chain) {
-        result == "OK {report.describe_chain(chain)}"
+        result == "OK {staff_replies.describe_chain(chain)}"
       } else {
         result == "OK no_route"
       }
@@ -31,7 +32,7 @@ pub fn run(caller: Caller, request: Request) -> Text {
   claim if caller.role is :staff and request is :why(_, _) {
     last Shared.find_call returned found
       and if found is some(call) {
-        result == "OK {report.describe_call(call)}"
+        result == "OK {staff_replies.describe_call(call)}"
       } else {
         result == "ERR unknown_call"
       }
@@ -66,14 +67,14 @@ pub fn run(caller: Caller, request: Request) -> Text {
   claim if caller.role is :staff and request is :status(name) {
     last Shared.status returned found
       and if found is some(status) {
-        result == "OK {report.describe_status(name, status)}"
+        result == "OK {staff_replies.describe_status(name, status)}"
       } else {
         result == "ERR unknown_group"
       }
   }
 
   claim if caller.role is :staff and request is :out_of_service {
-    last Shared.out_of_service returned out and result == "OK out={report.list_states(out)}"
+    last Shared.out_of_service returned out and result == "OK out={staff_replies.list_states(out)}"
   }
 
   // A controller only reaches its own calls, with the digits and time that it sent. Attempts are
@@ -133,30 +134,31 @@ pub fn run(caller: Caller, request: Request) -> Text {
     }
     :end(id, cause) => {
       reported = Shared.end_call(own_call(caller, id), cause, Clock.monotonic())
-      if reported is some(change) { report.log_change(change) }
+      if reported is some(change) { event_log.log_change(change) }
       "OK"
     }
     :look_up(digits, at) => {
       chain = Shared.look_up(digits, at) else return "OK no_route"
-      "OK {report.describe_chain(chain)}"
+      "OK {staff_replies.describe_chain(chain)}"
     }
     :why(controller, id) => {
       call = Shared.find_call(CallKey { controller, id }) else return "ERR unknown_call"
-      "OK {report.describe_call(call)}"
+      "OK {staff_replies.describe_call(call)}"
     }
     :block(group) => set_blocked(caller, group, true)
     :unblock(group) => set_blocked(caller, group, false)
     :status(group) => {
       status = Shared.status(group, Clock.monotonic()) else return "ERR unknown_group"
-      "OK {report.describe_status(group, status)}"
+      "OK {staff_replies.describe_status(group, status)}"
     }
-    :out_of_service => "OK out={report.list_states(Shared.out_of_service(Clock.monotonic()))}"
+    :out_of_service =>
+      "OK out={staff_replies.list_states(Shared.out_of_service(Clock.monotonic()))}"
   }
 }
 
 fn set_blocked(caller: Caller, group: Str, is_blocked: Bool) -> Text {
   if not Shared.set_blocked(group, is_blocked) { return "ERR unknown_group" }
-  report.log_block(group, is_blocked, caller.name)
+  event_log.log_block(group, is_blocked, caller.name)
   "OK"
 }
 
@@ -188,11 +190,11 @@ fn announce(key: CallKey, decision: Decision) -> Text {
 
   match decision {
     :advanced(progress) => {
-      report.log_progress(key, progress)
+      event_log.log_progress(key, progress)
       if progress.group is some(group) { "TRY {group}" } else { protocol.reject(:exhausted) }
     }
     :held_back(call, reported) => {
-      report.log_held_back(key, call, reported)
+      event_log.log_held_back(key, call, reported)
       protocol.reject(:congestion)
     }
     :no_route => turn_away(key, :no_route)
@@ -202,7 +204,7 @@ fn announce(key: CallKey, decision: Decision) -> Text {
   }
 }
 
-fn turn_away(key: CallKey, cause: Cause) -> Text {
-  report.log_rejection(key, cause)
-  protocol.reject(cause)
+fn turn_away(key: CallKey, rejection: Rejection) -> Text {
+  event_log.log_rejection(key, rejection)
+  protocol.reject(rejection)
 }

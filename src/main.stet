@@ -11,7 +11,7 @@ import server/listener
 import ./access { Tokens }
 import ./commands
 import ./memory { Memory }
-import ./report
+import ./event_log
 import ./seats { Seating, Seats }
 import ./selector { Selector, Shared }
 import ./table_file
@@ -76,7 +76,7 @@ fn reload_on_sighup(path: Path) {
       table
     },
     table => {
-      for change in Shared.load(table) { report.log_change(change) }
+      for change in Shared.load(table) { event_log.log_change(change) }
     },
   )
 }

@@ -66,10 +66,10 @@ fn parse_cause(word: Str) -> CauseCode {
 }
 
 // Why a call is rejected, with the cause value that ITU-T Q.850 gives it.
-pub table Cause | code: Int {
-  no_route      | 3
-  exhausted     | 34
-  congestion    | 42
+pub table Rejection | code: Int {
+  no_route          | 3
+  exhausted         | 34
+  congestion        | 42
 }
 
-pub fn reject(cause: Cause) -> Text { "REJECT {cause.code} {cause.name}" }
+pub fn reject(rejection: Rejection) -> Text { "REJECT {rejection.code} {rejection.name}" }

@@ -1,57 +1,12 @@
-// Tells staff which prefix and rule chose each group, and how each group stands, in the log and in
-// replies.
+// Logs each routing decision with its prefix and rule, and each change in how a group stands.
 import logging
 import ./call { Call }
 import ./group { State, Status, Verdict }
 import ./groups { GroupChange }
 import ./open_calls { CallKey }
-import ./protocol { Cause }
+import ./protocol { Rejection }
 import ./routing { Chain, Entry }
 import ./selector { Progress }
-
-pub fn describe_chain(chain: Chain) -> Text {
-  "table={chain[0].table_id.hex(8)} {chain.map(entry => describe_entry(entry.value)).join(" then ")}"
-}
-
-fn describe_entry(entry: Entry) -> Text {
-  "line={entry.line} prefix={entry.prefix_text()} rule={entry.rule.text()} "
-    + "groups={entry.groups.join(",")}"
-}
-
-pub fn describe_call(call: Call) -> Text {
-  claim result.starts_with(describe_chain(call.chain))
-  claim result.ends_with(" steps=".bytes + describe_steps(call).join(",").bytes)
-
-  steps = describe_steps(call).join(",")
-  "{describe_chain(call.chain)} local_time={call.time.text()} steps={steps}"
-}
-
-fn describe_steps(call: Call) -> List<Text> {
-  // Every verdict is shown, in order, beside the group that gave it, and then any cause.
-  claim result.size == call.steps.size
-  claim every at, step in call.steps {
-    if call.cause_at(at) is some(cause) {
-      result[at] == "{call.group_at(step.place)}:{step.verdict.name}:{cause}"
-    } else {
-      result[at] == "{call.group_at(step.place)}:{step.verdict.name}"
-    }
-  }
-
-  List.filled_by(call.steps.size, at => {
-    step = "{call.group_at(call.steps[at].place)}:{call.steps[at].verdict.name}"
-    if call.cause_at(at) is some(cause) { "{step}:{cause}" } else { step }
-  })
-}
-
-pub fn describe_status(group: Str, status: Status) -> Text {
-  "group={group} state={status.state.name} used={status.used} limit={status.limit} "
-    + "failures={status.failures}"
-}
-
-pub fn list_states(groups: [(Text, State)]) -> Text {
-  if groups.is_empty() { return "none" }
-  groups.map(((name, state)) => "{name}:{state.name}").join(",")
-}
 
 // Logs what this request's cause did, each group that it overflowed from, and then its offer or its
 // rejection. A group is logged with the entry that listed it, and a rejection with the first.
@@ -87,8 +42,8 @@ pub fn log_held_back(key: CallKey, call: Call, reported: GroupChange?) {
 }
 
 // For a call that's rejected before it has an entry.
-pub fn log_rejection(key: CallKey, cause: Cause) {
-  logging.info("reject", [cause_field(cause)] + key_fields(key))
+pub fn log_rejection(key: CallKey, rejection: Rejection) {
+  logging.info("reject", [cause_field(rejection)] + key_fields(key))
 }
 
 pub fn log_change(changed: GroupChange) {
@@ -103,7 +58,7 @@ pub fn log_block(group: Str, is_blocked: Bool, staff: Str) {
   logging.info(message, [("group", "{group}"), ("staff", "{staff}")])
 }
 
-fn cause_field(cause: Cause) -> (LogLine, LogLine) { ("cause", "{cause.name}") }
+fn cause_field(rejection: Rejection) -> (LogLine, LogLine) { ("cause", "{rejection.name}") }
 
 fn key_fields(key: CallKey) -> List<(LogLine, LogLine)> {
   [("controller", "{key.controller}"), ("call", "{key.id}")]
