@@ -2,7 +2,7 @@
 import ./access { Caller }
 import ./memory { Memory }
 import ./open_calls { CallKey }
-import ./protocol { Rejection, Request }
+import ./protocol { Request }
 import ./event_log
 import ./selector { Decision, Shared }
 import ./staff_replies
@@ -188,23 +188,8 @@ fn own_call(caller: Caller, id: Str) -> CallKey { CallKey { controller: caller.n
 fn announce(key: CallKey, decision: Decision) -> Text {
   claim tells(result, decision)
 
-  match decision {
-    :advanced(progress) => {
-      event_log.log_progress(key, progress)
-      if progress.group is some(group) { "TRY {group}" } else { protocol.reject(:exhausted) }
-    }
-    :held_back(call, reported) => {
-      event_log.log_held_back(key, call, reported)
-      protocol.reject(:congestion)
-    }
-    :no_route => turn_away(key, :no_route)
-    :no_room => turn_away(key, :congestion)
-    :duplicate_call => "ERR duplicate_call"
-    :unknown_call => "ERR unknown_call"
-  }
-}
-
-fn turn_away(key: CallKey, rejection: Rejection) -> Text {
-  event_log.log_rejection(key, rejection)
-  protocol.reject(rejection)
+  event_log.log_decision(key, decision)
+  if decision.rejection() is some(rejection) { return protocol.reject(rejection) }
+  if decision is :advanced(progress) and progress.group is some(group) { return "TRY {group}" }
+  if decision is :duplicate_call { "ERR duplicate_call" } else { "ERR unknown_call" }
 }

@@ -1,19 +1,35 @@
 // Logs each routing decision with its prefix and rule, and each change in how a group stands.
-import logging
+import logging { ExtraFields }
 import ./call { Call }
-import ./group { State, Status, Verdict }
+import ./group { Verdict }
 import ./groups { GroupChange }
 import ./open_calls { CallKey }
 import ./protocol { Rejection }
-import ./routing { Chain, Entry }
-import ./selector { Progress }
+import ./selector { Decision, Progress }
 
-// Logs what this request's cause did, each group that it overflowed from, and then its offer or its
-// rejection. A group is logged with the entry that listed it, and a rejection with the first.
-pub fn log_progress(key: CallKey, progress: Progress) {
-  if progress.reported is some(change) { log_change(change) }
+// Logs what a request's cause did, each group that it overflowed from, and then its offer or its
+// rejection. A group is logged with the entry that listed it, and a rejection with the call's first
+// entry, if it has one.
+pub fn log_decision(key: CallKey, decision: Decision) {
+  extra = match decision {
+    :advanced(Progress { call, reported, .. }) | :held_back(call, reported) => {
+      if reported is some(change) { log_change(change) }
+      entry_fields(key, call, 0)
+    }
+    :no_route | :no_room => ExtraFields { fields: key_fields(key) }
+    :duplicate_call | :unknown_call => return
+  }
+
+  if decision is :advanced(progress) { log_steps(key, progress, first_entry: extra) }
+  if decision.rejection() is some(rejection) {
+    logging.info("reject", [cause_field(rejection)] + extra.fields)
+  }
+}
+
+// Most calls never leave their first entry, so its fields are built once and shared by all their
+// lines. That only saves time.
+fn log_steps(key: CallKey, progress: Progress, first_entry: ExtraFields) {
   call = progress.call
-  first_entry = entry_fields(key, call, 0)
   for step in call.steps[progress.first_step..] {
     group = call.group_at(step.place)
     if step.place.entry == 0 {
@@ -21,10 +37,6 @@ pub fn log_progress(key: CallKey, progress: Progress) {
     } else {
       with Log = entry_fields(key, call, step.place.entry) { log_step(group, step.verdict) }
     }
-  }
-
-  if progress.group is none {
-    with Log = first_entry { logging.info("reject", [cause_field(:exhausted)]) }
   }
 }
 
@@ -34,16 +46,6 @@ fn log_step(group: Str, verdict: Verdict) {
   } else {
     logging.info("overflow", [("group", "{group}"), ("reason", "{verdict.name}")])
   }
-}
-
-pub fn log_held_back(key: CallKey, call: Call, reported: GroupChange?) {
-  if reported is some(change) { log_change(change) }
-  with Log = entry_fields(key, call, 0) { logging.info("reject", [cause_field(:congestion)]) }
-}
-
-// For a call that's rejected before it has an entry.
-pub fn log_rejection(key: CallKey, rejection: Rejection) {
-  logging.info("reject", [cause_field(rejection)] + key_fields(key))
 }
 
 pub fn log_change(changed: GroupChange) {
@@ -64,7 +66,7 @@ fn key_fields(key: CallKey) -> List<(LogLine, LogLine)> {
   [("controller", "{key.controller}"), ("call", "{key.id}")]
 }
 
-fn entry_fields(key: CallKey, call: Call, position: Size) -> logging.ExtraFields {
+fn entry_fields(key: CallKey, call: Call, position: Size) -> ExtraFields {
   entry = call.chain[position]
   fields: List<(LogLine, LogLine)> = [
     ("local_time", "{call.time.text()}"),
@@ -74,5 +76,5 @@ fn entry_fields(key: CallKey, call: Call, position: Size) -> logging.ExtraFields
     ("rule", "{entry.rule.text()}"),
   ]
 
-  logging.ExtraFields { fields: key_fields(key) + fields }
+  ExtraFields { fields: key_fields(key) + fields }
 }

@@ -8,6 +8,7 @@ import ./groups { GroupChange, Groups }
 import ./health { CauseCode }
 import ./memory { Memory }
 import ./open_calls { CallKey, OpenCall, OpenCalls }
+import ./protocol { Rejection }
 import ./routing { Chain, Digits, MeasuredTable }
 import ./time_rule { LocalTime }
 
@@ -85,6 +86,15 @@ pub type Decision =
   | no_room  // for a new call, because memory is short or its controller has too many
   | duplicate_call
   | unknown_call
+
+pub fn Decision.rejection(self) -> Rejection? {
+  match self {
+    :advanced(progress) => if progress.group is none { :exhausted } else { none }
+    :held_back(_, _) | :no_room => :congestion
+    :no_route => :no_route
+    :duplicate_call | :unknown_call => none
+  }
+}
 
 // Whether the decision's steps are what the `earlier` groups said, and its offer is the only
 // attempt that has been counted since, and the only one that the call can report on.
