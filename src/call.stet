@@ -51,8 +51,6 @@ pub fn Call.new(take chain: Chain, time: LocalTime) -> Call { Call { chain, time
 
 pub fn Call.listed(self) -> Int { @chain.sum(entry => entry.groups.size) }
 
-pub fn Call.cause_at(self, step: Int) -> CauseCode? { (try @steps.get(step)).cause }
-
 pub fn Call.group_at(self, place: Place) -> Str {
   proved require place.entry < @chain.size and place.choice < @chain[place.entry].groups.size
 
@@ -206,7 +204,7 @@ pub fn Call.next_group(edit self, edit groups: Groups, now: MonotonicTime) -> Te
 
   // A new offer can be reported, and a rejection leaves none that can.
   claim @awaits_report_on(groups, result)
-  claim every step: Int { @cause_at(step) == (old self).cause_at(step) }
+  claim every at, step in @steps { step.cause == (old @steps).get(at)?.cause }
 
   // **No second offer.** The group is new to this call, and the call never forgets an offer.
   claim if result is some(group) { not (old self).was_offered(group) and @was_offered(group) }
@@ -256,9 +254,9 @@ pub spec fn Call.report_of(self, cause: CauseCode?) -> Report? {
 
 // Whether this has the causes of `earlier`, and also `cause` if it had an offer to report on.
 pub spec fn Call.has_recorded(self, earlier: Call, cause: CauseCode?) -> Bool {
-  every step: Int {
-    is_reported = earlier.offer_era is not none and step == earlier.steps.size - 1
-    @cause_at(step) == (if is_reported { cause } else { earlier.cause_at(step) })
+  every at, step in @steps {
+    is_reported = earlier.offer_era is not none and at == earlier.steps.size - 1
+    step.cause == (if is_reported { cause } else { earlier.steps.get(at)?.cause })
   }
 }
 

@@ -54,5 +54,5 @@ test "an offer is reported once, and a rejected call has none to report" {
   expect call.next_group(edit all, now) == "backup"
   expect call.next_group(edit all, now) is none
   expect call.report(42) is none
-  expect List.filled_by(3, step => call.cause_at(step)) == [41, none, none]
+  expect call.steps.map(step => step.cause) == [41, none, none]
 }

@@ -238,7 +238,7 @@ pub fn Selector.begin_call(
 
   claim @keeps_other_calls(old self, key) and @has_asked_groups(old @groups, result, now)
   claim if result is :advanced(progress) {
-    every step: Int { progress.call.cause_at(step) is none }
+    every step in progress.call.steps { step.cause is none }
   }
 
   if @calls.by_key.has(key) { return :duplicate_call }

@@ -24,16 +24,16 @@ fn describe_steps(call: Call) -> List<Text> {
   // Every verdict is shown, in order, beside the group that gave it, and then any cause.
   claim result.size == call.steps.size
   claim every at, step in call.steps {
-    if call.cause_at(at) is some(cause) {
+    if step.cause is some(cause) {
       result[at] == "{call.group_at(step.place)}:{step.verdict.name}:{cause}"
     } else {
       result[at] == "{call.group_at(step.place)}:{step.verdict.name}"
     }
   }
 
-  List.filled_by(call.steps.size, at => {
-    step = "{call.group_at(call.steps[at].place)}:{call.steps[at].verdict.name}"
-    if call.cause_at(at) is some(cause) { "{step}:{cause}" } else { step }
+  call.steps.map(step => {
+    said = "{call.group_at(step.place)}:{step.verdict.name}"
+    if step.cause is some(cause) { "{said}:{cause}" } else { said }
   })
 }
 
