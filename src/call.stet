@@ -194,40 +194,23 @@ pub fn Call.next_group(edit self, edit groups: Groups, now: MonotonicTime) -> Te
     every name in entry.groups { groups.has(name) }
   }
 
-  claim every name: Text { groups.has(name) == (old groups).has(name) }
-
   // **Counted.** The offer is counted against its group, and nothing else is.
   claim groups.has_counted(old groups, result, now)
 
-  // The steps that it records are what the groups said.
+  // **In order.** It asks the groups that the call hasn't reached, once each, and records what they
+  // said. It stops at the first that takes the attempt, and gives up only when all have refused.
   claim @has_asked(old groups, old @steps.size, result, now)
+  claim @steps.size == old @steps.size + Groups.admit.calls.size
+
+  // The call forgets nothing, and gains no cause.
+  claim @follows(old self)
+  claim every at, step in @steps { step.cause == (old @steps).get(at)?.cause }
 
   // A new offer can be reported, and a rejection leaves none that can.
   claim @awaits_report_on(groups, result)
-  claim every at, step in @steps { step.cause == (old @steps).get(at)?.cause }
 
-  // **No second offer.** The group is new to this call, and the call never forgets an offer.
+  // **No second offer.** The group is new to this call.
   claim if result is some(group) { not (old self).was_offered(group) and @was_offered(group) }
-  claim every group: Text {
-    if (old self).was_offered(group) { @was_offered(group) }
-  }
-
-  // **In order.** It asks the groups that the call hasn't reached, one after another. It stops at
-  // the first that takes the attempt, and gives up only when all have refused.
-  spec reached = old @steps.size
-
-  claim @follows(old self)
-  claim every Groups.admit(_, group, _) returned verdict {
-    any step in @steps[reached..] { @group_at(step.place) == group and step.verdict == verdict }
-  }
-
-  claim @steps.size == reached + Groups.admit.calls.size
-  claim every Groups.admit(_, group, _) returned verdict {
-    (verdict is :offered) == (result == group)
-  }
-
-  claim if result is some(group) { last Groups.admit(name: group) returned :offered }
-  claim if result is none { @is_exhausted() }
 
   @offer_era = none
   while @next_place() is some(place) {
