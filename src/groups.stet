@@ -19,6 +19,12 @@ pub fn Groups.has(self, name: Str) -> Bool { @by_name.has(name) }
 
 pub spec fn Groups.get(self, name: Str) -> Group? { @by_name.get(name) }
 
+// Whether every group but this one is as it was in `earlier`, and no other has been added.
+pub spec fn Groups.keeps_others(self, earlier: Groups, name: Str) -> Bool {
+  @counted_since == earlier.counted_since
+    and every other: Text { other == name or identical(@get(other), earlier.get(other)) }
+}
+
 // Whether the group has these settings now. If it was in `earlier`, it has kept what a load keeps.
 pub spec fn Groups.has_set(self, earlier: Groups, name: Str, settings: GroupSettings) -> Bool {
   group = @get(name) else return false
@@ -39,11 +45,7 @@ pub spec fn Groups.has_loaded(self, earlier: Groups, declared: Map<Text, GroupSe
 
 // Adds a group, or changes its settings and keeps its count.
 pub fn Groups.set(edit self, name: Str, settings: GroupSettings) -> GroupChange? {
-  claim every other: Text { @has(other) == (other == name or (old self).has(other)) }
-  claim @has_set(old self, name, settings) and @counted_since == old @counted_since
-  claim every other: Text {
-    other == name or identical(@get(other), (old self).get(other))
-  }
+  claim @has_set(old self, name, settings) and @keeps_others(old self, name)
 
   edit group = @by_name.get_or_insert(name, Group.new(settings, @counted_since))
   was = group.health
@@ -97,29 +99,19 @@ pub spec fn Groups.has_counted(self, earlier: Groups, offered: Text?, now: Monot
 // Counts an attempt if the verdict is `offered`.
 pub fn Groups.admit(edit self, name: Str, now: MonotonicTime) -> Verdict {
   proved require @has(name)
-  claim every other: Text { @has(other) == (old self).has(other) }
-  claim every other: Text {
-    other == name or identical(@get(other), (old self).get(other))
-  }
-
+  claim @keeps_others(old self, name)
   claim (old self).verdict(name, now) == result
   claim @has_counted(old self, if result is :offered { name } else { none }, now)
 
   @by_name[name].admit(now)
 }
 
-// Whether this has the same groups as `earlier`, and all but this one are as they were.
-pub spec fn Groups.keeps_others(self, earlier: Groups, name: Str) -> Bool {
-  @counted_since == earlier.counted_since and every other: Text {
-    @has(other) == earlier.has(other)
-      and (other == name or identical(@get(other), earlier.get(other)))
-  }
-}
-
 pub spec fn Groups.has_set_blocked(self, earlier: Groups, name: Str, is_blocked: Bool) -> Bool {
   @keeps_others(earlier, name)
     and if earlier.get(name) is some(was) {
       @get(name) is some(group) and group.has_set_blocked(was, is_blocked)
+    } else {
+      not @has(name)
     }
 }
 
