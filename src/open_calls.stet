@@ -62,7 +62,7 @@ pub type OpenCalls {
   // All controllers share one map, since a map keeps the room of the calls that leave it.
   pub readonly by_key: Map<CallKey, OpenCall> = Map(),
   totals: Totals = Totals {},
-  pub readonly granted_bytes: Int = 0,  // the most that calls have taken, less what loads have
+  pub readonly granted_bytes: Int = 0,  // the peak of `bytes`, less what loads have taken
   most_calls: Size = 0,                 // since the calls were last packed
 }
   // **Only open calls count,** toward a controller's limit and toward the room for new calls.
@@ -81,7 +81,7 @@ pub spec fn OpenCalls.bytes(self) -> Int { @totals.bytes }
 pub fn OpenCalls.get(self, key: CallKey) -> edit OpenCall? { @by_key.get(key) }
 
 // Whether the call's controller may open another, and there's memory for it.
-pub fn OpenCalls.has_room_for(self, key: CallKey, memory: Memory) -> Bool {
+pub fn OpenCalls.can_open(self, key: CallKey, memory: Memory) -> Bool {
   bytes = @totals.bytes + key.call_bytes()
   fits = if bytes <= @granted_bytes {
     memory.lets_calls_reuse_room()

@@ -214,17 +214,17 @@ pub fn Selector.begin_call(
   // A new call that has an entry is opened, unless memory is short or its controller has too many.
   spec earlier = old @calls
   spec needed = earlier.bytes() + key.call_bytes()
-  spec has_too_many = earlier.count_of(key.controller) >= earlier.max_calls
+  spec count = earlier.count_of(key.controller)
   spec has_memory = memory.lets_calls_grow_to(needed)
     or (needed <= earlier.granted_bytes and memory.lets_calls_reuse_room())
 
   claim if (old self).find_call(key) is none and chosen is not none {
-    (result is :advanced(_)) == (has_memory and not has_too_many)
+    (result is :advanced(_)) == (has_memory and count < @calls.max_calls)
   }
 
   // The room that other calls have left is enough, until memory is 75% full.
   claim if result is :no_room and needed <= earlier.granted_bytes {
-    has_too_many or memory.used >= memory.limit / 100 * 75
+    count >= @calls.max_calls or memory.used >= memory.limit / 100 * 75
   }
 
   // The call is kept, and its first offer is remembered. One that's turned away isn't kept.
@@ -243,7 +243,7 @@ pub fn Selector.begin_call(
 
   if @calls.by_key.has(key) { return :duplicate_call }
   chain = @table.routes.choose(digits, at) else return :no_route
-  if not @calls.has_room_for(key, memory) { return :no_room }
+  if not @calls.can_open(key, memory) { return :no_room }
 
   var call = Call.new(chain, at)
   group = call.next_group(edit @groups, now)
@@ -318,6 +318,12 @@ pub fn Selector.continue_call(
   reported = @report(key, cause, now)
   edit open = @calls.get(key) else return :unknown_call
   open.last_asked = now
+
+  // A report moves no call down its list.
+  prove (old self).find_call(key) is some(earlier)
+    and open.call.is_exhausted() == earlier.is_exhausted()
+    and open.call.listed() == earlier.listed()
+
   if not memory.lets_call_go_on(open.call.listed()) and open.call.has_groups_left() {
     open.call.reject()
     return :held_back(open.call, reported)
